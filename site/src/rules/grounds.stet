@@ -146,3 +146,13 @@ fn list_spaces(section: Section) -> List<SpaceFacts> {
 
   found
 }
+
+// A lane's gaps, in the painted direction.
+pub fn Lane.gaps(self) -> List<Gap> {
+  var found = List<Gap>()
+  for gap in 0..gap_count {
+    if gaps[gap].lane == self { found.push(gap) }
+  }
+
+  found
+}

@@ -1,0 +1,68 @@
+// Where the cones stand and which way the lanes run, and so where a car can go.
+import ./grounds { Gap, Lane, Spot, gap_count, gaps, lanes, road, spot_count }
+import ./routes { Distances, Move, distances, has_route }
+
+// What the team leader has set, or would like to.
+pub data Plan {
+  cones: List<Gap> = [],
+  reversed: Set<Lane> = Set(),  // These run against their painted arrows.
+  clearing: Set<Lane> = Set(),  // These let nobody in, so that they can empty and then reverse.
+}
+
+// The one way that a car may cross a gap, if there is one.
+pub fn Plan.move_across(self, gap: Gap) -> Move? {
+  facts = gaps[gap]
+  if @cones.has(gap) { return none }
+  move = if @reversed.has(facts.lane) {
+    Move { from: facts.to, to: facts.from }
+  } else {
+    Move { from: facts.from, to: facts.to }
+  }
+
+  is_way_in = lanes[move.from] != facts.lane
+  if is_way_in and @clearing.has(facts.lane) { none } else { move }
+}
+
+// The plan as it will be once a lane has finished reversing.
+pub fn Plan.turned(self, lane: Lane) -> Plan {
+  claim result.cones == @cones
+  claim every other: Lane {
+    result.reversed.has(other) == (@reversed.has(other) != (other == lane))
+  }
+
+  var plan = copy self
+  _ = plan.clearing.swap_remove(lane)
+  if @reversed.has(lane) { _ = plan.reversed.swap_remove(lane) } else { plan.reversed.add(lane) }
+  plan
+}
+
+pub fn Plan.blocks_emergency_lane(self) -> Bool {
+  @cones.any(gap => gaps[gap].lane.is_for_emergencies())
+}
+
+// A plan, with the moves that it allows and the ways out that they make.
+pub type Layout {
+  pub readonly plan: Plan,
+  pub readonly moves: List<Move?>,
+  pub readonly to_road: Distances,
+}
+  claim @moves.size == gap_count
+  claim every gap in 0..gap_count { @moves[gap] == @plan.move_across(gap) }
+  // No route passes a cone.
+  claim every gap in @plan.cones { @moves[gap] is none }
+  claim every spot in 0..spot_count {
+    (@to_road[spot] is not none) == has_route(@moves, spot, road)
+  }
+
+pub fn Layout.new(plan: Plan) -> Layout {
+  claim identical(result.plan, plan)
+
+  moves = List.filled_by(gap_count, gap => plan.move_across(gap))
+  Layout { plan, to_road: distances(moves, road), moves }
+}
+
+pub fn Layout.has_way_out(self, spot: Spot) -> Bool {
+  claim result == has_route(@moves, spot, road)
+
+  @to_road[spot] is not none
+}
