@@ -1,8 +1,10 @@
-// The lot and the cars in it. The brief's rules are claims on this type, and only this file can
+// The lot and the cars in it. The brief's rules are claims on this type, and only this module can
 // change one, so neither the simulation nor the page can break them.
 import ./grounds { Gap, Lane, Space, Spot, gaps, lanes, road, space_count, spaces, spot_count }
 import ./layout { Layout, Plan }
 import ./routes { has_route }
+
+part lot_changes
 
 pub type CarId = Size
 pub type Place = away | driving(Spot) | parked(Space)
@@ -30,12 +32,26 @@ pub type Lot {
   claim every car in @cars { can_leave(@layout, car.place) }
   // No cone stands in the emergency lane.
   claim every gap in @layout.plan.cones { not gaps[gap].lane.is_for_emergencies() }
+  // A lane reverses only after it's empty.
+  claim every method {
+    every lane: Lane {
+      if @layout.plan.reversed.has(lane) != old @layout.plan.reversed.has(lane) {
+        is_empty(old @cars, lane) and is_empty(@cars, lane)
+      }
+    }
+  }
   // The two lists agree with the cars.
   claim every spot in 0..spot_count { @spot_taken[spot] == is_anyone(@cars, :driving(spot)) }
   claim every space in 0..space_count { @space_taken[space] == is_anyone(@cars, :parked(space)) }
 
 spec fn is_anyone(cars: [Car], place: Place) -> Bool {
   any id in 0..cars.size { cars[id].place == place }
+}
+
+spec fn is_empty(cars: [Car], lane: Lane) -> Bool {
+  every car in cars {
+    if car.place is :driving(spot) { lanes[spot] != lane }
+  }
 }
 
 spec fn can_leave(layout: Layout, place: Place) -> Bool {

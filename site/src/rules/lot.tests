@@ -44,3 +44,79 @@ test "a car can't drive into another, against the arrows, or from where it isn't
   expect lot.drive(first, drive[0]) and not lot.drive(second, drive[0])
   expect lot.drive(first, drive[1]) and lot.drive(second, drive[0])
 }
+
+fn with_a_parked_car() -> Lot {
+  var lot = Lot()
+  expect lot.park_earlier(lot.add_car(false), ordinary_space)
+  lot
+}
+
+test "cones may close the way into an aisle, but not a parked car's way out" {
+  var lot = with_a_parked_car()
+  aisle = Lane.aisle_a.gaps()
+  lot.set_cones([aisle[0]])
+  for gap in aisle[1..] { expect lot.set_cones([gap]) fails Refusal.cuts_off([0]) }
+  expect lot.layout.plan.cones == [aisle[0]]
+}
+
+test "cones that are each harmless are refused if together they close every exit" {
+  var lot = with_a_parked_car()
+  (north, south) = (Lane.north_drive.gaps()[0], Lane.south_drive.gaps()[8])
+  lot.set_cones([north])
+  lot.set_cones([south])
+  expect lot.set_cones([north, south]) fails Refusal.cuts_off([0])
+}
+
+test "cones are refused all along the emergency lane, even in an empty lot" {
+  var lot = Lot()
+  for lane in [Lane.main_drive, :center_cd, :center_bc, :center_ab] {
+    for gap in lane.gaps() {
+      expect lot.set_cones([gap]) fails Refusal.blocks_emergency_lane
+    }
+  }
+}
+
+test "a rolling car can't be coned in, and won't turn into a dead end" {
+  var lot = Lot()
+  id = arrive(edit lot, false)
+  expect lot.set_cones([Lane.aisle_a.gaps()[3]]) fails Refusal.cuts_off([id])
+
+  lot = Lot()
+  lot.set_cones([Lane.aisle_a.gaps()[3]])
+  other = lot.add_car(false)
+  way_in: List<Lane> = [:main_drive, :center_cd, :center_bc, :center_ab]
+  for gap in way_in.flat_map(lane => lane.gaps()) { expect lot.drive(other, gap) }
+  expect not lot.drive(other, Lane.aisle_a.gaps()[0])
+}
+
+test "a lane reverses once its last car has left, and takes no more until then" {
+  var lot = Lot()
+  (inside, waiting) = (lot.add_car(false), lot.add_car(false))
+  drive = Lane.main_drive.gaps()
+  expect lot.drive(inside, drive[0])
+  lot.start_reversing(:main_drive)
+  for gap in drive[1..] {
+    expect not lot.finish_reversing(:main_drive)
+    expect lot.drive(inside, gap) and not lot.drive(waiting, drive[0])
+  }
+
+  expect lot.finish_reversing(:main_drive)
+  expect lot.drive(inside, drive[8])
+}
+
+test "a lane can't reverse if it's a car's only way out, or toward a cone" {
+  var lot = with_a_parked_car()
+  expect lot.start_reversing(:north_ab) fails Refusal.cuts_off([0])
+  lot.set_cones([Lane.aisle_a.gaps()[0]])
+  expect lot.start_reversing(:aisle_a) fails Refusal.cuts_off([0])
+}
+
+test "a reversal is refused at the last moment if a cone has since made it unsafe" {
+  var lot = with_a_parked_car()
+  lot.start_reversing(:aisle_a)
+  expect not lot.back_out(0)
+  lot.set_cones([Lane.aisle_a.gaps()[0]])
+  expect lot.finish_reversing(:aisle_a) fails Refusal.cuts_off([0])
+  lot.stop_reversing(:aisle_a)
+  expect lot.back_out(0)
+}

@@ -1,0 +1,98 @@
+// Moving cones and reversing lanes.
+part of lot
+
+pub type Refusal = blocks_emergency_lane | cuts_off(cars: List<CarId>)
+
+spec fn is_safe(cars: [Car], plan: Plan) -> Bool {
+  (every gap in plan.cones { not gaps[gap].lane.is_for_emergencies() })
+    and every car in cars { can_leave(Layout(plan), car.place) }
+}
+
+// Why the lot can't have this plan, or none if it can.
+pub fn Lot.objection(self, plan: Plan) -> Refusal? {
+  claim (result is none) == is_safe(@cars, plan)
+
+  if plan.blocks_emergency_lane() { return :blocks_emergency_lane }
+  cut_off = cut_off_by(Layout(plan), @cars)
+  if cut_off.is_empty() { none } else { :cuts_off(cut_off) }
+}
+
+fn cut_off_by(layout: Layout, cars: [Car]) -> List<CarId> {
+  claim every id in result { id < cars.size and not can_leave(layout, cars[id].place) }
+  claim every id in 0..cars.size { result.has(id) or can_leave(layout, cars[id].place) }
+
+  var found = List<CarId>()
+  for id, car in cars {
+    spot = match car.place {
+      :away => continue
+      :driving(here) => here
+      :parked(space) => spaces[space].spot
+    }
+
+    if not layout.has_way_out(spot) { found.push(id) }
+  }
+
+  found
+}
+
+// A cone layout is refused just when it cuts a car off from the road or blocks the emergency lane.
+pub fn Lot.set_cones(edit self, cones: [Gap]) {
+  claim succeeds == is_safe(old @cars, Plan { ..old @layout.plan, cones })
+  claim if succeeds { @layout.plan.cones == cones } else { identical(self, old self) }
+  claim @cars == old @cars
+
+  plan = Plan { ..@layout.plan, cones }
+  if @objection(plan) is some(refusal) { fail refusal }
+  @layout = Layout(plan)
+}
+
+// Closes a lane so that it can empty. Every car needs a way out both while it's closed, and after
+// it has reversed.
+pub fn Lot.start_reversing(edit self, lane: Lane) {
+  claim if succeeds { @layout.plan.clearing.has(lane) } else { identical(self, old self) }
+  claim @cars == old @cars
+
+  var plan = copy @layout.plan
+  plan.clearing.add(lane)
+  if @objection(plan.turned(lane)) is some(refusal) { fail refusal }
+  if @objection(plan) is some(refusal) { fail refusal }
+  @layout = Layout(plan)
+}
+
+// Opens a clearing lane again, in the direction that it had.
+pub fn Lot.stop_reversing(edit self, lane: Lane) {
+  claim @cars == old @cars
+
+  var plan = copy @layout.plan
+  _ = plan.clearing.swap_remove(lane)
+  if @objection(plan) is not none { panic("opening a lane can't cut anybody off") }
+  @layout = Layout(plan)
+}
+
+pub fn Lot.cars_in(self, lane: Lane) -> Size {
+  claim (result == 0) == is_empty(@cars, lane)
+
+  @cars.count(car => car.place is :driving(spot) and lanes[spot] == lane)
+}
+
+// Reverses a clearing lane if it's empty, and returns whether it did. Cars may have parked or cones
+// moved since the lane was closed, so it can still be refused.
+pub fn Lot.finish_reversing(edit self, lane: Lane) -> Bool {
+  claim if succeeds {
+    result == (old @layout.plan.clearing.has(lane) and is_empty(@cars, lane))
+  }
+
+  claim if succeeds and result {
+    identical(@layout.plan, old @layout.plan.turned(lane))
+  } else {
+    identical(self, old self)
+  }
+
+  claim @cars == old @cars
+
+  if not @layout.plan.clearing.has(lane) or @cars_in(lane) > 0 { return false }
+  plan = @layout.plan.turned(lane)
+  if @objection(plan) is some(refusal) { fail refusal }
+  @layout = Layout(plan)
+  true
+}
