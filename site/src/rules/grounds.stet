@@ -80,6 +80,9 @@ pub data SpaceFacts {
   is_accessible: Bool,
 }
 
+pub const every_gap: List<Gap> = List.filled_by(gap_count, gap => Gap(gap))
+pub const every_space: List<Space> = List.filled_by(space_count, space => Space(space))
+
 pub const cells: List<Cell> = list_cells()
 pub const gaps: List<GapFacts> = Lane.all.flat_map(lane => list_gaps(lane))
 pub const spaces: List<SpaceFacts> = Section.all.flat_map(section => list_spaces(section))
@@ -148,11 +151,20 @@ fn list_spaces(section: Section) -> List<SpaceFacts> {
 }
 
 // A lane's gaps, in the painted direction.
-pub fn Lane.gaps(self) -> List<Gap> {
-  var found = List<Gap>()
-  for gap in 0..gap_count {
-    if gaps[gap].lane == self { found.push(gap) }
-  }
+pub fn Lane.gaps(self) -> List<Gap> { every_gap.filter(gap => gaps[gap].lane == self) }
 
-  found
+// The gaps that touch each spot, and the spaces that open onto it.
+pub const gaps_at: List<List<Gap>> = List.filled_by(spot_count, spot => list_gaps_at(spot))
+pub const spaces_at: List<List<Space>> = List.filled_by(spot_count, spot => list_spaces_at(spot))
+
+fn list_gaps_at(spot: Spot) -> List<Gap> {
+  every_gap.filter(gap => gaps[gap].from == spot or gaps[gap].to == spot)
 }
+
+fn list_spaces_at(spot: Spot) -> List<Space> {
+  every_space.filter(space => spaces[space].spot == spot)
+}
+
+// The section whose crosswalk each spot is, if it's one.
+pub const crosswalks_at: List<Section?> =
+  cells.map(cell => Section.all.first_where(section => section.crosswalk() == cell))

@@ -1,0 +1,99 @@
+// One Sunday morning, a tick at a time. The same orders always lead to the same morning.
+import ../rules/grounds {
+  Gap, Section, Space, Spot, crosswalks_at, every_space, gaps_at, road, spaces, spot_count,
+}
+import random { Rng }
+import ../rules/lot { CarId, Lot, Place }
+import ./habits { Habits, draw_habits }
+import ./sundays { Sunday, crowd }
+import ./ticks { half_hour, minute, planned_dismissal }
+import ./walks { footstep, walk_length }
+
+part on_foot, at_the_wheel
+
+pub type Stage =
+  | staying
+  | worshipping
+  | lingering
+  | collecting_children
+  | walking_out(steps: Int)
+  | loading
+  | ready
+  | backing_out
+  | driving_out
+  | gone
+
+// A family has the same number as its car.
+pub data Family {
+  habits: Habits,
+  stage: Stage,
+  busy_until: Int = 0,  // It does nothing more before this tick.
+  moved_at: Int = 0,    // When its car last moved, and from where.
+  moved_from: Place = :away,
+  ready_at: Int = 0,  // When it was in its car, and wanted to go.
+}
+
+pub type Morning {
+  pub readonly sunday: Sunday,
+  pub readonly lot: Lot,
+  pub readonly families: List<Family> = [],
+  pub readonly now: Int = 0,
+  pub readonly dismissal: Int = planned_dismissal,
+
+  // For each family that has gone, how long it took from being ready to reaching the road.
+  pub readonly times_to_leave: List<Int> = [],
+
+  // The last tick at which a car left each spot, and at which someone was on each crosswalk.
+  vacated_at: [Int; spot_count] = [-1; spot_count],
+  crossed_at: [Int; 8] = [-1; 8],
+}
+
+pub fn Morning.new(sunday: Sunday) -> Morning {
+  var rng = random.new(Int(sunday) + 1)
+  var morning = Morning { sunday, lot: Lot() }
+  for _ in 0..crowd(sunday).staying { morning.add_parked(edit rng, :staying) }
+  for _ in 0..crowd(sunday).leaving { morning.add_parked(edit rng, :worshipping) }
+  morning
+}
+
+fn Morning.add_parked(edit self, edit rng: Rng, stage: Stage) {
+  habits = draw_habits(edit rng, crowd(@sunday))
+  id = @lot.add_car(habits.needs_accessible)
+  @families.push(Family { habits, stage })
+
+  // People park near the doors, though not always in the very nearest space.
+  choices = every_space.filter(space => @lot.may_use(id, space))
+  costs = choices.map(space => (space, walk_length(space) + rng.below(60)))
+  (space, _) = costs.min_by(((space, cost)) => (not spaces[space].is_accessible, cost))
+    else panic("this crowd doesn't fit in the lot")
+  if not @lot.park_earlier(id, space) { panic("a free space was refused") }
+}
+
+pub fn Morning.is_over(self) -> Bool { @now >= half_hour }
+
+pub fn Morning.tick(edit self) {
+  if @is_over() { return }
+  @now += 1
+
+  // People go before cars, and a car that's backing out goes before one that's driving by.
+  for id in 0..@families.size {
+    if @families[id].busy_until <= @now { @carry_on(id) }
+  }
+
+  for id in 0..@families.size {
+    if @families[id].busy_until <= @now and @lot.cars[id].place is :driving(spot) {
+      @steer(id, spot)
+    }
+  }
+}
+
+fn Morning.begin(edit self, id: CarId, stage: Stage, lasting: Int = 1) {
+  @families[id].stage = stage
+  @families[id].busy_until = @now + lasting
+}
+
+// The space of a family whose car is known to be parked.
+pub fn Morning.space_of(self, id: CarId) -> Space {
+  :parked(space) = @lot.cars[id].place else panic("this car isn't parked")
+  space
+}

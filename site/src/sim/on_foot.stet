@@ -1,0 +1,54 @@
+// What a family does between its seats and its car.
+part of morning
+
+// The children's classes end at 10:38, however long the sermon is.
+const classes_end = 8 * minute
+
+fn Morning.carry_on(edit self, id: CarId) {
+  match @families[id].stage {
+    :worshipping => if @now >= @dismissal {
+      @begin(id, :lingering, lasting: @families[id].habits.chat)
+    }
+    :lingering => @stop_lingering(id)
+    :collecting_children => @begin(id, :walking_out(0))
+    :walking_out(steps) => @walk_out(id, steps)
+    :loading => {
+      @families[id].ready_at = @now
+      @begin(id, :ready)
+    }
+    :ready => @back_out(id)
+    :backing_out => @families[id].stage = :driving_out
+    :staying | :driving_out | :gone => return
+  }
+}
+
+fn Morning.stop_lingering(edit self, id: CarId) {
+  children = @families[id].habits.children
+  if children == 0 { return @begin(id, :walking_out(0)) }
+  wait_for_class = max(classes_end - @now, 0)
+  @begin(id, :collecting_children, lasting: wait_for_class + minute + children * minute / 2)
+}
+
+fn Morning.walk_out(edit self, id: CarId, steps: Int) {
+  space = @space_of(id)
+  if steps == walk_length(space) {
+    @begin(id, :loading, lasting: @families[id].habits.loading)
+  } else if @try_step(space, steps, steps + 1) {
+    @begin(id, :walking_out(steps + 1))
+  }
+}
+
+// Returns false if the step is off a curb, and has to wait.
+fn Morning.try_step(edit self, space: Space, from: Int, to: Int) -> Bool {
+  section = footstep(space, to).crosswalk() else return true
+  is_on_curb = footstep(space, from).crosswalk() is none
+  if is_on_curb and not @may_cross(section) { return false }
+  @crossed_at[Int(section)] = @now
+  true
+}
+
+fn Morning.may_cross(self, section: Section) -> Bool {
+  @lot.is_spot_free(crosswalk_spots[Int(section)])
+}
+
+const crosswalk_spots: List<Spot> = Section.all.map(section => grounds.spot_at(section.crosswalk()))
