@@ -56,6 +56,15 @@ pub table Gate | drive: Lane {
   south        | :south_drive
 }
 
+// The gap between a gate's drive and the road.
+pub fn Gate.gap(self) -> Gap { gaps_at[road][Int(self)] }
+
+// The spot of a gate's drive that's next to the lot.
+pub fn Gate.top(self) -> Spot { drive_tops[Int(self)] }
+
+const drive_tops: List<Spot> =
+  Gate.all.map(gate => spot_at(Cell { column: 17, row: gate.drive.start.1 }))
+
 pub const spot_count = 111
 pub const gap_count = 118
 pub const space_count = 192

@@ -5,11 +5,16 @@ part of morning
 const time_to_back_out = 6
 const time_to_look_both_ways = 2
 const time_to_merge = 4
+const time_to_read_sign = 3
 const patience = 5
+const last_straw = minute
+
+// This is further than any route, and stands for a turn that loses the way to a driver's section.
+const wrong_way = spot_count
 
 fn Morning.back_out(edit self, id: CarId) {
   space = @space_of(id)
-  if not @lot.back_out(id) { return }
+  if @vacated_at[spaces[space].spot] >= @now or not @lot.back_out(id) { return }
   @note_move(id, :parked(space))
   @begin(id, :backing_out, lasting: time_to_back_out)
 }
@@ -21,11 +26,25 @@ fn Morning.note_move(edit self, id: CarId, from: Place) {
 }
 
 fn Morning.steer(edit self, id: CarId, spot: Spot) {
+  if @families[id].stage == :hunting {
+    if @try_to_park(id, spot) { return }
+    if lanes[spot] is none { @check_directions(id, spot) }
+  }
+
   gap = @choose_gap(id, spot) else return
   if not @lot.drive(id, gap) { return }
   @note_move(id, :driving(spot))
   if @lot.cars[id].place is :driving(next) {
     @families[id].busy_until = @now + @time_at(next)
+  } else {
+    @reach_road(id)
+  }
+}
+
+fn Morning.reach_road(edit self, id: CarId) {
+  if @families[id].stage == :hunting {
+    @families[id].sent_to = none
+    @begin(id, :expected, lasting: time_to_go_round)
   } else {
     @times_to_leave.push(@now - @families[id].ready_at)
     @begin(id, :gone)
@@ -35,18 +54,27 @@ fn Morning.steer(edit self, id: CarId, spot: Spot) {
 // A driver waits for the shortest way, but soon settles for any that's clear. That's what keeps a
 // ring of cars from waiting on each other for good.
 fn Morning.choose_gap(self, id: CarId, spot: Spot) -> Gap? {
-  is_impatient = @now - @families[id].busy_until >= patience
+  waited = @now - @families[id].busy_until
+  would_turn_anywhere = lanes[spot] is not none or waited >= last_straw
   var best: (Gap, Spot, Int)? = none
   for gap in gaps_at[spot] {
     move = @lot.layout.moves[gap] else continue
-    if move.from != spot or (is_impatient and not @is_clear(move.to)) { continue }
-    cost = @lot.layout.to_road[move.to] else continue
+    if move.from != spot or (waited >= patience and not @is_clear(move.to)) { continue }
+    cost = @distance_left(id, move.to) else continue
+    if cost >= wrong_way and not would_turn_anywhere { continue }
     if best is some((_, _, least)) and least <= cost { continue }
     best = (gap, move.to, cost)
   }
 
   (gap, next, _) = try best
   if @is_clear(next) { gap } else { none }
+}
+
+// How far a driver would still have to go from a spot. It's none for a dead end.
+fn Morning.distance_left(self, id: CarId, spot: Spot) -> Int? {
+  to_road = try @lot.layout.to_road[spot]
+  goal = @families[id].sent_to else return to_road
+  @directions.distance(spot, goal.section) else wrong_way + to_road
 }
 
 // A driver leaves a length behind the car in front, and stops for anyone on a crosswalk.
@@ -59,5 +87,7 @@ fn Morning.is_clear(self, spot: Spot) -> Bool {
 // How long a car stays on a spot, if nothing is in its way.
 fn Morning.time_at(self, spot: Spot) -> Int {
   if crosswalks_at[spot] is not none { return time_to_look_both_ways }
-  if @lot.layout.to_road[spot] == 1 { time_to_merge } else { 1 }
+  gate = Gate.all.first_where(gate => lanes[spot] == gate.drive) else return 1
+  if @lot.layout.moves[gate.gap()] is some(move) and move.from == spot { return time_to_merge }
+  if spot == gate.top() and @way_in(gate) is not none { time_to_read_sign } else { 1 }
 }

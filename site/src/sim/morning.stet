@@ -1,15 +1,17 @@
 // One Sunday morning, a tick at a time. The same orders always lead to the same morning.
 import ../rules/grounds {
-  Gap, Section, Space, Spot, crosswalks_at, every_space, gaps_at, road, spaces, spot_count,
+  Gap, Gate, Section, Space, Spot, crosswalks_at, every_space, gaps_at, lanes, road, spaces,
+  spaces_at, spot_count,
 }
 import random { Rng }
 import ../rules/lot { CarId, Lot, Place }
-import ./habits { Habits, draw_habits }
+import ./directions { Directions, Outlook, roomiest }
+import ./habits { Habits, draw_arrivals, draw_habits }
 import ./sundays { Sunday, crowd }
 import ./ticks { half_hour, minute, planned_dismissal }
 import ./walks { footstep, walk_length }
 
-part on_foot, at_the_wheel
+part on_foot, at_the_wheel, arrivals
 
 pub type Stage =
   | staying
@@ -22,6 +24,14 @@ pub type Stage =
   | backing_out
   | driving_out
   | gone
+  | expected
+  | in_line
+  | hunting
+  | unloading
+  | walking_in(steps: Int)
+  | seated
+
+pub data Destination { section: Section, is_accessible: Bool }
 
 // A family has the same number as its car.
 pub data Family {
@@ -31,6 +41,8 @@ pub data Family {
   moved_at: Int = 0,    // When its car last moved, and from where.
   moved_from: Place = :away,
   ready_at: Int = 0,  // When it was in its car, and wanted to go.
+  sent_to: Destination? = none,
+  has_missed: Bool = false,  // It has been through the section it was sent to, and found nothing.
 }
 
 pub type Morning {
@@ -40,8 +52,13 @@ pub type Morning {
   pub readonly now: Int = 0,
   pub readonly dismissal: Int = planned_dismissal,
 
+  // The cars that are stopped on the public road, in the order that they came.
+  pub readonly line: List<Waiting> = [],
+
   // For each family that has gone, how long it took from being ready to reaching the road.
   pub readonly times_to_leave: List<Int> = [],
+
+  directions: Directions,
 
   // The last tick at which a car left each spot, and at which someone was on each crosswalk.
   vacated_at: [Int; spot_count] = [-1; spot_count],
@@ -50,16 +67,25 @@ pub type Morning {
 
 pub fn Morning.new(sunday: Sunday) -> Morning {
   var rng = random.new(Int(sunday) + 1)
-  var morning = Morning { sunday, lot: Lot() }
+  lot = Lot()
+  var morning = Morning { sunday, directions: Directions(lot.layout), lot }
   for _ in 0..crowd(sunday).staying { morning.add_parked(edit rng, :staying) }
   for _ in 0..crowd(sunday).leaving { morning.add_parked(edit rng, :worshipping) }
+  for time in draw_arrivals(edit rng, crowd(sunday)) {
+    habits = draw_habits(edit rng, crowd(sunday))
+    _ = morning.add_family(Family { habits, stage: :expected, busy_until: time })
+  }
+
   morning
 }
 
+fn Morning.add_family(edit self, family: Family) -> CarId {
+  @families.push(family)
+  @lot.add_car(family.habits.needs_accessible)
+}
+
 fn Morning.add_parked(edit self, edit rng: Rng, stage: Stage) {
-  habits = draw_habits(edit rng, crowd(@sunday))
-  id = @lot.add_car(habits.needs_accessible)
-  @families.push(Family { habits, stage })
+  id = @add_family(Family { habits: draw_habits(edit rng, crowd(@sunday)), stage })
 
   // People park near the doors, though not always in the very nearest space.
   choices = every_space.filter(space => @lot.may_use(id, space))
@@ -85,6 +111,8 @@ pub fn Morning.tick(edit self) {
       @steer(id, spot)
     }
   }
+
+  @admit_line()
 }
 
 fn Morning.begin(edit self, id: CarId, stage: Stage, lasting: Int = 1) {

@@ -42,3 +42,29 @@ test "no car is ever on a crosswalk with someone" {
     }
   }
 }
+
+test "early arrivals are all parked and seated before the service ends" {
+  var morning = Morning(:donuts)
+  early =
+    morning.families.count(family => family.stage == :expected and family.busy_until < 3 * minute)
+  morning.run_until(7 * minute)
+  expect early > 0 and morning.count(:seated) >= early
+}
+
+test "the outlook counts free spaces, families on their way out, and cars that were sent" {
+  var morning = Morning(:ordinary)
+  morning.run_until(15 * minute)
+  all = morning.outlooks(true) + morning.outlooks(false)
+  parked = morning.lot.cars.count(car => car.place is :parked(_))
+  leaving = morning.families.count(family => family.stage is :walking_out(_) | :loading | :ready)
+  expect all.sum(outlook => outlook.free) == 192 - parked
+  expect leaving > 0 and all.sum(outlook => outlook.leaving) == leaving
+  expect morning.count(:hunting) > 0 and all.sum(outlook => outlook.sent) == morning.count(:hunting)
+}
+
+test "a car with a permit is sent to an accessible space, if one is expected" {
+  var morning = Morning(:ordinary)
+  expect morning.outlooks(true).any(outlook => outlook.free > 0)
+  expect morning.destination(Gate.main.top(), true)?.is_accessible == true
+  expect morning.destination(Gate.main.top(), false)?.is_accessible == false
+}

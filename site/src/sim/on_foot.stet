@@ -18,7 +18,10 @@ fn Morning.carry_on(edit self, id: CarId) {
     }
     :ready => @back_out(id)
     :backing_out => @families[id].stage = :driving_out
-    :staying | :driving_out | :gone => return
+    :expected => @join_line(id)
+    :unloading => @begin(id, :walking_in(walk_length(@space_of(id))))
+    :walking_in(steps) => @walk_in(id, steps)
+    :staying | :driving_out | :gone | :in_line | :hunting | :seated => return
   }
 }
 
@@ -35,6 +38,14 @@ fn Morning.walk_out(edit self, id: CarId, steps: Int) {
     @begin(id, :loading, lasting: @families[id].habits.loading)
   } else if @try_step(space, steps, steps + 1) {
     @begin(id, :walking_out(steps + 1))
+  }
+}
+
+fn Morning.walk_in(edit self, id: CarId, steps: Int) {
+  if steps == 0 {
+    @begin(id, :seated)
+  } else if @try_step(@space_of(id), steps, steps - 1) {
+    @begin(id, :walking_in(steps - 1))
   }
 }
 

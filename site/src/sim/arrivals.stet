@@ -1,0 +1,116 @@
+// How a family of the second service gets from the road to a space.
+part of morning
+
+// These are in ticks.
+pub const time_to_pull_in = 3
+const time_to_go_round = minute
+
+pub data Waiting { id: CarId, gate: Gate }
+
+// Every section's prospects, for the accessible spaces or for the others.
+pub fn Morning.outlooks(self, is_accessible: Bool) -> List<Outlook> {
+  var found = Section.all.map(section => Outlook { section })
+  for space in every_space {
+    if spaces[space].is_accessible == is_accessible and @lot.is_space_free(space) {
+      found[Int(spaces[space].section)].free += 1
+    }
+  }
+
+  for id, family in @families {
+    if family.stage is :walking_out(_) | :loading | :ready {
+      facts = spaces[@space_of(id)]
+      if facts.is_accessible == is_accessible { found[Int(facts.section)].leaving += 1 }
+    } else if family.sent_to is some(goal) and goal.is_accessible == is_accessible {
+      found[Int(goal.section)].sent += 1
+    }
+  }
+
+  found
+}
+
+// Where a car at this spot would be sent now. It's none if no section can be reached.
+pub fn Morning.destination(self, from: Spot, needs_accessible: Bool) -> Destination? {
+  if needs_accessible and @roomiest_from(from, true) is some(best) and best.room() > 0 {
+    return Destination { section: best.section, is_accessible: true }
+  }
+
+  Destination { section: (try @roomiest_from(from, false)).section, is_accessible: false }
+}
+
+fn Morning.roomiest_from(self, from: Spot, is_accessible: Bool) -> Outlook? {
+  reachable = @outlooks(is_accessible)
+    .filter(outlook => @directions.distance(from, outlook.section) is not none)
+  roomiest(reachable.sorted_by(outlook => outlook.section.crosswalk().column))
+}
+
+fn Morning.direct(edit self, id: CarId, from: Spot) {
+  @families[id].sent_to = none
+  @families[id].sent_to = @destination(from, @families[id].habits.needs_accessible)
+}
+
+// The first spot inside a gate, if cars can come in there and get to a section.
+pub fn Morning.way_in(self, gate: Gate) -> Spot? {
+  move = try @lot.layout.moves[gate.gap()]
+  leads_somewhere = Section.all.any(section => @directions.distance(move.to, section) is not none)
+  if move.from == road and leads_somewhere { move.to } else { none }
+}
+
+// A driver picks the entrance with the shortest line. If there's none, they wait at the main one.
+fn Morning.choose_gate(self) -> Gate {
+  Gate.all
+      .filter(gate => @way_in(gate) is not none)
+      .min_by(gate => @lot.cars_in(gate.drive) + @line.count(waiting => waiting.gate == gate))
+    else Gate.main
+}
+
+fn Morning.join_line(edit self, id: CarId) {
+  @line.push(Waiting { id, gate: @choose_gate() })
+  @begin(id, :in_line)
+}
+
+// Lets the first car at each entrance off the road, if there's room for it.
+fn Morning.admit_line(edit self) {
+  for gate in Gate.all {
+    at = @line.find_where(waiting => waiting.gate == gate) else continue
+    id = @line[at].id
+    spot = @way_in(gate) else continue
+    if not @is_clear(spot) or not @lot.drive(id, gate.gap()) { continue }
+    _ = @line.remove(at)
+    @note_move(id, :away)
+    @begin(id, :hunting)
+    @direct(id, spot)
+  }
+}
+
+// Called at a junction, where a driver who can't use their directions is given new ones.
+fn Morning.check_directions(edit self, id: CarId, junction: Spot) {
+  goal = @families[id].sent_to else return @direct(id, junction)
+  has_missed = @families[id].moved_from is :driving(last) and lanes[last] == goal.section.aisle
+  is_new_here = @families[id].busy_until == @now
+  if has_missed and is_new_here { @families[id].has_missed = true }
+  if (has_missed and is_new_here) or @directions.distance(junction, goal.section) is none {
+    @direct(id, junction)
+  }
+}
+
+fn Morning.try_to_park(edit self, id: CarId, spot: Spot) -> Bool {
+  space = spaces_at[spot].first_where(space => @would_take(id, space)) else return false
+  if not @lot.park(id, space) { return false }
+  @note_move(id, :driving(spot))
+  @vacated_at[spot] = @now + time_to_pull_in - 1
+  @families[id].sent_to = none
+  @begin(id, :unloading, lasting: time_to_pull_in + @families[id].habits.loading / 2)
+  true
+}
+
+// Drivers do as they're told until it has failed them once. Then they take any space they pass.
+fn Morning.would_take(self, id: CarId, space: Space) -> Bool {
+  if not @lot.may_use(id, space) { return false }
+  (family, facts) = (@families[id], spaces[space])
+  if facts.is_accessible { return true }
+  if family.habits.needs_accessible and @outlooks(true)[Int(facts.section)].free > 0 {
+    return family.has_missed
+  }
+
+  family.has_missed or family.sent_to?.section == facts.section or family.sent_to is none
+}
