@@ -16,7 +16,8 @@ fn Morning.back_out(edit self, id: CarId) {
   space = @space_of(id)
   if @vacated_at[spaces[space].spot] >= @now or not @lot.back_out(id) { return }
   @note_move(id, :parked(space))
-  @begin(id, :backing_out, lasting: time_to_back_out)
+  has_help = @is_staffed(:crosswalk(spaces[space].section))
+  @begin(id, :backing_out, lasting: if has_help { time_to_back_out / 2 } else { time_to_back_out })
 }
 
 fn Morning.note_move(edit self, id: CarId, from: Place) {
@@ -84,10 +85,14 @@ fn Morning.is_clear(self, spot: Spot) -> Bool {
   @lot.is_spot_free(spot) and @vacated_at[spot] < @now
 }
 
-// How long a car stays on a spot, if nothing is in its way.
+// How long a car stays on a spot, if nothing is in its way. A volunteer waves it straight on.
 fn Morning.time_at(self, spot: Spot) -> Int {
-  if crosswalks_at[spot] is not none { return time_to_look_both_ways }
+  if crosswalks_at[spot] is some(section) {
+    return if @is_staffed(:crosswalk(section)) { 1 } else { time_to_look_both_ways }
+  }
+
   gate = Gate.all.first_where(gate => lanes[spot] == gate.drive) else return 1
+  if @is_staffed(:gate(gate)) { return 1 }
   if @lot.layout.moves[gate.gap()] is some(move) and move.from == spot { return time_to_merge }
   if spot == gate.top() and @way_in(gate) is not none { time_to_read_sign } else { 1 }
 }

@@ -1,17 +1,17 @@
 // One Sunday morning, a tick at a time. The same orders always lead to the same morning.
 import ../rules/grounds {
-  Gap, Gate, Section, Space, Spot, crosswalks_at, every_space, gaps_at, lanes, road, spaces,
+  Gap, Gate, Lane, Section, Space, Spot, crosswalks_at, every_space, gaps_at, lanes, road, spaces,
   spaces_at, spot_count,
 }
 import random { Rng }
-import ../rules/lot { CarId, Lot, Place }
+import ../rules/lot { CarId, Lot, Place, Refusal }
 import ./directions { Directions, Outlook, roomiest }
 import ./habits { Habits, draw_arrivals, draw_habits }
 import ./sundays { Sunday, crowd }
 import ./ticks { half_hour, minute, planned_dismissal }
 import ./walks { footstep, walk_length }
 
-part on_foot, at_the_wheel, arrivals
+part on_foot, at_the_wheel, arrivals, orders
 
 pub type Stage =
   | staying
@@ -45,12 +45,17 @@ pub data Family {
   has_missed: Bool = false,  // It has been through the section it was sent to, and found nothing.
 }
 
+pub type Event = reversed(Lane) | reversal_dropped(Lane)
+pub data News { at: Int, event: Event }
+
 pub type Morning {
   pub readonly sunday: Sunday,
   pub readonly lot: Lot,
   pub readonly families: List<Family> = [],
   pub readonly now: Int = 0,
   pub readonly dismissal: Int = planned_dismissal,
+  pub readonly posts: List<Post> = [],
+  pub readonly news: List<News> = [],
 
   // The cars that are stopped on the public road, in the order that they came.
   pub readonly line: List<Waiting> = [],
@@ -98,7 +103,10 @@ fn Morning.add_parked(edit self, edit rng: Rng, stage: Stage) {
 pub fn Morning.is_over(self) -> Bool { @now >= half_hour }
 
 pub fn Morning.tick(edit self) {
-  if @is_over() { return }
+  if not @is_over() { @advance() }
+}
+
+fn Morning.advance(edit self) {
   @now += 1
 
   // People go before cars, and a car that's backing out goes before one that's driving by.
@@ -113,6 +121,7 @@ pub fn Morning.tick(edit self) {
   }
 
   @admit_line()
+  @finish_reversals()
 }
 
 fn Morning.begin(edit self, id: CarId, stage: Stage, lasting: Int = 1) {

@@ -68,3 +68,93 @@ test "a car with a permit is sent to an accessible space, if one is expected" {
   expect morning.destination(Gate.main.top(), true)?.is_accessible == true
   expect morning.destination(Gate.main.top(), false)?.is_accessible == false
 }
+
+fn after(sunday: Sunday, orders: [Order]) -> Morning {
+  var morning = Morning(sunday)
+  for order in orders { morning.obey(order) }
+  morning.run_until(half_hour)
+  morning
+}
+
+test "there are six sets of cones, and a seventh has to be moved from somewhere" {
+  var morning = Morning(:ordinary)
+
+  // Aisle A stays open, since it's the way out from the center lane.
+  mouths = Section.all[1..].map(section => section.aisle.gaps()[0])
+  for gap in mouths[..6] { morning.obey(:move_cone(none, gap)) }
+  expect morning.obey(:move_cone(none, mouths[6])) fails Problem.none_left
+  expect morning.obey(:move_cone(mouths[0], mouths[1])) fails Problem.place_is_taken
+  expect morning.obey(:move_cone(mouths[6], none)) fails Problem.nothing_there
+  morning.obey(:move_cone(mouths[0], mouths[6]))
+  expect morning.lot.layout.plan.cones == mouths[1..7]
+}
+
+test "there are four volunteers" {
+  var morning = Morning(:ordinary)
+  for section in Section.all[..4] { morning.obey(:move_volunteer(none, :crosswalk(section))) }
+  expect morning.obey(:move_volunteer(none, :gate(:main))) fails Problem.none_left
+  morning.obey(:move_volunteer(:crosswalk(:a), :gate(:main)))
+  expect morning.is_staffed(:gate(:main)) and not morning.is_staffed(:crosswalk(:a))
+}
+
+test "volunteers at the exits get the first service out sooner" {
+  helped =
+    after(:rainy, [:move_volunteer(none, :gate(:north)), :move_volunteer(none, :gate(:south))])
+  expect helped.times_to_leave.sum() < after(:rainy, []).times_to_leave.sum()
+}
+
+test "the sermon can run long, but not once it's over, and it can't end in the past" {
+  var morning = Morning(:ordinary)
+  morning.obey(:run_sermon_over(3))
+  morning.run_until(7 * minute)
+  expect morning.count(:worshipping) == 130
+  expect morning.obey(:run_sermon_over(2)) fails Problem.too_late
+  morning.run_until(8 * minute)
+  expect morning.count(:worshipping) == 0
+  expect morning.obey(:run_sermon_over(4)) fails Problem.too_late
+}
+
+test "a busy drive reverses when its last car is out, and then takes arrivals" {
+  var morning = Morning(:rainy)
+  morning.run_until(12 * minute)
+  expect morning.lot.cars_in(:south_drive) > 0
+  morning.obey(:reverse(:south_drive))
+  while morning.lot.cars_in(:south_drive) > 0 {
+    expect not morning.lot.layout.plan.reversed.has(:south_drive)
+    morning.tick()
+  }
+
+  expect morning.news == [News { at: morning.now, event: :reversed(:south_drive) }]
+  expect morning.way_in(:south) is not none
+}
+
+test "with no entrance open, arrivals wait on the road, and come in once there's one" {
+  var morning = Morning(:ordinary)
+  morning.obey(:reverse(:main_drive))
+  morning.run_until(15 * minute)
+  expect morning.line.size > 10 and morning.count(:hunting) + morning.count(:seated) == 0
+  morning.obey(:reverse(:north_drive))
+  while not morning.lot.layout.plan.clearing.is_empty() { morning.tick() }
+  expect morning.line.size > 10 and morning.line.all(car => car.gate == :north)
+  morning.run_until(morning.now + minute)
+  expect morning.count(:hunting) > 0
+}
+
+// Whatever the leader does, the lot never locks up. This plays orders at any time in the first
+// twenty minutes, and then lets the clock run on for as long as it takes.
+test "everybody from the first service gets out in the end" (
+  sunday: Sunday,
+  orders: List<(u8, Order)>,
+) {
+  set_time_limit(120s)
+  var morning = Morning(sunday)
+  for (pause, order) in orders {
+    morning.run_until(min(morning.now + pause / 4, 20 * minute))
+    _ = morning.obey(order) catch _ { continue }
+  }
+
+  while morning.count(:gone) < crowd(sunday).leaving {
+    expect morning.now < 6 * half_hour
+    morning.advance()
+  }
+}

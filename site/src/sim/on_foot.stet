@@ -6,9 +6,7 @@ const classes_end = 8 * minute
 
 fn Morning.carry_on(edit self, id: CarId) {
   match @families[id].stage {
-    :worshipping => if @now >= @dismissal {
-      @begin(id, :lingering, lasting: @families[id].habits.chat)
-    }
+    :worshipping => if @now >= @dismissal { @begin(id, :lingering, lasting: @time_to_chat(id)) }
     :lingering => @stop_lingering(id)
     :collecting_children => @begin(id, :walking_out(0))
     :walking_out(steps) => @walk_out(id, steps)
@@ -23,6 +21,11 @@ fn Morning.carry_on(edit self, id: CarId) {
     :walking_in(steps) => @walk_in(id, steps)
     :staying | :driving_out | :gone | :in_line | :hunting | :seated => return
   }
+}
+
+// The later the service ends, the sooner people want their lunch.
+fn Morning.time_to_chat(self, id: CarId) -> Int {
+  @families[id].habits.chat * (12 - @overrun()) / 12
 }
 
 fn Morning.stop_lingering(edit self, id: CarId) {
@@ -58,8 +61,14 @@ fn Morning.try_step(edit self, space: Space, from: Int, to: Int) -> Bool {
   true
 }
 
+// People cross as they come, unless a volunteer gathers them and takes them over together.
 fn Morning.may_cross(self, section: Section) -> Bool {
+  if @is_holding_walkers(section) { return false }
   @lot.is_spot_free(crosswalk_spots[Int(section)])
+}
+
+pub fn Morning.is_holding_walkers(self, section: Section) -> Bool {
+  @is_staffed(:crosswalk(section)) and @now % 14 >= 2
 }
 
 const crosswalk_spots: List<Spot> = Section.all.map(section => grounds.spot_at(section.crosswalk()))
