@@ -3,6 +3,7 @@ part of morning
 
 // These are in ticks.
 pub const time_to_pull_in = 3
+const time_to_approach = 10
 const time_to_go_round = minute
 
 pub data Waiting { id: CarId, gate: Gate }
@@ -63,8 +64,8 @@ fn Morning.choose_gate(self) -> Gate {
     else Gate.main
 }
 
-fn Morning.join_line(edit self, id: CarId) {
-  @line.push(Waiting { id, gate: @choose_gate() })
+fn Morning.join_line(edit self, id: CarId, gate: Gate) {
+  @line.push(Waiting { id, gate: if @way_in(gate) is none { @choose_gate() } else { gate } })
   @begin(id, :in_line)
 }
 
@@ -80,6 +81,17 @@ fn Morning.admit_line(edit self) {
     @begin(id, :hunting)
     @direct(id, spot)
   }
+}
+
+fn Morning.stopped_on_drives(self) -> Int {
+  var stopped = 0
+  for id, family in @families {
+    if family.stage != :hunting or family.moved_at == @now { continue }
+    :driving(spot) = @lot.cars[id].place else continue
+    if Gate.all.any(gate => lanes[spot] == gate.drive) { stopped += 1 }
+  }
+
+  stopped
 }
 
 // Called at a junction, where a driver who can't use their directions is given new ones.

@@ -4,8 +4,8 @@ part of morning
 // These are in ticks.
 const time_to_back_out = 6
 const time_to_look_both_ways = 2
-const time_to_merge = 4
-const time_to_read_sign = 3
+const time_to_merge = 3
+const time_to_read_sign = 2
 const patience = 5
 const last_straw = minute
 
@@ -22,7 +22,7 @@ fn Morning.back_out(edit self, id: CarId) {
 
 fn Morning.note_move(edit self, id: CarId, from: Place) {
   @families[id].moved_at = @now
-  @families[id].moved_from = from
+  @families[id].earlier_from = replace(edit @families[id].moved_from, from)
   if from is :driving(spot) { @vacated_at[spot] = @now }
 }
 

@@ -24,17 +24,18 @@ pub fn draw_habits(edit rng: Rng, crowd: Crowd) -> Habits {
 
 pub const last_arrival = 26 * minute
 
-// When each family of the second service turns up, in order. The rush is in the last ten minutes.
+// When each family of the second service turns up, in order. They come faster as the hour nears.
 pub fn draw_arrivals(edit rng: Rng, crowd: Crowd) -> List<Int> {
   first = crowd.first_arrival * minute
+  span = F64(last_arrival - first)
   var times = List<Int>()
   for _ in 0..crowd.arriving {
-    times.push(first + max(rng.below(last_arrival - first), rng.below(last_arrival - first)))
+    times.push(first + (span * rng.float().pow(0.65)).to_int_clamped(0, last_arrival))
   }
 
   times.sort()
 
   // Cars on the road keep their distance, so a line only forms when the lot holds one up.
-  for i in reverse 1..times.size { times[i - 1] = min(times[i - 1], times[i] - 3) }
+  for i in reverse 1..times.size { times[i - 1] = min(times[i - 1], times[i] - 2) }
   times
 }

@@ -8,7 +8,7 @@ test "arrivals come in order, apart, and with time to get to their seats" (
   times = draw_arrivals(edit rng, crowd(sunday))
   expect times.size == crowd(sunday).arriving
   expect times.all(time => 0 < time <= 26 * minute)
-  for i in 1..times.size { expect times[i] - times[i - 1] >= 3 }
+  for i in 1..times.size { expect times[i] - times[i - 1] >= 2 }
 }
 
 test "families linger longer over donuts than in the rain, and some have children" {

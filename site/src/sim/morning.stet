@@ -25,6 +25,7 @@ pub type Stage =
   | driving_out
   | gone
   | expected
+  | approaching(Gate)
   | in_line
   | hunting
   | unloading
@@ -38,8 +39,9 @@ pub data Family {
   habits: Habits,
   stage: Stage,
   busy_until: Int = 0,  // It does nothing more before this tick.
-  moved_at: Int = 0,    // When its car last moved, and from where.
+  moved_at: Int = 0,    // When its car last moved, and where its last two moves began.
   moved_from: Place = :away,
+  earlier_from: Place = :away,
   ready_at: Int = 0,  // When it was in its car, and wanted to go.
   sent_to: Destination? = none,
   has_missed: Bool = false,  // It has been through the section it was sent to, and found nothing.
@@ -47,6 +49,9 @@ pub data Family {
 
 pub type Event = reversed(Lane) | reversal_dropped(Lane)
 pub data News { at: Int, event: Event }
+
+// How many arriving cars are standing still on the drives, and on the public road.
+pub data LineLength { on_drives: Int = 0, on_road: Int = 0 }
 
 pub type Morning {
   pub readonly sunday: Sunday,
@@ -59,6 +64,9 @@ pub type Morning {
 
   // The cars that are stopped on the public road, in the order that they came.
   pub readonly line: List<Waiting> = [],
+
+  // How long the line was at each tick so far.
+  pub readonly lines: List<LineLength> = [LineLength {}],
 
   // For each family that has gone, how long it took from being ready to reaching the road.
   pub readonly times_to_leave: List<Int> = [],
@@ -78,7 +86,7 @@ pub fn Morning.new(sunday: Sunday) -> Morning {
   for _ in 0..crowd(sunday).leaving { morning.add_parked(edit rng, :worshipping) }
   for time in draw_arrivals(edit rng, crowd(sunday)) {
     habits = draw_habits(edit rng, crowd(sunday))
-    _ = morning.add_family(Family { habits, stage: :expected, busy_until: time })
+    _ = morning.add_family(Family { habits, stage: :expected, busy_until: time - time_to_approach })
   }
 
   morning
@@ -122,7 +130,10 @@ fn Morning.advance(edit self) {
 
   @admit_line()
   @finish_reversals()
+  @lines.push(LineLength { on_drives: @stopped_on_drives(), on_road: @line.size })
 }
+
+pub fn Morning.count(self, stage: Stage) -> Int { @families.count(family => family.stage == stage) }
 
 fn Morning.begin(edit self, id: CarId, stage: Stage, lasting: Int = 1) {
   @families[id].stage = stage

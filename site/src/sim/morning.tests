@@ -2,14 +2,12 @@ fn Morning.run_until(edit self, tick: Int) {
   while @now < tick { @tick() }
 }
 
-fn Morning.count(self, stage: Stage) -> Int { @families.count(family => family.stage == stage) }
-
 test "nobody stirs before the service ends" {
   var morning = Morning(:ordinary)
   morning.run_until(planned_dismissal - 1)
-  expect morning.count(:worshipping) == 130 and morning.count(:staying) == 16
+  expect morning.count(:worshipping) == 150 and morning.count(:staying) == 22
   morning.tick()
-  expect morning.count(:lingering) == 130
+  expect morning.count(:lingering) == 150
 }
 
 test "a family lingers, collects its children, walks out, loads up and backs out, in that order" {
@@ -64,7 +62,9 @@ test "the outlook counts free spaces, families on their way out, and cars that w
 
 test "a car with a permit is sent to an accessible space, if one is expected" {
   var morning = Morning(:ordinary)
-  expect morning.outlooks(true).any(outlook => outlook.free > 0)
+  expect morning.outlooks(true).all(outlook => outlook.room() == 0)
+  expect morning.destination(Gate.main.top(), true)?.is_accessible == false
+  while morning.outlooks(true).all(outlook => outlook.room() <= 0) { morning.tick() }
   expect morning.destination(Gate.main.top(), true)?.is_accessible == true
   expect morning.destination(Gate.main.top(), false)?.is_accessible == false
 }
@@ -107,7 +107,7 @@ test "the sermon can run long, but not once it's over, and it can't end in the p
   var morning = Morning(:ordinary)
   morning.obey(:run_sermon_over(3))
   morning.run_until(7 * minute)
-  expect morning.count(:worshipping) == 130
+  expect morning.count(:worshipping) == 150
   expect morning.obey(:run_sermon_over(2)) fails Problem.too_late
   morning.run_until(8 * minute)
   expect morning.count(:worshipping) == 0
@@ -116,8 +116,7 @@ test "the sermon can run long, but not once it's over, and it can't end in the p
 
 test "a busy drive reverses when its last car is out, and then takes arrivals" {
   var morning = Morning(:rainy)
-  morning.run_until(12 * minute)
-  expect morning.lot.cars_in(:south_drive) > 0
+  while morning.lot.cars_in(:south_drive) < 2 { morning.tick() }
   morning.obey(:reverse(:south_drive))
   while morning.lot.cars_in(:south_drive) > 0 {
     expect not morning.lot.layout.plan.reversed.has(:south_drive)

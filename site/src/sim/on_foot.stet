@@ -16,7 +16,8 @@ fn Morning.carry_on(edit self, id: CarId) {
     }
     :ready => @back_out(id)
     :backing_out => @families[id].stage = :driving_out
-    :expected => @join_line(id)
+    :expected => @begin(id, :approaching(@choose_gate()), lasting: time_to_approach)
+    :approaching(gate) => @join_line(id, gate)
     :unloading => @begin(id, :walking_in(walk_length(@space_of(id))))
     :walking_in(steps) => @walk_in(id, steps)
     :staying | :driving_out | :gone | :in_line | :hunting | :seated => return

@@ -1,10 +1,11 @@
 // The Sundays that can be played. Each always has the same families, so two plans can be compared.
 
-pub table Sunday | title: Str           | outlook: Str {
-  ordinary       | "An ordinary Sunday" | "A steady crowd, and coffee on the patio."
-  rainy          | "A rainy Sunday"     | "Nobody lingers, so everybody backs out at once."
-  donuts         | "Donut Sunday"       | "The first service won't go home, and the second comes early."
-  easter         | "Easter"             | "Nearly every space is taken, and nearly every one is wanted again."
+// `target` is the average time to get out that earns a star, in ticks.
+pub table Sunday | title: Str           | target: Int | blurb: Str {
+  ordinary       | "An ordinary Sunday" | 30          | "A steady crowd, and coffee on the patio."
+  donuts         | "Donut Sunday"       | 30          | "The first service won't go home."
+  rainy          | "A rainy Sunday"     | 40          | "Everybody backs out at once."
+  easter         | "Easter"             | 35          | "Almost every space is needed twice."
 }
 
 // Times are in minutes.
@@ -17,8 +18,8 @@ pub data Crowd {
 }
 
 pub table crowd(sunday: Sunday) -> Crowd {
-  :ordinary => Crowd { staying: 16, leaving: 130, arriving: 120, longest_chat: 10, first_arrival: 3 }
-  :rainy    => Crowd { staying: 16, leaving: 140, arriving: 120, longest_chat: 2, first_arrival: 5 }
-  :donuts   => Crowd { staying: 16, leaving: 150, arriving: 130, longest_chat: 18, first_arrival: 1 }
-  :easter   => Crowd { staying: 20, leaving: 164, arriving: 160, longest_chat: 8, first_arrival: 2 }
+  :ordinary => Crowd { staying: 22, leaving: 150, arriving: 140, longest_chat: 11, first_arrival: 1 }
+  :rainy    => Crowd { staying: 20, leaving: 160, arriving: 145, longest_chat: 2, first_arrival: 2 }
+  :donuts   => Crowd { staying: 24, leaving: 156, arriving: 145, longest_chat: 22, first_arrival: 1 }
+  :easter   => Crowd { staying: 14, leaving: 168, arriving: 172, longest_chat: 9, first_arrival: 1 }
 }

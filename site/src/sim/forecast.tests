@@ -1,0 +1,59 @@
+import ../rules/grounds { Gate, Lane }
+import ./morning { Order }
+
+fn lines_of(on_road: [Int]) -> List<LineLength> {
+  on_road.map(cars => LineLength { on_drives: 3, on_road: cars })
+}
+
+expect warning(lines_of([2, 0, 0]), 1) == :all_clear
+expect warning(lines_of([1, 0, 0, 2, 0, 1]), 1) == :reaches_road(3)
+expect warning(lines_of([0, 1, 2, 0, 1]), 1) == :on_road(3)
+expect warning(lines_of([0, 1, 2]), 1) == :on_road(none)
+
+test "the line reaches the road at the very tick that was forecast" (sunday: Sunday) {
+  var morning = Morning(sunday)
+  :reaches_road(at) = warning(forecast(morning).lines, 0) else panic("there was no warning")
+  while morning.line.is_empty() { morning.tick() }
+  expect morning.now == at
+}
+
+test "the forecast doesn't change as time passes" {
+  var morning = Morning(:easter)
+  first = forecast(morning)
+  for _ in 0..500 { morning.tick() }
+  expect forecast(morning) == first and first.lines.size == 901
+}
+
+fn planned(sunday: Sunday, orders: [Order]) -> Forecast {
+  var morning = Morning(sunday)
+  for order in orders { morning.obey(order) }
+  forecast(morning)
+}
+
+test "with the entrance closed, everybody is late" {
+  expect planned(:ordinary, [:reverse(:main_drive)]).late == 140
+}
+
+test "a plan earns a star for each goal that it meets" {
+  lines = lines_of(List.filled(15, 1))
+  expect Forecast { lines, late: 0, time_to_leave: 30 }.stars(:ordinary) == 3
+  expect Forecast { lines, late: 0, time_to_leave: 31 }.stars(:ordinary) == 2
+  expect Forecast { lines: lines_of(List.filled(16, 1)), late: 1, time_to_leave: 30 }.stars(
+    :ordinary
+  ) == 1
+}
+
+// Turning aisles outward keeps the cars that are leaving off the center lane.
+test "every Sunday can earn three stars, and none does by itself" (sunday: Sunday) {
+  outward: List<Lane> = if sunday == :easter {
+    [:aisle_b, :aisle_h]
+  } else {
+    [:aisle_b, :aisle_d, :aisle_f, :aisle_h]
+  }
+
+  var orders = outward.map(lane => Order.reverse(lane))
+  for gate in Gate.all { orders.push(:move_volunteer(none, :gate(gate))) }
+  orders.push(:move_volunteer(none, :crosswalk(if sunday == :easter { :b } else { :a })))
+  expect planned(sunday, orders).stars(sunday) == 3
+  expect planned(sunday, []).stars(sunday) <= 1
+}

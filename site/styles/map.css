@@ -1,0 +1,66 @@
+/* The map is a daylight scene, in light and dark mode alike. */
+.map {
+  display: block;
+  width: 100%;
+  border-radius: 12px;
+  user-select: none;
+}
+
+.map text { text-anchor: middle }
+
+/* The grounds */
+.grass { fill: #a9c98c }
+.pond { fill: #93c5d6; stroke: #c9dcb0; stroke-width: 5 }
+.paving { fill: #e6dfcf }
+.playground { fill: #eed9a8 }
+.shadow { fill: #1d2b16; opacity: 0.18 }
+.tree { fill: #5c9257 }
+.treetop { fill: #72a866 }
+.roof { fill: #b9705a }
+.roof.shaded { fill: #9c5a48 }
+.ridge { fill: none; stroke: #7d4536; stroke-width: 2 }
+.steeple { fill: #f6f1e6 }
+.spire { fill: #d9d2c2 }
+.cross { stroke: #a9812a; stroke-width: 4; stroke-linecap: round }
+.asphalt { fill: #454b55 }
+.highway { fill: #383d46 }
+.curb, .curbed { stroke: #e6dfcf; stroke-width: 4 }
+.center-line { stroke: #e9c04b; stroke-width: 1.5 }
+.footpath { stroke: #cfc9ba; stroke-width: 11; stroke-linecap: round }
+.island { fill: #cfc9ba }
+.zebra { stroke: #f4f1e8; stroke-width: 24; stroke-dasharray: 4 3; opacity: 0.85 }
+.bay-line { stroke: #f4f1e8; stroke-width: 1; opacity: 0.55 }
+.accessible-space { fill: #2373c8 }
+.wheelchair { fill: none; stroke: white; stroke-width: 1.6; stroke-linecap: round }
+.fire-lane { fill: var(--alarm); opacity: 0.16 }
+.fire-line { fill: none; stroke: #f0625f; stroke-width: 2; stroke-dasharray: 10 5 }
+.first-aid { stroke: #f0625f; stroke-width: 5 }
+
+.place-name {
+  fill: #6a5f48;
+  font-size: 11px;
+  font-weight: 700;
+  letter-spacing: 0.1em;
+  text-transform: uppercase;
+}
+
+.place-name.on-grass { fill: #3f5c33 }
+.place-name.emergency { fill: #9b1c1f }
+
+/* Cars and people take their service's color. */
+.service-first { --paint: var(--first-service) }
+.service-second { --paint: var(--second-service) }
+.service-both { --paint: var(--both-services) }
+.car, .people { pointer-events: none }
+.car .body { fill: var(--paint); stroke: #1c1f26; stroke-width: 0.8 }
+.shade-1 .body { fill: color-mix(in oklab, var(--paint), white 35%) }
+.shade-2 .body { fill: color-mix(in oklab, var(--paint), black 10%) }
+.shade-3 .body { fill: color-mix(in oklab, var(--paint), white 15%) }
+.glass { fill: #232a38; opacity: 0.85 }
+.permit { fill: #2373c8; stroke: white; stroke-width: 1.2 }
+.lamps { stroke-width: 3.5; stroke-linecap: round }
+.lights-braking .lamps { stroke: #ff3b3b }
+.lights-reversing .lamps { stroke: white }
+.people { fill: var(--paint); stroke: #272233; stroke-width: 1.1; animation: appear 0.4s }
+
+@keyframes appear { from { opacity: 0 } }
