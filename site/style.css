@@ -1,5 +1,6 @@
 @import "stet/look";
 @import "./styles/map.css";
+@import "./styles/panel.css";
 
 @palette { color: #c2500a; gray: warm }
 
@@ -16,7 +17,7 @@
 
 .console {
   display: grid;
-  grid-template: auto minmax(0, 1fr) / minmax(0, 1fr);
+  grid-template: auto minmax(0, 1fr) / minmax(0, 1fr) 390px;
   gap: 12px 16px;
   height: 100dvh;
   padding: 12px 16px 16px;
@@ -50,3 +51,7 @@
   font-variant-numeric: tabular-nums;
   line-height: 1;
 }
+
+/* The map is as large as it can be without being cut off. */
+.stage { container-type: size }
+.stage > * { width: min(100cqw, 100cqh * 1080 / 752); margin-inline: auto }

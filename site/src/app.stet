@@ -2,6 +2,7 @@
 import icons { Icon }
 import ./console { Speed }
 import ./map/lot_map { LotMap }
+import ./panel/forecast_card { ForecastCard }
 import ./sim/ticks
 
 view Page() {
@@ -10,7 +11,8 @@ view Page() {
       <h1><Icon name={icons.traffic_cone}/>"Parking Between Services"</h1>
       <ClockControls/>
     </header>
-    <main><LotMap/></main>
+    <main class="stage"><LotMap/></main>
+    <aside class="panel"><ForecastCard/></aside>
   </div>
 }
 

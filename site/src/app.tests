@@ -1,4 +1,5 @@
-import test_tabs { css, open_tab, role, wait }
+import test_tabs { becomes_true, css, open_tab, role, wait }
+import ./sim/morning { Morning }
 
 with test_tabs
 
@@ -22,4 +23,31 @@ test "the clock runs at the chosen speed, and only while it's started" {
   tab.click("Pause")
   wait(10s)
   expect tab.texts(role(:timer)) == ["10:35"] and tab.is_visible("Resume")
+}
+
+test "the line reaches the road in the minute that the warning gave" {
+  tab = open_tab("/")
+  tab.set_frame_rate(5)
+  expect tab.texts(css(".road-warning")) == ["The line will reach County Road at 10:42."]
+  tab.click("30×")
+  tab.click("Start")
+  expect becomes_true(40s, () => tab.has_text(css(".road-warning"), "The line is on County Road"))
+  expect tab.texts(role(:timer)) == ["10:42"]
+}
+
+test "the goals and the chart show the morning that's forecast" {
+  tab = open_tab("/")
+  var morning = Morning(:ordinary)
+  var (seconds_on_road, longest_line) = (0, 0)
+  while not morning.is_over() {
+    morning.tick()
+    if not morning.line.is_empty() { seconds_on_road += 2 }
+    longest_line = max(longest_line, morning.line.size)
+  }
+
+  expect seconds_on_road == 13 * 60 + 44 and morning.times_to_leave.sum().ceil_div(150) == 63
+  expect tab.texts(css(".goals strong")) == ["13 min 44 s", "0", "2 min 6 s"]
+  expect tab.texts(css(".goals .met strong")) == ["0"]
+  expect tab.count(css("rect.on-road[height='{longest_line}']")) > 0
+  expect tab.count(css("rect.on-road[height='{longest_line + 1}']")) == 0
 }

@@ -1,4 +1,5 @@
 // The morning that's being played, and its clock.
+import ./sim/forecast { forecast }
 import ./sim/morning as simulation { Morning }
 import ./sim/ticks { seconds_per_tick }
 
@@ -9,6 +10,10 @@ pub table Speed | times: Int {
 }
 
 pub var morning = Morning(:ordinary)
+
+// How the morning will end. Only an order can change that, so it isn't worked out at every tick.
+pub var outcome = forecast(Morning(:ordinary))
+
 pub var is_running = false
 pub var speed = Speed.usual
 

@@ -1,7 +1,6 @@
 /* The map is a daylight scene, in light and dark mode alike. */
 .map {
   display: block;
-  width: 100%;
   border-radius: 12px;
   user-select: none;
 }

@@ -1,0 +1,79 @@
+// The warning about the road, the chart behind it, and how the morning is going to score.
+import icons { Icon }
+import ../console
+import ../sim/forecast { Forecast, Goal, Warning, most_time_on_road, warning }
+import ../sim/sundays { Sunday }
+import ../sim/ticks { clock, length }
+import ./line_chart { LineChart }
+
+pub view ForecastCard() {
+  live state = warning(console.outcome.lines, console.morning.now)
+
+  <section class="forecast" aria-label="Forecast">
+    <p class="road-warning" role="status" data-state={severity(@state)}>
+      <Icon name={if @state == :all_clear { icons.circle_check } else { icons.triangle_alert }}/>
+      {headline(@state)}
+    </p>
+    <LineChart
+      lines={console.outcome.lines}
+      now={console.morning.now}
+      dismissal={console.morning.dismissal}
+    />
+    <h2>
+      if console.morning.is_over() { "How it went" } else { "If you change nothing more" }
+    </h2>
+    <Goals outcome={console.outcome} sunday={console.morning.sunday}/>
+  </section>
+}
+
+table severity(state: Warning) -> Str {
+  :all_clear       => "clear"
+  :reaches_road(_) => "coming"
+  :on_road(_)      => "now"
+}
+
+fn headline(state: Warning) -> Text {
+  match state {
+    :all_clear => "No line on County Road from now to 11:00."
+    :reaches_road(at) => "The line will reach County Road at {clock(at)}."
+    :on_road(some(until)) => "The line is on County Road, until {clock(until)}."
+    :on_road(none) => "The line is on County Road, past 11:00."
+  }
+}
+
+pub view Goals(outcome: Forecast, sunday: Sunday) {
+  <ul class="goals">
+    for goal in Goal.all {
+      is_met = outcome.meets(goal, sunday)
+      <li class.met={is_met}>
+        <span class="star" role="img" aria-label={if is_met { "Met" } else { "Missed" }}>
+          <Icon name={icons.star}/>
+        </span>
+        <span>{goal_name(goal)} <small>{goal_target(goal, sunday)}</small></span>
+        <strong>{goal_figure(goal, outcome)}</strong>
+      </li>
+    }
+  </ul>
+}
+
+table goal_name(goal: Goal) -> Str {
+  :clear_road => "Road blocked"
+  :all_seated => "Families late"
+  :quick_exit => "Average time to get out"
+}
+
+fn goal_target(goal: Goal, sunday: Sunday) -> Text {
+  match goal {
+    :clear_road => "{length(most_time_on_road)} at most"
+    :all_seated => "none"
+    :quick_exit => "{length(sunday.target)} at most"
+  }
+}
+
+pub fn goal_figure(goal: Goal, outcome: Forecast) -> Text {
+  match goal {
+    :clear_road => length(outcome.time_on_road())
+    :all_seated => "{outcome.late}"
+    :quick_exit => length(outcome.time_to_leave)
+  }
+}
