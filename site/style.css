@@ -55,3 +55,6 @@
 /* The map is as large as it can be without being cut off. */
 .stage { container-type: size }
 .stage > * { width: min(100cqw, 100cqh * 1080 / 752); margin-inline: auto }
+
+/* Notices go over the patio, where they hide nothing that can be clicked. */
+.toasts { --toasts-inset: auto auto 24px 24px }

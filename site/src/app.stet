@@ -1,8 +1,11 @@
 // A console for the half hour in which a church's parking lot turns over.
 import icons { Icon }
+import widgets/toasts
+import widgets/tooltips
 import ./console { Speed }
 import ./map/lot_map { LotMap }
 import ./panel/forecast_card { ForecastCard }
+import ./panel/lane_list { LaneList }
 import ./sim/ticks
 
 view Page() {
@@ -12,7 +15,12 @@ view Page() {
       <ClockControls/>
     </header>
     <main class="stage"><LotMap/></main>
-    <aside class="panel"><ForecastCard/></aside>
+    <aside class="panel">
+      <ForecastCard/>
+      <div class="tab-body"><LaneList/></div>
+    </aside>
+    <toasts.ToastList/>
+    <tooltips.Tooltips/>
   </div>
 }
 

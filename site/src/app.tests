@@ -1,4 +1,5 @@
 import test_tabs { becomes_true, css, open_tab, role, wait }
+import ./playing { open_console }
 import ./sim/morning { Morning }
 
 with test_tabs
@@ -11,8 +12,7 @@ test "the lot starts with the first service's cars and the staff's" {
 }
 
 test "the clock runs at the chosen speed, and only while it's started" {
-  tab = open_tab("/")
-  tab.set_frame_rate(5)
+  tab = open_console()
   wait(10s)
   expect tab.texts(role(:timer)) == ["10:30"]
   tab.click("Start")
@@ -26,8 +26,7 @@ test "the clock runs at the chosen speed, and only while it's started" {
 }
 
 test "the line reaches the road in the minute that the warning gave" {
-  tab = open_tab("/")
-  tab.set_frame_rate(5)
+  tab = open_console()
   expect tab.texts(css(".road-warning")) == ["The line will reach County Road at 10:42."]
   tab.click("30×")
   tab.click("Start")

@@ -1,7 +1,11 @@
 // The morning that's being played, and its clock.
+import widgets/toasts
+import ./rules/grounds { Lane }
+import ./rules/lot { CarId }
 import ./sim/forecast { forecast }
-import ./sim/morning as simulation { Morning }
+import ./sim/morning as simulation { Morning, Order }
 import ./sim/ticks { seconds_per_tick }
+import ./words
 
 pub table Speed | times: Int {
   slow          | 4
@@ -19,6 +23,35 @@ pub var speed = Speed.usual
 
 // How much of the current tick has been shown.
 pub var fraction = 0.0
+
+pub live plan = @morning.lot.layout.plan
+
+// The cars that the last refused order would have cut off.
+pub var cut_off: List<CarId> = []
+
+// Carries out an order, or says why it can't be.
+pub fn give(order: Order) {
+  @morning.obey(order) catch problem {
+    toasts.show(words.refusal(order, problem), kind: :warning)
+    if problem is :unsafe(:cuts_off(cars)) { point_out(cars) }
+    return
+  }
+
+  point_out([])
+  @outcome = forecast(@morning)
+}
+
+action point_out(cars: List<CarId>) {
+  restart if running
+
+  @cut_off = cars
+  await sleep(4s)
+  @cut_off = []
+}
+
+pub fn toggle_reversal(lane: Lane) {
+  give(if @plan.clearing.has(lane) { :call_off(lane) } else { :reverse(lane) })
+}
 
 pub fn toggle_clock() { @is_running = not @is_running and not @morning.is_over() }
 
@@ -41,6 +74,7 @@ task run_clock {
 }
 
 fn pass_time(ticks: F64) {
+  heard = @morning.news.size
   var due = @fraction + ticks
   while due >= 1.0 {
     @morning.tick()
@@ -48,4 +82,5 @@ fn pass_time(ticks: F64) {
   }
 
   @fraction = due
+  for item in @morning.news[heard..] { toasts.show(words.news(item.event, @plan)) }
 }

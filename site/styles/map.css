@@ -63,3 +63,15 @@
 .people { fill: var(--paint); stroke: #272233; stroke-width: 1.1; animation: appear 0.4s }
 
 @keyframes appear { from { opacity: 0 } }
+
+/* Lanes */
+.lane { cursor: pointer }
+.lane rect { fill: white; fill-opacity: 0; transition: fill-opacity 0.15s }
+.lane:hover rect { fill-opacity: 0.16 }
+.arrow { fill: none; stroke: white; stroke-width: 2.5; stroke-linecap: round; stroke-linejoin: round; opacity: 0.5 }
+.lane.reversed .arrow { stroke: #5fe3d0; opacity: 1 }
+.lane.clearing rect { fill: #ffb224; fill-opacity: 0.35 }
+.lane.clearing .arrow { stroke: #ffd27a; opacity: 1; animation: blink 0.6s infinite alternate }
+.car.cut-off .body { fill: var(--alarm); stroke: white; stroke-width: 1.5 }
+
+@keyframes blink { to { opacity: 0.25 } }

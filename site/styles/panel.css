@@ -74,3 +74,20 @@
 .star { display: inline-flex; color: var(--muted-foreground) }
 .met .star { color: #c98a00 }
 .met .star svg { fill: #f7c331 }
+
+.controls { margin: 0; padding: 0; list-style: none }
+
+.controls li {
+  display: flex;
+  align-items: center;
+  gap: 6px;
+  margin: 0;
+  padding: 5px 2px;
+  border-bottom: 1px solid var(--border);
+}
+
+.controls li > :first-child { flex: 1 }
+.controls small { display: block; line-height: 1.2 }
+.controls small:not(.warning) { color: var(--muted-foreground) }
+
+.tab-body { flex: 1; min-height: 0; overflow-y: auto }

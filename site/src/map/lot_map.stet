@@ -1,5 +1,6 @@
 // The map of the lot.
 import ./geometry { map_height, map_top, map_width }
+import ./lanes { Lanes }
 import ./scenery { Scenery }
 import ./traffic { Traffic }
 
@@ -11,6 +12,7 @@ pub view LotMap() {
     aria-label="The parking lot"
   >
     <Scenery/>
+    <Lanes/>
     <Traffic/>
   </svg>
 }

@@ -19,6 +19,7 @@ pub view Traffic() {
 view Car(car: CarFigure) {
   <g
     class="car service-{car.service.name} shade-{car.id % 4} lights-{car.lights.name}"
+    class.cut-off={console.cut_off.has(car.id)}
     transform={car.pose.transform()}
   >
     <rect class="body" x="-16" y="-7.5" width="32" height="15" rx="4.5"/>

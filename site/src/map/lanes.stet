@@ -1,0 +1,41 @@
+// The arrows on the lanes. A click on a lane reverses it.
+import ../console
+import ../rules/grounds { Lane }
+import ./geometry { Pose, gap_pose }
+
+pub view Lanes() {
+  for lane in Lane.all {
+    <LaneArrows
+      lane={lane}
+      is_reversed={console.plan.reversed.has(lane)}
+      is_clearing={console.plan.clearing.has(lane)}
+    />
+  }
+}
+
+view LaneArrows(lane: Lane, is_reversed: Bool, is_clearing: Bool) {
+  live poses = lane.gaps().map(gap => gap_pose(gap))
+  live first = @poses[0].at
+  live last = @poses[@poses.size - 1].at
+
+  <g
+    class="lane"
+    class.reversed={is_reversed}
+    class.clearing={is_clearing}
+    data-lane={lane.name}
+    data-tip={if is_clearing { "Call off reversing {lane.title}" } else { "Reverse {lane.title}" }}
+    on.click={console.toggle_reversal(lane)}
+  >
+    <rect
+      x={min(@first.x, @last.x) - if @first.x == @last.x { 18.0 } else { 0.0 }}
+      y={min(@first.y, @last.y) - if @first.y == @last.y { 18.0 } else { 0.0 }}
+      width={max((@last.x - @first.x).abs(), 36.0)}
+      height={max((@last.y - @first.y).abs(), 36.0)}
+      rx="6"
+    />
+    for i, pose in @poses key i {
+      facing = Pose { at: pose.at, angle: pose.angle + if is_reversed { 180.0 } else { 0.0 } }
+      <path class="arrow" transform={facing.transform()} d="M -3 -7 l 6 7 l -6 7"/>
+    }
+  </g>
+}

@@ -1,0 +1,49 @@
+// How the page puts things.
+import ./rules/grounds { Gate, Lane }
+import ./rules/layout { Plan }
+import ./sim/morning { Event, Order, Problem }
+
+pub fn refusal(order: Order, problem: Problem) -> Text {
+  match problem {
+    :unsafe(:blocks_emergency_lane) => "Cones can't block the emergency lane."
+    :unsafe(:cuts_off(cars)) =>
+      "{doing(order)} would cut {cars.size.with_noun("car", "cars")} off from every exit."
+    :none_left if order is :move_cone(_, _) =>
+      "All the cones are out. Move some that you've placed."
+    :none_left => "Every volunteer has a post. Move one of them."
+    :place_is_taken if order is :move_cone(_, _) => "There are cones there already."
+    :place_is_taken => "A volunteer is there already."
+    :nothing_there => "There's nothing there to move."
+    :too_late => "It's too late for that."
+  }
+}
+
+fn doing(order: Order) -> Text {
+  if order is :reverse(lane) { "Reversing {lane.title}" } else { "Cones there" }
+}
+
+pub fn news(event: Event, plan: Plan) -> Text {
+  match event {
+    :reversed(lane) =>
+      "{lane.title} has emptied and reversed: {direction(lane, plan).lower_ascii()}."
+    :reversal_dropped(lane) => "{lane.title} wasn't reversed, since that would now cut cars off."
+  }
+}
+
+pub fn direction(lane: Lane, plan: Plan) -> Str {
+  (from, to) = if plan.reversed.has(lane) { (lane.end, lane.start) } else { (lane.start, lane.end) }
+  if Gate.all.any(gate => gate.drive == lane) {
+    return if to.0 < from.0 { "Entrance" } else { "Exit" }
+  }
+
+  if from.0 != to.0 {
+    return if to.0 < from.0 { "Westbound" } else { "Eastbound" }
+  }
+
+  if to.1 < from.1 { "Northbound" } else { "Southbound" }
+}
+
+expect direction(:main_drive, Plan {}) == "Entrance" and direction(:south_drive, Plan {}) == "Exit"
+expect direction(:aisle_a, Plan {}) == "Northbound" and direction(:aisle_e, Plan {}) == "Southbound"
+expect direction(:north_ab, Plan {}) == "Eastbound"
+expect direction(:north_ab, Plan {}.turned(:north_ab)) == "Westbound"
