@@ -3,13 +3,14 @@ import icons { Icon }
 import widgets/toasts
 import widgets/tooltips
 import ./console { Speed }
+import ./map/hand
 import ./map/lot_map { LotMap }
 import ./panel/forecast_card { ForecastCard }
 import ./panel/lane_list { LaneList }
 import ./sim/ticks
 
 view Page() {
-  <div class="console">
+  <div class="console" on.keydown.escape={hand.cancel()}>
     <header class="top-bar">
       <h1><Icon name={icons.traffic_cone}/>"Parking Between Services"</h1>
       <ClockControls/>

@@ -53,6 +53,16 @@ pub fn toggle_reversal(lane: Lane) {
   give(if @plan.clearing.has(lane) { :call_off(lane) } else { :reverse(lane) })
 }
 
+// Takes a set of cones off a lane that has any, and otherwise puts one across the way in.
+pub fn toggle_cones(lane: Lane) {
+  gaps = lane.gaps()
+  if gaps.first_where(gap => @plan.cones.has(gap)) is some(gap) {
+    return give(:move_cone(gap, none))
+  }
+
+  give(:move_cone(none, if @plan.reversed.has(lane) { gaps.last() } else { gaps.first() }))
+}
+
 pub fn toggle_clock() { @is_running = not @is_running and not @morning.is_over() }
 
 pub fn set_speed(chosen: Speed) { @speed = chosen }

@@ -1,5 +1,5 @@
 // What the page's tests share.
-import test_tabs { BrowserTab, becomes_true, open_tab, role }
+import test_tabs { BrowserTab, becomes_true, css, open_tab, role }
 
 pub fn open_console() -> BrowserTab {
   tab = open_tab("/")
@@ -13,4 +13,16 @@ pub fn play_until(tab: BrowserTab, time: Str) {
   tab.click(if tab.is_visible("Start") { "Start" } else { "Resume" })
   expect becomes_true(70s, () => tab.texts(role(:timer)) == [time])
   if tab.is_visible("Pause") { tab.click("Pause") }
+}
+
+// The points are in the map's own units.
+pub fn start_dragging(tab: BrowserTab, from: (F64, F64), to: (F64, F64)) {
+  tab.point_at(css(".map"), from.0, from.1)
+  tab.pointer_down()
+  tab.point_at(css(".map"), to.0, to.1)
+}
+
+pub fn drag(tab: BrowserTab, from: (F64, F64), to: (F64, F64)) {
+  start_dragging(tab, from, to)
+  tab.pointer_up()
 }

@@ -75,3 +75,30 @@
 .car.cut-off .body { fill: var(--alarm); stroke: white; stroke-width: 1.5 }
 
 @keyframes blink { to { opacity: 0.25 } }
+
+/* Pieces to drag */
+.piece { cursor: grab; touch-action: none }
+.map.dragging, .map.dragging * { cursor: grabbing }
+.piece.lifted { opacity: 0.45 }
+.handle { fill: white; fill-opacity: 0 }
+.piece:hover .handle { fill-opacity: 0.3 }
+.cone-base { fill: var(--cone); stroke: #7a2e00; stroke-width: 0.8 }
+.cone-band { fill: var(--cone); stroke: white; stroke-width: 1.6 }
+.cone-stripe { stroke: white; stroke-width: 4 }
+.store-floor { fill: #f7f2e4 }
+.store .piece:hover .handle { fill: #e9dcb8; fill-opacity: 0.6 }
+.store text { fill: #4a4130; font-size: 14px; font-weight: 600 }
+.spent { opacity: 0.15 }
+.preview { pointer-events: none }
+.preview .handle { fill: #5fe3d0; fill-opacity: 0.45 }
+.preview.refused .handle { fill: var(--alarm); fill-opacity: 0.85 }
+
+.reason {
+  fill: white;
+  stroke: #8c1518;
+  stroke-width: 9;
+  stroke-linejoin: round;
+  paint-order: stroke;
+  font-size: 17px;
+  font-weight: 700;
+}

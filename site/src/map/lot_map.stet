@@ -1,6 +1,8 @@
 // The map of the lot.
 import ./geometry { map_height, map_top, map_width }
+import ./hand
 import ./lanes { Lanes }
+import ./pieces { Cones, Preview, Store }
 import ./scenery { Scenery }
 import ./traffic { Traffic }
 
@@ -8,11 +10,18 @@ pub view LotMap() {
   <svg
     class="map"
     viewBox="0 {map_top} {map_width} {map_height}"
+    class.dragging={hand.piece is not none}
+    on.pointermove={hand.follow(event)}
+    on.pointerup={hand.let_go(event)}
+    on.pointercancel={hand.cancel()}
     role="img"
     aria-label="The parking lot"
   >
     <Scenery/>
     <Lanes/>
+    <Store/>
     <Traffic/>
+    <Cones/>
+    <Preview/>
   </svg>
 }

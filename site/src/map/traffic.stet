@@ -1,6 +1,9 @@
 // The cars and the people.
 import ../console
 import ./figures { CarFigure, FamilyFigure }
+import ./hand
+
+live cut_off = if hand.problem is some(:unsafe(:cuts_off(cars))) { cars } else { console.cut_off }
 
 pub view Traffic() {
   live parked = figures.parked_cars(console.morning)
@@ -19,7 +22,7 @@ pub view Traffic() {
 view Car(car: CarFigure) {
   <g
     class="car service-{car.service.name} shade-{car.id % 4} lights-{car.lights.name}"
-    class.cut-off={console.cut_off.has(car.id)}
+    class.cut-off={@cut_off.has(car.id)}
     transform={car.pose.transform()}
   >
     <rect class="body" x="-16" y="-7.5" width="32" height="15" rx="4.5"/>

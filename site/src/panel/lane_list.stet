@@ -26,6 +26,16 @@ view LaneRow(lane: Lane) {
     </span>
     <button
       class="small"
+      aria-label="Cones on {lane.title}"
+      aria-pressed={lane.gaps().any(gap => console.plan.cones.has(gap))}
+      disabled={console.morning.is_over()}
+      on.click={console.toggle_cones(lane)}
+    >
+      <Icon name={icons.traffic_cone}/>
+      "Cones"
+    </button>
+    <button
+      class="small"
       aria-label={
         if @is_clearing { "Call off reversing {lane.title}" } else { "Reverse {lane.title}" }
       }

@@ -36,6 +36,13 @@ pub fn Morning.obey(edit self, order: Order) fails Problem {
   }
 }
 
+// Why an order would be refused, if it would.
+pub fn Morning.problem_with(self, order: Order) -> Problem? {
+  var trial = copy self
+  trial.obey(order) catch problem { return problem }
+  none
+}
+
 // Moves one of a limited supply of things, no two of which can be in one place.
 fn moved<T: Equal + Copy + Owned>(places: [T], from: T?, to: T?, supply: Int) -> List<T>
     fails Problem {

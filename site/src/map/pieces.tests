@@ -1,0 +1,67 @@
+import test_tabs { BrowserTab, css }
+import ../playing { drag, open_console, start_dragging }
+
+with test_tabs
+
+const cone_store = (840.0, 480.0)
+const way_into_b = (400.0, 60.0)
+const way_into_d = (640.0, 60.0)
+const way_out_of_b = (400.0, 340.0)
+const lawn = (840.0, 290.0)
+
+fn cones_at(tab: BrowserTab, place: (F64, F64)) -> Int {
+  tab.count(
+    css(".piece .cones[transform^='translate({place.0.to_fixed(1)} {place.1.to_fixed(1)})']")
+  )
+}
+
+test "cones are dragged from the store, from place to place, and back" {
+  tab = open_console()
+  drag(tab, cone_store, (404.0, 66.0))
+  expect cones_at(tab, way_into_b) == 1 and tab.texts(css("#cone-store text")) == ["Drag cones · 5"]
+  drag(tab, way_into_b, way_into_d)
+  expect cones_at(tab, way_into_b) == 0 and cones_at(tab, way_into_d) == 1
+  drag(tab, way_into_d, lawn)
+  expect tab.count(css(".cones")) == 0 and tab.texts(css("#cone-store text")) == ["Drag cones · 6"]
+
+  // None of those drags counted as a click on the lane under it.
+  expect tab.count(css(".lane.reversed")) == 0
+}
+
+test "cones that would trap cars show whose before they're dropped, and are then refused" {
+  tab = open_console()
+  drag(tab, cone_store, way_into_b)
+  start_dragging(tab, way_into_b, way_out_of_b)
+  expect tab.texts(css(".reason")) == ["Cones there would cut 24 cars off from every exit."]
+  expect tab.count(css(".car.cut-off")) == 24
+  tab.pointer_up()
+  expect cones_at(tab, way_into_b) == 1 and cones_at(tab, way_out_of_b) == 0
+  expect tab.has_text(css(".toast"), "Cones there would cut 24 cars off from every exit.")
+}
+
+test "cones are refused in the emergency lane" {
+  tab = open_console()
+  drag(tab, cone_store, (820.0, 360.0))
+  expect tab.is_visible("Cones can't block the emergency lane.") and tab.count(css(".cones")) == 0
+}
+
+test "Escape abandons a drag, and a click leaves cones where they are" {
+  tab = open_console()
+  drag(tab, cone_store, way_into_b)
+  start_dragging(tab, way_into_b, lawn)
+  tab.press("escape")
+  expect tab.count(css(".preview")) == 0
+  tab.pointer_up()
+  tab.click(css(".piece[data-cones]"))
+  expect cones_at(tab, way_into_b) == 1 and tab.count(css(".lane.reversed")) == 0
+}
+
+test "the list puts cones at the way into a lane, whichever way it runs" {
+  tab = open_console()
+  tab.click("Cones on Aisle B")
+  expect cones_at(tab, way_into_b) == 1
+  tab.click("Cones on Aisle B")
+  tab.click("Reverse Aisle B")
+  tab.click("Cones on Aisle B")
+  expect cones_at(tab, way_into_b) == 0 and cones_at(tab, way_out_of_b) == 1
+}
