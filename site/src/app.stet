@@ -5,8 +5,7 @@ import widgets/tooltips
 import ./console { Speed }
 import ./map/hand
 import ./map/lot_map { LotMap }
-import ./panel/forecast_card { ForecastCard }
-import ./panel/lane_list { LaneList }
+import ./panel/panel { Panel }
 import ./sim/ticks
 
 view Page() {
@@ -16,10 +15,7 @@ view Page() {
       <ClockControls/>
     </header>
     <main class="stage"><LotMap/></main>
-    <aside class="panel">
-      <ForecastCard/>
-      <div class="tab-body"><LaneList/></div>
-    </aside>
+    <Panel/>
     <toasts.ToastList/>
     <tooltips.Tooltips/>
   </div>

@@ -3,7 +3,7 @@ import widgets/toasts
 import ./rules/grounds { Lane }
 import ./rules/lot { CarId }
 import ./sim/forecast { forecast }
-import ./sim/morning as simulation { Morning, Order }
+import ./sim/morning as simulation { Morning, Order, Post }
 import ./sim/ticks { seconds_per_tick }
 import ./words
 
@@ -61,6 +61,16 @@ pub fn toggle_cones(lane: Lane) {
   }
 
   give(:move_cone(none, if @plan.reversed.has(lane) { gaps.last() } else { gaps.first() }))
+}
+
+pub fn toggle_volunteer(post: Post) {
+  give(
+    if @morning.is_staffed(post) {
+      :move_volunteer(post, none)
+    } else {
+      :move_volunteer(none, post)
+    }
+  )
 }
 
 pub fn toggle_clock() { @is_running = not @is_running and not @morning.is_over() }

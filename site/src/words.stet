@@ -1,7 +1,7 @@
 // How the page puts things.
 import ./rules/grounds { Gate, Lane }
 import ./rules/layout { Plan }
-import ./sim/morning { Event, Order, Problem }
+import ./sim/morning { Event, Order, Post, Problem }
 
 pub fn refusal(order: Order, problem: Problem) -> Text {
   match problem {
@@ -27,6 +27,13 @@ pub fn news(event: Event, plan: Plan) -> Text {
     :reversed(lane) =>
       "{lane.title} has emptied and reversed: {direction(lane, plan).lower_ascii()}."
     :reversal_dropped(lane) => "{lane.title} wasn't reversed, since that would now cut cars off."
+  }
+}
+
+pub fn post_name(post: Post) -> Text {
+  match post {
+    :crosswalk(section) => "Crosswalk {section.letter}"
+    :gate(gate) => gate.drive.title.replace("drive", "gate")
   }
 }
 

@@ -102,3 +102,13 @@
   font-size: 17px;
   font-weight: 700;
 }
+
+/* Volunteers */
+.post { cursor: pointer }
+.post circle { fill: #fffdf5; fill-opacity: 0.7; stroke: #4d6112; stroke-width: 1.5; stroke-dasharray: 3 3 }
+.post path { stroke: #4d6112; stroke-width: 2; stroke-linecap: round }
+.post:hover circle, .post.wanted circle { fill: var(--vest); fill-opacity: 1 }
+.volunteer .badge-disc { fill: #22301a; stroke: white; stroke-width: 1.5 }
+.volunteer .vest { fill: var(--vest) }
+.volunteer .head { fill: #f3d3b0 }
+.volunteer .stripes { stroke: #22301a; stroke-width: 1.2 }

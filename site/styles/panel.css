@@ -91,3 +91,6 @@
 .controls small:not(.warning) { color: var(--muted-foreground) }
 
 .tab-body { flex: 1; min-height: 0; overflow-y: auto }
+.hint { margin: 0 0 6px; color: var(--muted-foreground); font-size: 0.9rem }
+.controls button { min-width: 5.5em }
+.controls button[aria-pressed="true"] { background: var(--primary); color: var(--primary-foreground) }

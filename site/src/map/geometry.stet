@@ -54,7 +54,7 @@ pub fn gate_y(gate: Gate) -> F64 { F64(gate.drive.start.1) * cell_size }
 
 pub fn post_point(post: Post) -> Point {
   match post {
-    :crosswalk(section) => center(section.crosswalk()) + Point { x: 38.0, y: 0.0 }
+    :crosswalk(section) => center(section.crosswalk()) + Point { x: 34.0, y: 0.0 }
     :gate(gate) => Point { x: 958.0, y: gate_y(gate) + if gate == :north { 36.0 } else { -36.0 } }
   }
 }

@@ -2,7 +2,7 @@
 import ./geometry { map_height, map_top, map_width }
 import ./hand
 import ./lanes { Lanes }
-import ./pieces { Cones, Preview, Store }
+import ./pieces { Cones, Posts, Preview, Store }
 import ./scenery { Scenery }
 import ./traffic { Traffic }
 
@@ -22,6 +22,7 @@ pub view LotMap() {
     <Store/>
     <Traffic/>
     <Cones/>
+    <Posts/>
     <Preview/>
   </svg>
 }

@@ -1,10 +1,10 @@
-// The cones, and the store that they're dragged from.
+// The cones and the volunteers, and the store that they're dragged from.
 import ../console
-import ../sim/morning { cone_supply }
+import ../sim/morning { cone_supply, volunteer_count }
 import ../words
-import ./geometry { Pose, gap_pose, map_width }
+import ./geometry { Point, Pose, gap_pose, map_width, post_point }
 import ./hand
-import ./targets { Piece }
+import ./targets { Piece, every_post }
 
 // A piece needs both handlers to keep the pointer. The map itself follows the moves.
 view Draggable(piece: Piece, children: view(), ...g) {
@@ -42,7 +42,42 @@ view ConeLine(pose: Pose) {
   </g>
 }
 
+pub view Posts() {
+  for i, post in every_post key i {
+    at = post_point(post)
+    name = words.post_name(post)
+    if console.morning.is_staffed(post) {
+      <Draggable piece={:volunteer(post)} data-tip="Drag to another post, or onto the grass">
+        <Volunteer at={at}/>
+      </Draggable>
+    } else {
+      <g
+        class="post"
+        class.wanted={hand.piece is some(:volunteer(_))}
+        transform="translate({at.x} {at.y})"
+        data-post={name}
+        data-tip="Post a volunteer at {name}"
+        on.click={console.toggle_volunteer(post)}
+      >
+        <circle r="12"/>
+        <path d="M -5 0 h 10 M 0 -5 v 10"/>
+      </g>
+    }
+  }
+}
+
+view Volunteer(at: Point) {
+  <g class="volunteer" transform="translate({at.x} {at.y})">
+    <circle class="handle" r="21"/>
+    <circle class="badge-disc" r="15"/>
+    <path class="vest" d="M -9 9 q 0 -10 9 -10 q 9 0 9 10 q -9 8 -18 0 z"/>
+    <path class="stripes" d="M -3.5 0 v 12 M 3.5 0 v 12"/>
+    <circle class="head" cy="-6" r="4.5"/>
+  </g>
+}
+
 pub view Store() {
+  live volunteers_left = volunteer_count - console.morning.posts.size
   live cones_left = cone_supply - console.plan.cones.size
 
   <g class="store" transform="translate(760 440)">
@@ -58,6 +93,15 @@ pub view Store() {
       }
       <text x="80" y="72">"Drag cones · {@cones_left}"</text>
     </Draggable>
+    <Draggable piece={:volunteer(none)} id="volunteer-store">
+      <rect class="handle" x="6" y="88" width="148" height="76" rx="8"/>
+      for i in 0..volunteer_count {
+        <g class.spent={i >= @volunteers_left}>
+          <Volunteer at={Point { x: F64(29 + 34 * i), y: 116.0 }}/>
+        </g>
+      }
+      <text x="80" y="153">"Drag volunteers · {@volunteers_left}"</text>
+    </Draggable>
   </g>
 }
 
@@ -68,6 +112,7 @@ pub view Preview() {
   <g class="preview" class.refused={hand.problem is not none}>
     match order {
       :move_cone(_, some(gap)) => <ConeLine pose={gap_pose(gap)}/>
+      :move_volunteer(_, to) => <Volunteer at={to.map(post => post_point(post)) else hand.at}/>
       else => <ConeLine pose={Pose { at: hand.at }}/>
     }
     if hand.problem is some(problem) {

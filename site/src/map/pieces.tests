@@ -65,3 +65,34 @@ test "the list puts cones at the way into a lane, whichever way it runs" {
   tab.click("Cones on Aisle B")
   expect cones_at(tab, way_into_b) == 0 and cones_at(tab, way_out_of_b) == 1
 }
+
+const volunteer_store = (840.0, 560.0)
+
+fn posted(tab: BrowserTab) -> List<Text> {
+  tab.click("Volunteers")
+  tab.texts(css("li:has([aria-pressed=true]) > span"))
+}
+
+test "a volunteer is dragged to a crosswalk, on to a gate, and off duty" {
+  tab = open_console()
+  drag(tab, volunteer_store, (400.0, 200.0))
+  expect posted(tab) == ["Crosswalk B"]
+  drag(tab, (434.0, 200.0), (960.0, 660.0))
+  expect posted(tab) == ["South gate"]
+  expect tab.texts(css("#volunteer-store text")) == ["Drag volunteers · 3"]
+  drag(tab, (958.0, 644.0), lawn)
+  expect posted(tab).is_empty()
+}
+
+test "a click on a post fills it, until the four volunteers are all out" {
+  tab = open_console()
+  for name in ["Main gate", "North gate", "Crosswalk A", "Crosswalk H", "Crosswalk C"] {
+    tab.click(css(".post[data-post='{name}']"))
+  }
+
+  expect tab.is_visible("Every volunteer has a post. Move one of them.")
+  expect posted(tab) == ["Main gate", "North gate", "Crosswalk A", "Crosswalk H"]
+  tab.click("Volunteer at North gate")
+  tab.click("Volunteer at Crosswalk C")
+  expect posted(tab) == ["Main gate", "Crosswalk A", "Crosswalk C", "Crosswalk H"]
+}

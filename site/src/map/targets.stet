@@ -10,7 +10,7 @@ pub const every_post: List<Post> =
   Gate.all.map(gate => Post.gate(gate)) + Section.all.map(section => Post.crosswalk(section))
 
 const cone_reach = 32.0
-const volunteer_reach = 70.0
+const volunteer_reach = 52.0
 
 // A piece that's dropped out of reach of anywhere it could stand goes back to the store.
 pub fn order_for(piece: Piece, at: Point) -> Order {

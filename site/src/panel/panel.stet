@@ -1,0 +1,33 @@
+// The column beside the map.
+import widgets/tabs
+import ./forecast_card { ForecastCard }
+import ./lane_list { LaneList }
+import ./post_list { PostList }
+
+table Topic  | title: Str {
+  lanes      | "Lanes"
+  volunteers | "Volunteers"
+}
+
+pub view Panel() {
+  var topic = Topic.lanes
+
+  <aside class="panel">
+    <ForecastCard/>
+    <tabs.Tabs
+      id="topics"
+      aria-label="Details"
+      items={Topic.all}
+      selected={@topic}
+      on.select={@topic = value}
+    >
+      view label(item) { {item.title} }
+    </tabs.Tabs>
+    <tabs.Panel id="topics" class="tab-body">
+      match @topic {
+        :lanes => <LaneList/>
+        :volunteers => <PostList/>
+      }
+    </tabs.Panel>
+  </aside>
+}
