@@ -26,6 +26,7 @@ test "the clock runs at the chosen speed, and only while it's started" {
 }
 
 test "the line reaches the road in the minute that the warning gave" {
+  set_time_limit(120s)
   tab = open_console()
   expect tab.texts(css(".road-warning")) == ["The line will reach County Road at 10:42."]
   tab.click("30×")

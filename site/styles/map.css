@@ -112,3 +112,17 @@
 .volunteer .vest { fill: var(--vest) }
 .volunteer .head { fill: #f3d3b0 }
 .volunteer .stripes { stroke: #22301a; stroke-width: 1.2 }
+
+/* Signs */
+.sign { pointer-events: none; font-size: 13px; font-weight: 600 }
+.sign rect { fill: #fffdf5 }
+.sign text { fill: #2c3a22 }
+.sign .letter { font-size: 17px; font-weight: 800 }
+.section-sign.full rect { fill: #4c5a44 }
+.section-sign.full text { fill: #f1f4ea }
+.gate-sign, .road-count { font-size: 15px; font-weight: 700 }
+.gate-sign.directing rect { fill: #1c1f26 }
+.gate-sign.directing text { fill: var(--second-service) }
+.road-count rect { fill: #c1272d }
+.road-count text { fill: white }
+.car text { fill: #1c1f26; font-size: 12px; font-weight: 800 }

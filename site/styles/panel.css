@@ -94,3 +94,7 @@
 .hint { margin: 0 0 6px; color: var(--muted-foreground); font-size: 0.9rem }
 .controls button { min-width: 5.5em }
 .controls button[aria-pressed="true"] { background: var(--primary); color: var(--primary-foreground) }
+
+.sections { margin-bottom: 8px }
+.sections :is(td, th) { padding: 4px 8px; height: auto }
+.sections .room { font-weight: 700 }

@@ -1,6 +1,6 @@
 // Where each car and each family is drawn. A move that the simulation made at a tick is shown over
 // the moments that follow it, so every function takes the `fraction` of a tick that has passed.
-import ../rules/grounds { Gate, Spot, cells, gaps, gaps_at, spaces }
+import ../rules/grounds { Gate, Section, Spot, cells, gaps, gaps_at, spaces }
 import ../rules/lot { CarId, Place }
 import ../sim/morning { Family, Morning, time_to_pull_in }
 import ../sim/walks { Footstep, footstep, walk_length }
@@ -8,7 +8,15 @@ import ./geometry { Point, Pose, cell_size, center, gate_y, space_pose }
 
 pub type Service = both | first | second
 pub type Lights = off | braking | reversing
-pub data CarFigure { key id: CarId, pose: Pose, service: Service, has_permit: Bool, lights: Lights }
+
+pub data CarFigure {
+  key id: CarId,
+  pose: Pose,
+  service: Service,
+  has_permit: Bool,
+  lights: Lights,
+  sent_to: Section?,
+}
 
 const near_lane = 1002.0
 const far_lane = 1046.0
@@ -33,6 +41,7 @@ fn figure(morning: Morning, id: CarId, pose: Pose, lights: Lights = :off) -> Car
     service: service_of(family),
     has_permit: family.habits.needs_accessible,
     lights,
+    sent_to: family.sent_to?.section,
   }
 }
 

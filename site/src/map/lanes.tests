@@ -3,12 +3,18 @@ import ../playing { open_console, play_until }
 
 with test_tabs
 
+fn open_lanes() -> BrowserTab {
+  tab = open_console()
+  tab.click("Lanes")
+  tab
+}
+
 fn state_of(tab: BrowserTab, lane: Str) -> List<Text> {
   tab.texts(css("li[data-lane={lane}] small"))
 }
 
 test "a click on an empty lane turns its arrows round, and changes the forecast" {
-  tab = open_console()
+  tab = open_lanes()
   before = tab.texts(css(".goals strong"))
   first_arrow = css(".lane[data-lane=aisle_b] rect + .arrow")
   expect tab.attribute(first_arrow, "transform") == "translate(400.0 60.0) rotate(90)"
@@ -23,7 +29,7 @@ test "a click on an empty lane turns its arrows round, and changes the forecast"
 
 test "a busy lane waits to empty before it reverses, and says when it has" {
   set_time_limit(120s)
-  tab = open_console()
+  tab = open_lanes()
   play_until(tab, "10:45")
   tab.click("Reverse Main drive")
   expect tab.count(css(".lane.clearing")) == 1 and tab.count(css(".lane.reversed")) == 0
@@ -35,7 +41,7 @@ test "a busy lane waits to empty before it reverses, and says when it has" {
 
 test "a reversal can be called off while the lane is emptying" {
   set_time_limit(120s)
-  tab = open_console()
+  tab = open_lanes()
   play_until(tab, "10:45")
   tab.click("Reverse Main drive")
   tab.click("Call off reversing Main drive")
@@ -44,7 +50,7 @@ test "a reversal can be called off while the lane is emptying" {
 }
 
 test "reversing an aisle's only way out is refused, and shows whose cars it would trap" {
-  tab = open_console()
+  tab = open_lanes()
   tab.click("Reverse North lane A–B")
   expect tab.is_visible("Reversing North lane A–B would cut 24 cars off from every exit.")
   expect tab.count(css(".car.cut-off")) == 24 and state_of(tab, "north_ab") == ["Eastbound"]

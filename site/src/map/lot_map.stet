@@ -4,6 +4,7 @@ import ./hand
 import ./lanes { Lanes }
 import ./pieces { Cones, Posts, Preview, Store }
 import ./scenery { Scenery }
+import ./signs { Signs }
 import ./traffic { Traffic }
 
 pub view LotMap() {
@@ -21,6 +22,7 @@ pub view LotMap() {
     <Lanes/>
     <Store/>
     <Traffic/>
+    <Signs/>
     <Cones/>
     <Posts/>
     <Preview/>

@@ -58,6 +58,7 @@ test "Escape abandons a drag, and a click leaves cones where they are" {
 
 test "the list puts cones at the way into a lane, whichever way it runs" {
   tab = open_console()
+  tab.click("Lanes")
   tab.click("Cones on Aisle B")
   expect cones_at(tab, way_into_b) == 1
   tab.click("Cones on Aisle B")

@@ -31,7 +31,14 @@ view Car(car: CarFigure) {
       d="M 4 -5.5 l 4.5 -0.5 q 2 6 0 12 l -4.5 -0.5 z M -9 -5 l -3.5 -0.5 q -1 5.5 0 11 l 3.5 -0.5 z"
     />
     if car.lights != :off { <path class="lamps" d="M -16 -6 v 3 m 0 6 v 3"/> }
-    if car.has_permit { <circle class="permit" cx="-2.5" r="3.4"/> }
+    if car.has_permit {
+      <circle class="permit" cx={if car.sent_to is none { -2.5 } else { 12.0 }} r="3.4"/>
+    }
+    if car.sent_to is some(section) {
+      <text y="4.3" transform="translate(-2.5 0) rotate({(-car.pose.angle).to_fixed(0)})">
+        {section.letter}
+      </text>
+    }
   </g>
 }
 

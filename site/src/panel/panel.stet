@@ -1,16 +1,18 @@
 // The column beside the map.
 import widgets/tabs
+import ./section_table { SectionTable }
 import ./forecast_card { ForecastCard }
 import ./lane_list { LaneList }
 import ./post_list { PostList }
 
 table Topic  | title: Str {
+  sections   | "Sections"
   lanes      | "Lanes"
   volunteers | "Volunteers"
 }
 
 pub view Panel() {
-  var topic = Topic.lanes
+  var topic = Topic.sections
 
   <aside class="panel">
     <ForecastCard/>
@@ -25,6 +27,7 @@ pub view Panel() {
     </tabs.Tabs>
     <tabs.Panel id="topics" class="tab-body">
       match @topic {
+        :sections => <SectionTable/>
         :lanes => <LaneList/>
         :volunteers => <PostList/>
       }

@@ -1,0 +1,67 @@
+// The signs that name the sections and direct arrivals to them.
+import ../console
+import ../rules/grounds { Gate, center_row }
+import ../sim/directions { Outlook }
+import ../sim/morning { Morning }
+import ./geometry { center, gate_y }
+
+pub view Signs() {
+  live outlooks = console.morning.outlooks(false)
+
+  for i, outlook in @outlooks key i { <SectionSign outlook={outlook}/> }
+  for gate in Gate.all {
+    <GateSign gate={gate} message={gate_message(console.morning, gate)}/>
+  }
+  if not console.morning.line.is_empty() {
+    <g class="sign road-count" transform="translate(1024 720)">
+      <rect x="-54" y="-13" width="108" height="26" rx="13"/>
+      <text y="5">"{console.morning.line.size} waiting"</text>
+    </g>
+  }
+}
+
+view SectionSign(outlook: Outlook) {
+  live is_north = outlook.section.crosswalk().row < center_row
+
+  <g
+    class="sign section-sign"
+    class.full={outlook.room() <= 0}
+    transform="translate({center(outlook.section.crosswalk()).x} {if @is_north { 1 } else { 719 }})"
+  >
+    <rect x="-50" y="-12" width="100" height="24" rx="12"/>
+    <text class="letter" x="-35" y="6">{outlook.section.letter}</text>
+    <text x="10" y="5">
+      if outlook.room() > 0 { "room for {outlook.room()}" } else { "full" }
+    </text>
+  </g>
+}
+
+type Message = park_in(letter: Text) | exit | closed
+
+fn gate_message(morning: Morning, gate: Gate) -> Message {
+  if morning.way_in(gate) is some(spot) and morning.destination(spot, false) is some(goal) {
+    return :park_in(goal.section.letter)
+  }
+
+  plan = morning.lot.layout.plan
+  is_outbound = (gate.drive.end.0 == grounds.road_column) != plan.reversed.has(gate.drive)
+  is_open = gate.drive.gaps().all(gap => plan.move_across(gap) is not none)
+  if is_outbound and is_open { :exit } else { :closed }
+}
+
+view GateSign(gate: Gate, message: Message) {
+  <g
+    class="sign gate-sign"
+    class.directing={message is :park_in(_)}
+    transform="translate(770 {gate_y(gate) + if gate == :north { 38.0 } else { -38.0 }})"
+  >
+    <rect x="-52" y="-13" width="104" height="26" rx="5"/>
+    <text y="5">
+      match message {
+        :park_in(letter) => "Park in {letter}"
+        :exit => "Exit"
+        :closed => "Closed"
+      }
+    </text>
+  </g>
+}
