@@ -41,7 +41,8 @@
 
 .top-bar h1 svg { color: var(--cone) }
 
-.clock-controls { margin-inline-start: auto }
+.sermon { --gap: 4px; margin-inline-start: auto; white-space: nowrap }
+.sermon span { margin-inline-end: 4px }
 .clock-controls .primary { min-width: 7em }
 
 .clock {
@@ -54,7 +55,36 @@
 
 /* The map is as large as it can be without being cut off. */
 .stage { container-type: size }
-.stage > * { width: min(100cqw, 100cqh * 1080 / 752); margin-inline: auto }
+.stage > * { width: min(100cqw, (100cqh - 84px) * 1080 / 752); margin-inline: auto }
 
 /* Notices go over the patio, where they hide nothing that can be clicked. */
 .toasts { --toasts-inset: auto auto 24px 24px }
+
+.census {
+  display: grid;
+  grid-template-columns: 6fr 5fr;
+  gap: 6px 20px;
+  margin-top: 10px;
+}
+
+.census h2 {
+  display: flex;
+  align-items: center;
+  gap: 6px;
+  margin: 0;
+  font: 600 0.9rem var(--font-sans);
+}
+
+.census h2::before {
+  content: "";
+  width: 22px;
+  height: 11px;
+  border-radius: 4px;
+  background: var(--paint);
+  box-shadow: 0 0 0 1px #0006;
+}
+
+.census ul { display: flex; justify-content: space-between; gap: 8px; margin: 2px 0 0; padding: 0; list-style: none }
+.census li { margin: 0; color: var(--muted-foreground); font-size: 0.8rem; line-height: 1.15 }
+.census strong { display: block; color: var(--foreground); font-size: 1.3rem; font-variant-numeric: tabular-nums }
+.census .nobody strong { color: var(--muted-foreground); font-weight: 400 }

@@ -1,5 +1,5 @@
-import test_tabs { becomes_true, css, open_tab, role, wait }
-import ./playing { open_console }
+import test_tabs { BrowserTab, becomes_true, css, open_tab, role, wait }
+import ./playing { open_console, play_until }
 import ./sim/morning { Morning }
 
 with test_tabs
@@ -50,4 +50,46 @@ test "the goals and the chart show the morning that's forecast" {
   expect tab.texts(css(".goals .met strong")) == ["0"]
   expect tab.count(css("rect.on-road[height='{longest_line}']")) > 0
   expect tab.count(css("rect.on-road[height='{longest_line + 1}']")) == 0
+}
+
+test "the sermon runs from none to ten minutes over" {
+  tab = open_console()
+  expect tab.is_disabled("End the sermon a minute sooner")
+  for _ in 0..10 { tab.click("Let the sermon run a minute longer") }
+  expect tab.texts(css(".sermon > span")) == ["Sermon ends 10:45"]
+  expect tab.is_disabled("Let the sermon run a minute longer")
+  tab.click("End the sermon a minute sooner")
+  expect tab.texts(css(".sermon > span")) == ["Sermon ends 10:44"]
+}
+
+test "a long sermon keeps everybody in church, and can't be changed once it has ended" {
+  set_time_limit(120s)
+  tab = open_console()
+  for _ in 0..2 { tab.click("Let the sermon run a minute longer") }
+  play_until(tab, "10:36")
+  expect tab.texts(css(".census li"))[0] == "150 in church"
+  expect tab.is_disabled("End the sermon a minute sooner")
+  play_until(tab, "10:37")
+  expect tab.texts(css(".census li"))[0] == "0 in church"
+  expect tab.texts(css(".sermon > span")) == ["Sermon ended 10:37"]
+  expect tab.is_disabled("Let the sermon run a minute longer")
+}
+
+fn census(tab: BrowserTab, service: Str) -> List<Int> {
+  tab.texts(css(".census .service-{service} strong"))
+    .map(text => text.to_int() else panic("not a number"))
+}
+
+test "the census counts every family once, and agrees with the map" {
+  set_time_limit(120s)
+  tab = open_console()
+  play_until(tab, "10:44")
+  (first, second) = (census(tab, "first"), census(tab, "second"))
+  expect first.sum() == 150 and second.sum() == 140
+  expect tab.texts(css(".road-count")) == ["{second[1]} waiting"]
+  expect tab.count(css(".car text")) == second[2]
+
+  // A car that's pulling in counts as walking in, but isn't drawn among the parked ones yet.
+  expect second[3] + second[4] - tab.count(css(".parked .service-second")) is 0..=3
+  expect first[1] + first[2] > 0 and tab.count(css(".people.service-first")) >= first[1] + first[2]
 }
