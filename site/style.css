@@ -55,7 +55,7 @@
 
 /* The map is as large as it can be without being cut off. */
 .stage { container-type: size }
-.stage > * { width: min(100cqw, (100cqh - 84px) * 1080 / 752); margin-inline: auto }
+.stage > * { width: min(100cqw, (100cqh - 90px) * 1080 / 752); margin-inline: auto }
 
 /* Notices go over the patio, where they hide nothing that can be clicked. */
 .toasts { --toasts-inset: auto auto 24px 24px }
@@ -63,8 +63,14 @@
 .census {
   display: grid;
   grid-template-columns: 6fr 5fr;
-  gap: 6px 20px;
-  margin-top: 10px;
+  gap: 8px;
+  margin-top: 8px;
+}
+
+.census section {
+  padding: 7px 12px;
+  border-radius: 10px;
+  background: color-mix(in oklab, var(--paint) 18%, var(--background));
 }
 
 .census h2 {

@@ -2,33 +2,33 @@
 import ./console
 import ./sim/morning { Morning, Stage }
 
-table Step | title: Str | is_first_service: Bool {
-  in_church | "in church" | true
-  lingering | "lingering" | true
+table Step      | title: Str         | is_first_service: Bool {
+  in_church     | "in church"        | true
+  lingering     | "lingering"        | true
   with_children | "getting children" | true
-  to_the_car | "going to the car" | true
-  driving_out | "driving out" | true
-  gone | "gone" | true
-  to_come | "still to come" | false
-  in_line | "on the road" | false
-  hunting | "finding a space" | false
-  walking_in | "walking in" | false
-  seated | "seated" | false
+  to_the_car    | "going to the car" | true
+  driving_out   | "driving out"      | true
+  gone          | "gone"             | true
+  to_come       | "still to come"    | false
+  in_line       | "on the road"      | false
+  hunting       | "finding a space"  | false
+  walking_in    | "walking in"       | false
+  seated        | "seated"           | false
 }
 
 table step_of(stage: Stage) -> Step? {
-  :staying => none
-  :worshipping => :in_church
-  :lingering => :lingering
-  :collecting_children => :with_children
-  :walking_out(_) or :loading => :to_the_car
+  :staying                               => none
+  :worshipping                           => :in_church
+  :lingering                             => :lingering
+  :collecting_children                   => :with_children
+  :walking_out(_) or :loading            => :to_the_car
   :ready or :backing_out or :driving_out => :driving_out
-  :gone => :gone
-  :expected or :approaching(_) => :to_come
-  :in_line => :in_line
-  :hunting => :hunting
-  :unloading or :walking_in(_) => :walking_in
-  :seated => :seated
+  :gone                                  => :gone
+  :expected or :approaching(_)           => :to_come
+  :in_line                               => :in_line
+  :hunting                               => :hunting
+  :unloading or :walking_in(_)           => :walking_in
+  :seated                                => :seated
 }
 
 fn tally(morning: Morning) -> List<Int> {
@@ -54,7 +54,9 @@ view Service(title: Str, counts: List<Int>, is_first: Bool) {
     <h2>{title}</h2>
     <ul>
       for step in Step.all.filter(step => step.is_first_service == is_first) {
-        <li class.nobody={counts[Int(step)] == 0}><strong>{counts[Int(step)]}</strong> " {step.title}"</li>
+        <li class.nobody={counts[Int(step)] == 0}>
+          <strong>{counts[Int(step)]}</strong> " {step.title}"
+        </li>
       }
     </ul>
   </section>

@@ -1,8 +1,8 @@
 // The title, the sermon and the clock.
+import icons { Icon }
 import ./console { Speed }
 import ./sim/morning { Overrun }
 import ./sim/ticks { clock, minute }
-import icons { Icon }
 
 pub view TopBar() {
   <header class="top-bar">
@@ -21,8 +21,12 @@ view Sermon() {
       if @is_over { "Sermon ended " } else { "Sermon ends " }
       <strong>{clock(console.morning.dismissal)}</strong>
     </span>
-    <SermonButton label="End the sermon a minute sooner" by={-1} is_possible={@can_shorten}><Icon name={icons.minus}/></SermonButton>
-    <SermonButton label="Let the sermon run a minute longer" by={1} is_possible={not @is_over}><Icon name={icons.plus}/></SermonButton>
+    <SermonButton label="End the sermon a minute sooner" by={-1} is_possible={@can_shorten}>
+      <Icon name={icons.minus}/>
+    </SermonButton>
+    <SermonButton label="Let the sermon run a minute longer" by={1} is_possible={not @is_over}>
+      <Icon name={icons.plus}/>
+    </SermonButton>
   </div>
 }
 

@@ -82,8 +82,7 @@
 .piece.lifted { opacity: 0.45 }
 .handle { fill: white; fill-opacity: 0 }
 .piece:hover .handle { fill-opacity: 0.3 }
-.cone-base { fill: var(--cone); stroke: #7a2e00; stroke-width: 0.8 }
-.cone-band { fill: var(--cone); stroke: white; stroke-width: 1.6 }
+.cone { fill: var(--cone); stroke: #7a2e00; stroke-width: 0.8 }
 .cone-stripe { stroke: white; stroke-width: 4 }
 .store-floor { fill: #f7f2e4 }
 .store .piece:hover .handle { fill: #e9dcb8; fill-opacity: 0.6 }
@@ -93,15 +92,8 @@
 .preview .handle { fill: #5fe3d0; fill-opacity: 0.45 }
 .preview.refused .handle { fill: var(--alarm); fill-opacity: 0.85 }
 
-.reason {
-  fill: white;
-  stroke: #8c1518;
-  stroke-width: 9;
-  stroke-linejoin: round;
-  paint-order: stroke;
-  font-size: 17px;
-  font-weight: 700;
-}
+.reason rect { fill: #8c1518; stroke: white; stroke-width: 1.5 }
+.reason text { fill: white; font-size: 16px; font-weight: 600 }
 
 /* Volunteers */
 .post { cursor: pointer }

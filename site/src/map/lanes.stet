@@ -1,4 +1,5 @@
-// The arrows on the lanes. A click on a lane reverses it.
+// The arrows on the lanes. A click on a lane reverses it, and the panel's list has a button that
+// does the same.
 import ../console
 import ../rules/grounds { Lane }
 import ./geometry { Pose, gap_pose }
@@ -20,6 +21,7 @@ view LaneArrows(lane: Lane, is_reversed: Bool, is_clearing: Bool) {
 
   <g
     class="lane"
+    role="presentation"
     class.reversed={is_reversed}
     class.clearing={is_clearing}
     data-lane={lane.name}

@@ -31,15 +31,21 @@ pub view Cones() {
   }
 }
 
-// Three cones across a lane, seen from above.
+// Three cones across a lane. They're drawn upright, whichever way the lane runs.
 view ConeLine(pose: Pose) {
   <g class="cones" transform={pose.transform()}>
-    <rect class="handle" x="-14" y="-22" width="28" height="44" rx="8"/>
-    for y in [-12, 0, 12] {
-      <rect class="cone-base" x="-5.5" y={F64(y) - 5.5} width="11" height="11" rx="2"/>
-      <circle class="cone-band" cy={y} r="2.8"/>
+    <rect class="handle" x="-15" y="-24" width="30" height="48" rx="8"/>
+    for across in [-13, 0, 13] {
+      <g transform="translate(0 {across}) rotate({-pose.angle}) translate(0 9) scale(0.72)">
+        <Cone/>
+      </g>
     }
   </g>
+}
+
+view Cone() {
+  <path class="cone" d="M -9 0 v -3 h 2.5 l 4.5 -24 h 4 l 4.5 24 h 2.5 v 3 z"/>
+  <path class="cone-stripe" d="M -4.2 -14 h 8.4"/>
 }
 
 pub view Posts() {
@@ -53,6 +59,7 @@ pub view Posts() {
     } else {
       <g
         class="post"
+        role="presentation"
         class.wanted={hand.piece is some(:volunteer(_))}
         transform="translate({at.x} {at.y})"
         data-post={name}
@@ -87,8 +94,7 @@ pub view Store() {
       <rect class="handle" x="6" y="6" width="148" height="76" rx="8"/>
       for i in 0..cone_supply {
         <g class.spent={i >= @cones_left} transform="translate({24 + 22 * i} 50)">
-          <path class="cone-base" d="M -9 0 v -3 h 2.5 l 4.5 -24 h 4 l 4.5 24 h 2.5 v 3 z"/>
-          <path class="cone-stripe" d="M -4.2 -14 h 8.4"/>
+          <Cone/>
         </g>
       }
       <text x="80" y="72">"Drag cones · {@cones_left}"</text>
@@ -116,13 +122,18 @@ pub view Preview() {
       else => <ConeLine pose={Pose { at: hand.at }}/>
     }
     if hand.problem is some(problem) {
-      <text
-        class="reason"
-        x={hand.at.x.clamp(220.0, map_width - 220.0)}
-        y={hand.at.y + if hand.at.y < 60.0 { 52.0 } else { -40.0 }}
-      >
-        {words.refusal(order, problem)}
-      </text>
+      <Reason text={words.refusal(order, problem)} near={hand.at}/>
     }
+  </g>
+}
+
+view Reason(text: Str, near: Point) {
+  live half_width = F64(text.char_count()) * 4.2 + 14.0
+  live x = near.x.clamp(@half_width, map_width - @half_width)
+  live y = near.y + if near.y < 70.0 { 56.0 } else { -56.0 }
+
+  <g class="reason" transform="translate({@x} {@y})">
+    <rect x={-@half_width} y="-16" width={2.0 * @half_width} height="32" rx="16"/>
+    <text y="5.5">{text}</text>
   </g>
 }

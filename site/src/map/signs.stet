@@ -8,7 +8,9 @@ import ./geometry { center, gate_y }
 pub view Signs() {
   live outlooks = console.morning.outlooks(false)
 
-  for i, outlook in @outlooks key i { <SectionSign outlook={outlook}/> }
+  for i, outlook in @outlooks key i {
+    <SectionSign outlook={outlook} is_open={console.morning.is_open(outlook.section)}/>
+  }
   for gate in Gate.all {
     <GateSign gate={gate} message={gate_message(console.morning, gate)}/>
   }
@@ -20,18 +22,24 @@ pub view Signs() {
   }
 }
 
-view SectionSign(outlook: Outlook) {
+view SectionSign(outlook: Outlook, is_open: Bool) {
   live is_north = outlook.section.crosswalk().row < center_row
 
   <g
     class="sign section-sign"
-    class.full={outlook.room() <= 0}
+    class.full={not is_open or outlook.room() <= 0}
     transform="translate({center(outlook.section.crosswalk()).x} {if @is_north { 1 } else { 719 }})"
   >
-    <rect x="-50" y="-12" width="100" height="24" rx="12"/>
-    <text class="letter" x="-35" y="6">{outlook.section.letter}</text>
+    <rect x="-54" y="-12" width="108" height="24" rx="12"/>
+    <text class="letter" x="-39" y="6">{outlook.section.letter}</text>
     <text x="10" y="5">
-      if outlook.room() > 0 { "room for {outlook.room()}" } else { "full" }
+      if not is_open {
+        "closed"
+      } else if outlook.room() > 0 {
+        "room for {outlook.room()}"
+      } else {
+        "full"
+      }
     </text>
   </g>
 }

@@ -39,6 +39,10 @@ test "the signs at the gates follow the cones and the reversals" {
   tab.click("Cones on Aisle H")
   tab.click("Cones on North drive")
   expect tab.texts(css(".gate-sign")) == ["Park in D", "Closed", "Exit"]
+  expect tab.texts(css(".section-sign"))[7] == "Hclosed"
+  tab.click("Sections")
+  expect tab.texts(css(".sections tbody tr > :first-child"))[6..] == ["G", "H (closed)"]
+  tab.click("Lanes")
   tab.click("Reverse Main drive")
   expect tab.texts(css(".gate-sign")) == ["Exit", "Closed", "Exit"]
 }

@@ -9,7 +9,8 @@ Row is fields.Fields
 
 fn rows_of(morning: Morning) -> List<Row> {
   morning.outlooks(false).map(outlook => Row {
-    section: outlook.section.letter,
+    section: outlook.section.letter
+      + if morning.is_open(outlook.section) { "" } else { " (closed)" },
     free: outlook.free,
     leaving: outlook.leaving,
     sent: outlook.sent,
@@ -30,7 +31,7 @@ pub view SectionTable() {
 
   <data_table.Table table={@table} label="Sections" cards={false} class="sections"/>
   <p class="hint">
-    "Room is the free spaces, plus families heading for their cars, less the cars already sent. Each arrival is sent where there's most."
+    "Room is the free spaces, plus families heading for their cars, less the cars already sent. Each arrival is sent to the open section with the most."
   </p>
   <p class="hint accessible-count">
     "Accessible spaces are counted apart: {@accessible_free} of 12 free."

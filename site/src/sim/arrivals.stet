@@ -56,6 +56,13 @@ pub fn Morning.way_in(self, gate: Gate) -> Spot? {
   if move.from == road and leads_somewhere { move.to } else { none }
 }
 
+// Whether a car that's on the road could get into a section.
+pub fn Morning.is_open(self, section: Section) -> Bool {
+  Gate.all.any(
+    gate => @way_in(gate) is some(spot) and @directions.distance(spot, section) is not none
+  )
+}
+
 // A driver picks the entrance with the shortest line. If there's none, they wait at the main one.
 fn Morning.choose_gate(self) -> Gate {
   Gate.all
