@@ -1,6 +1,7 @@
 @import "stet/look";
 @import "./styles/map.css";
 @import "./styles/panel.css";
+@import "./styles/dialogs.css";
 
 @palette { color: #c2500a; gray: warm }
 

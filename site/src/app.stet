@@ -2,6 +2,9 @@
 import widgets/toasts
 import widgets/tooltips
 import ./census { Census }
+import ./console
+import ./dialogs/report { Report }
+import ./dialogs/sunday_picker { SundayPicker }
 import ./map/hand
 import ./map/lot_map { LotMap }
 import ./panel/panel { Panel }
@@ -15,6 +18,11 @@ view Page() {
       <Census/>
     </main>
     <Panel/>
+    match console.dialog {
+      some(:sundays) => <SundayPicker/>
+      some(:report) => <Report/>
+      none => {}
+    }
     <toasts.ToastList/>
     <tooltips.Tooltips/>
   </div>

@@ -1,9 +1,11 @@
 // The morning that's being played, and its clock.
 import widgets/toasts
+import ./best
 import ./rules/grounds { Lane }
 import ./rules/lot { CarId }
 import ./sim/forecast { forecast }
 import ./sim/morning as simulation { Morning, Order, Post }
+import ./sim/sundays { Sunday }
 import ./sim/ticks { seconds_per_tick }
 import ./words
 
@@ -29,6 +31,38 @@ pub live plan = @morning.lot.layout.plan
 // The cars that the last refused order would have cut off.
 pub var cut_off: List<CarId> = []
 
+// The orders that were given before the clock started.
+var setup: List<Order> = []
+
+pub type Dialog = sundays | report
+pub var dialog: Dialog? = none
+
+pub fn open_dialog(chosen: Dialog) {
+  @is_running = false
+  @dialog = chosen
+}
+
+pub fn close_dialog() { @dialog = none }
+
+pub fn begin(sunday: Sunday) {
+  @morning = Morning(sunday)
+  @outcome = forecast(@morning)
+  (@is_running, @fraction, @setup) = (false, 0.0, [])
+  point_out([])
+  close_dialog()
+}
+
+pub fn try_again() {
+  orders = copy @setup
+  begin(@morning.sunday)
+  for order in orders {
+    @morning.obey(order) catch _ { panic("the same orders were obeyed last time") }
+  }
+
+  @setup = orders
+  @outcome = forecast(@morning)
+}
+
 // Carries out an order, or says why it can't be.
 pub fn give(order: Order) {
   @morning.obey(order) catch problem {
@@ -37,6 +71,7 @@ pub fn give(order: Order) {
     return
   }
 
+  if @morning.now == 0 { @setup.push(order) }
   point_out([])
   @outcome = forecast(@morning)
 }
@@ -73,7 +108,9 @@ pub fn toggle_volunteer(post: Post) {
   )
 }
 
-pub fn toggle_clock() { @is_running = not @is_running and not @morning.is_over() }
+pub fn toggle_clock() {
+  if @morning.is_over() { open_dialog(:report) } else { @is_running = not @is_running }
+}
 
 pub fn set_speed(chosen: Speed) { @speed = chosen }
 
@@ -90,7 +127,8 @@ task run_clock {
     pass_time(seconds * F64(@speed.times) / F64(seconds_per_tick))
   }
 
-  @is_running = false
+  best.record(@morning.sunday, @outcome.stars(@morning.sunday))
+  open_dialog(:report)
 }
 
 fn pass_time(ticks: F64) {

@@ -7,6 +7,10 @@ import ./sim/ticks { clock, minute }
 pub view TopBar() {
   <header class="top-bar">
     <h1><Icon name={icons.traffic_cone}/>"Parking Between Services"</h1>
+    <button class="ghost" on.click={console.open_dialog(:sundays)}>
+      {console.morning.sunday.title}
+      <Icon name={icons.chevron_down}/>
+    </button>
     <Sermon/>
     <ClockControls/>
   </header>
@@ -47,8 +51,10 @@ view SermonButton(label: Str, by: Int, is_possible: Bool, children: view()) {
 view ClockControls() {
   <div class="row clock-controls">
     <p class="clock" role="timer">{clock(console.morning.now)}</p>
-    <button class="primary" disabled={console.morning.is_over()} on.click={console.toggle_clock()}>
-      if console.is_running {
+    <button class="primary" on.click={console.toggle_clock()}>
+      if console.morning.is_over() {
+        "Results"
+      } else if console.is_running {
         <Icon name={icons.pause}/>"Pause"
       } else {
         <Icon name={icons.play}/>

@@ -51,3 +51,10 @@ pub fn let_go(event: PointerEvent) {
 }
 
 pub fn cancel() { @grip = none }
+
+// A dialog can open in the middle of a drag, and the map would never hear the pointer being let go.
+task cancel_for_dialog {
+  restart on console.dialog
+
+  cancel()
+}

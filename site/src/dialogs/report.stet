@@ -1,0 +1,39 @@
+// How the morning went.
+import widgets/dialog
+import ../console
+import ../panel/forecast_card { Goals, goal_figure }
+import ../sim/forecast { forecast }
+import ../sim/morning { Morning }
+import ./stars { Stars }
+
+table verdict(stars: Int) -> Str {
+  3    => "Well done, good and faithful servant"
+  2    => "Nearly a perfect morning"
+  1    => "A trial of patience"
+  else => "Forty years in the parking lot"
+}
+
+pub view Report() {
+  live sunday = console.morning.sunday
+  live stars = console.outcome.stars(@sunday)
+  live untouched = forecast(Morning(@sunday))
+
+  <dialog.Dialog class="report" aria-label="How it went" on.close={console.close_dialog()}>
+    <Stars count={@stars}/>
+    <h2>{verdict(@stars)}</h2>
+    <Goals outcome={console.outcome} sunday={@sunday}/>
+    if console.outcome != @untouched {
+      <p class="muted comparison">
+        "Left alone, the lot would have blocked the road for {goal_figure(:clear_road, @untouched)},"
+        " and taken {goal_figure(:quick_exit, @untouched)} to get out of."
+      </p>
+    }
+    <footer>
+      <button on.click={console.open_dialog(:sundays)}>"Another Sunday"</button>
+      <button class="primary" autofocus on.click={console.try_again()}>"Try again"</button>
+    </footer>
+    <p class="muted">
+      <small>"Trying again keeps what you set up before you pressed Start."</small>
+    </p>
+  </dialog.Dialog>
+}

@@ -1,0 +1,26 @@
+// Choosing which Sunday to play.
+import ../best
+import ../console
+import ../sim/sundays { Sunday, crowd }
+import ./stars { Stars }
+import widgets/dialog
+
+pub view SundayPicker() {
+  <dialog.Dialog aria-label="Choose a Sunday" on.close={console.close_dialog()}>
+    <h2>"Choose a Sunday"</h2>
+    <p class="muted">"It starts at 10:30, with the lanes as they're painted."</p>
+    <div class="sundays">
+      for sunday in Sunday.all {
+        <button class="plain" aria-label="Play {sunday.title}" on.click={console.begin(sunday)}>
+          <span>
+            <strong>{sunday.title}</strong>
+            <span>{sunday.blurb}</span>
+            <small>"{crowd(sunday).leaving} cars out, {crowd(sunday).arriving} in"</small>
+          </span>
+          if best.stars_for(sunday) is some(count) { <Stars count={count}/> }
+        </button>
+      }
+    </div>
+    <footer><button on.click={console.close_dialog()}>"Cancel"</button></footer>
+  </dialog.Dialog>
+}
