@@ -3,15 +3,20 @@ import widgets/toasts
 import widgets/tooltips
 import ./census { Census }
 import ./console
+import ./dialogs/help { Help }
 import ./dialogs/report { Report }
 import ./dialogs/sunday_picker { SundayPicker }
+import ./keys
 import ./map/hand
 import ./map/lot_map { LotMap }
 import ./panel/panel { Panel }
 import ./top_bar { TopBar }
 
 view Page() {
-  <div class="console" on.keydown.escape={hand.cancel()}>
+  <div
+    class="console"
+    on.keydown={if event.key == "Escape" { hand.cancel() } else { keys.press(event) }}
+  >
     <TopBar/>
     <main class="stage">
       <LotMap/>
@@ -21,6 +26,7 @@ view Page() {
     match console.dialog {
       some(:sundays) => <SundayPicker/>
       some(:report) => <Report/>
+      some(:help) => <Help/>
       none => {}
     }
     <toasts.ToastList/>

@@ -93,3 +93,22 @@ test "the census counts every family once, and agrees with the map" {
   expect second[3] + second[4] - tab.count(css(".parked .service-second")) is 0..=3
   expect first[1] + first[2] > 0 and tab.count(css(".people.service-first")) >= first[1] + first[2]
 }
+
+test "the keys start the clock, change its speed and open the help, which pauses it" {
+  tab = open_console()
+  expect tab.is_visible("Then press Start.")
+  tab.press("3")
+  tab.press("p")
+  wait(5s)
+  expect tab.texts(role(:timer)) == ["10:32"] and not tab.is_visible("Then press Start.")
+  tab.press("?")
+  wait(5s)
+  tab.click("Got it")
+  expect tab.texts(role(:timer)) == ["10:32"] and tab.is_visible("Resume")
+}
+
+test "clicking about at random breaks nothing" {
+  set_time_limit(240s)
+  tab = open_console()
+  tab.run_random_steps(80)
+}

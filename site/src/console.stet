@@ -34,7 +34,7 @@ pub var cut_off: List<CarId> = []
 // The orders that were given before the clock started.
 var setup: List<Order> = []
 
-pub type Dialog = sundays | report
+pub type Dialog = sundays | report | help
 pub var dialog: Dialog? = none
 
 pub fn open_dialog(chosen: Dialog) {

@@ -13,6 +13,9 @@ pub view TopBar() {
     </button>
     <Sermon/>
     <ClockControls/>
+    <button class="ghost icon help-button" aria-label="How it works" data-tip="How it works" on.click={console.open_dialog(:help)}>
+      <Icon name={icons.circle_help}/>
+    </button>
   </header>
 }
 

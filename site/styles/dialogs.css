@@ -24,3 +24,9 @@
 .report h2 { font-size: 1.4rem }
 .report .goals { text-align: start }
 .report footer { justify-content: center }
+
+.help { width: min(38rem, 100% - 2rem); max-width: none }
+.help h2 { outline: none }
+.tools { display: grid; grid-template-columns: auto 1fr; gap: 8px 16px }
+.tools dt { margin: 0; color: var(--foreground); font-weight: 600 }
+.tools dd { margin: 0 }

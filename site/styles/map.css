@@ -118,3 +118,6 @@
 .road-count rect { fill: #c1272d }
 .road-count text { fill: white }
 .car text { fill: #1c1f26; font-size: 12px; font-weight: 800 }
+.welcome text { fill: #4a4130; font-size: 15.5px; text-anchor: start }
+.welcome .heading { fill: #2b2416; font: 700 21px var(--font-heading) }
+.welcome .last { fill: #a84206; font-weight: 700 }

@@ -14,6 +14,7 @@ pub view Signs() {
   for gate in Gate.all {
     <GateSign gate={gate} message={gate_message(console.morning, gate)}/>
   }
+  if console.morning.now == 0 { <Welcome/> }
   if not console.morning.line.is_empty() {
     <g class="sign road-count" transform="translate(1024 720)">
       <rect x="-54" y="-13" width="108" height="26" rx="13"/>
@@ -71,5 +72,19 @@ view GateSign(gate: Gate, message: Message) {
         :closed => "Closed"
       }
     </text>
+  </g>
+}
+
+// What to do first. It covers the pond until the clock starts.
+view Welcome() {
+  <g class="welcome" transform="translate(718 104)">
+    <rect class="shadow" x="3" y="4" width="232" height="186" rx="12"/>
+    <rect class="store-floor" width="232" height="186" rx="12"/>
+    <text class="heading" x="16" y="32">"You lead the team"</text>
+    <text x="16" y="60">"Keep the line off the road."</text>
+    <text x="16" y="92">"Click a lane to reverse it."</text>
+    <text x="16" y="114">"Drag cones and volunteers."</text>
+    <text x="16" y="136">"Watch the forecast change."</text>
+    <text class="last" x="16" y="168">"Then press Start."</text>
   </g>
 }
