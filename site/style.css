@@ -56,7 +56,7 @@
 
 /* The map is as large as it can be without being cut off. */
 .stage { container-type: size }
-.stage > * { width: min(100cqw, (100cqh - 90px) * 1080 / 752); margin-inline: auto }
+.map-frame { width: min(100cqw, (100cqh - 90px) * 1080 / 752); margin-inline: auto }
 
 /* Notices go over the patio, where they hide nothing that can be clicked. */
 .toasts { --toasts-inset: auto auto 24px 24px }
@@ -95,3 +95,24 @@
 .census li { margin: 0; color: var(--muted-foreground); font-size: 0.8rem; line-height: 1.15 }
 .census strong { display: block; color: var(--foreground); font-size: 1.3rem; font-variant-numeric: tabular-nums }
 .census .nobody strong { color: var(--muted-foreground); font-weight: 400 }
+
+/* In a narrow or a short window, everything is in one column, and the page scrolls. */
+@media (width < 1000px), (height < 560px) {
+  .console { display: flex; flex-direction: column; height: auto; padding: 10px }
+  .stage { container-type: normal }
+  .map-frame { width: 100% }
+  .tab-body { overflow: visible }
+}
+
+@media (width < 700px) {
+  .top-bar { gap: 4px 8px }
+  .top-bar h1 { flex: 1 0 80%; order: -2; font-size: 1.2rem }
+  .help-button { order: -1 }
+  .sermon { font-size: 0.9rem }
+  .clock-controls { flex: 1 0 100%; justify-content: space-between }
+  .census { grid-template-columns: 1fr }
+
+  /* The warning matters more than the census, so it comes right after the map. */
+  .stage { display: contents }
+  .census { order: 1; margin-top: 0 }
+}

@@ -1,4 +1,5 @@
 // A console for the half hour in which a church's parking lot turns over.
+import extra/zoomable { Zoomable }
 import widgets/toasts
 import widgets/tooltips
 import ./census { Census }
@@ -19,7 +20,7 @@ view Page() {
   >
     <TopBar/>
     <main class="stage">
-      <LotMap/>
+      <Zoomable label="Map" most={4.0} class="map-frame"><LotMap/></Zoomable>
       <Census/>
     </main>
     <Panel/>

@@ -1,9 +1,15 @@
 /* The map is a daylight scene, in light and dark mode alike. */
 .map {
   display: block;
+  width: 100%;
   border-radius: 12px;
   user-select: none;
+  touch-action: none;
 }
+
+/* The zoom buttons go over the trees, since their usual corner has a gate in it. */
+.map-frame .zoomable-buttons { inset: 6px auto auto 6px }
+.map-frame .zoomable-buttons button:is(:disabled, [aria-disabled="true"]) { opacity: 0 }
 
 .map text { text-anchor: middle }
 
@@ -77,7 +83,7 @@
 @keyframes blink { to { opacity: 0.25 } }
 
 /* Pieces to drag */
-.piece { cursor: grab; touch-action: none }
+.piece { cursor: grab }
 .map.dragging, .map.dragging * { cursor: grabbing }
 .piece.lifted { opacity: 0.45 }
 .handle { fill: white; fill-opacity: 0 }
