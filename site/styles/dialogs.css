@@ -23,6 +23,8 @@
 .report .stars svg { width: 44px; height: 44px }
 .report h2 { font-size: 1.4rem }
 .report .goals { text-align: start }
+.report .comparison { margin-top: 12px }
+.report .comparison strong { white-space: nowrap }
 .report footer { justify-content: center }
 
 .help { width: min(38rem, 100% - 2rem); max-width: none }

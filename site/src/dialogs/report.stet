@@ -24,8 +24,11 @@ pub view Report() {
     <Goals outcome={console.outcome} sunday={@sunday}/>
     if console.outcome != @untouched {
       <p class="muted comparison">
-        "Left alone, the lot would have blocked the road for {goal_figure(:clear_road, @untouched)},"
-        " and taken {goal_figure(:quick_exit, @untouched)} to get out of."
+        "Left alone, the lot would have blocked the road for "
+        <strong>{goal_figure(:clear_road, @untouched)}</strong>
+        ", and taken "
+        <strong>{goal_figure(:quick_exit, @untouched)}</strong>
+        " to get out of."
       </p>
     }
     <footer>

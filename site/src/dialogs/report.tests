@@ -63,6 +63,6 @@ test "choosing a Sunday stops the clock and starts afresh, and Cancel leaves thi
   tab.click("Play Easter")
   expect tab.texts(role(:timer)) == ["10:30"] and tab.count(css(".lane.reversed")) == 0
   expect tab.count(css(".parked .car")) == 14 + 168 and tab.count(css(".post")) == 11
-  expect tab.texts(css(".goals small"))[2] == "1 min 10 s at most"
+  expect tab.texts(css(".goals small"))[2] == "goal 1 min 10 s"
   expect tab.texts(css(".goals strong"))[1] == "{forecast(Morning(:easter)).late}"
 }

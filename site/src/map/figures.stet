@@ -143,13 +143,14 @@ fn road_line(morning: Morning, gate: Gate, fraction: F64) -> List<CarFigure> {
   closing_up = if has_just_admitted(morning, gate) { 1.0 - fraction } else { 0.0 }
   var found = List<CarFigure>()
   for waiting in morning.line.filter(waiting => waiting.gate == gate) {
-    pose = on_road(gate_y(gate), F64(found.size) + closing_up)
+    pose = on_road(gate_y(gate), place_in_line(found.size, closing_up))
     found.push(figure(morning, waiting.id, pose, lights: :braking))
   }
 
   for id, family in morning.families {
     if family.stage != :approaching(gate) { continue }
-    lengths = max(F64(family.busy_until - morning.now) - fraction, F64(found.size) + closing_up)
+    lengths =
+      max(F64(family.busy_until - morning.now) - fraction, place_in_line(found.size, closing_up))
     found.push(figure(morning, id, on_road(gate_y(gate), lengths)))
   }
 
@@ -157,6 +158,12 @@ fn road_line(morning: Morning, gate: Gate, fraction: F64) -> List<CarFigure> {
     min(found.size, if gate == :main { longest_line_shown + 3 } else { longest_line_shown })
   )
   found
+}
+
+// How many lengths back a car stands. The line leaves a gap where it passes the next gate.
+fn place_in_line(cars_ahead: Int, closing_up: F64) -> F64 {
+  lengths = F64(cars_ahead) + closing_up
+  lengths + (lengths - F64(longest_line_shown - 1)).clamp(0.0, 1.0)
 }
 
 fn has_just_admitted(morning: Morning, gate: Gate) -> Bool {

@@ -64,9 +64,9 @@ table goal_name(goal: Goal) -> Str {
 
 fn goal_target(goal: Goal, sunday: Sunday) -> Text {
   match goal {
-    :clear_road => "{length(most_time_on_road)} at most"
-    :all_seated => "none"
-    :quick_exit => "{length(sunday.target)} at most"
+    :clear_road => "goal {length(most_time_on_road)}"
+    :all_seated => "goal 0"
+    :quick_exit => "goal {length(sunday.target)}"
   }
 }
 

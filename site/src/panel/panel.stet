@@ -25,7 +25,7 @@ pub view Panel() {
     >
       view label(item) { {item.title} }
     </tabs.Tabs>
-    <tabs.Panel id="topics" class="tab-body">
+    <tabs.Panel id="topics" class="tab-body" key={@topic}>
       match @topic {
         :sections => <SectionTable/>
         :lanes => <LaneList/>

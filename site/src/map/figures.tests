@@ -1,0 +1,52 @@
+import ../sim/sundays { Sunday }
+
+fn all_cars(morning: Morning, fraction: F64) -> List<CarFigure> {
+  parked_cars(morning) + moving_cars(morning, fraction)
+}
+
+test "every car in the lot is drawn once, where it is, and never on top of another" (
+  sunday: Sunday,
+) {
+  set_time_limit(120s)
+  var morning = Morning(sunday)
+  morning.obey(:reverse(:aisle_d))
+  while not morning.is_over() {
+    morning.tick()
+    drawn = all_cars(morning, 0.99)
+    by_id = Map.of(drawn, car => (car.id, car.pose.at))
+    expect by_id.size == drawn.size
+    for id, car in morning.lot.cars {
+      place = match car.place {
+        :away => continue
+        :driving(spot) => center(cells[spot])
+        :parked(space) => space_pose(space).at
+      }
+
+      at = by_id.get(id) else panic("a car is missing")
+      is_maneuvering = morning.families[id].stage is :backing_out | :unloading
+      expect at.distance_to(place) < if is_maneuvering { 38.0 } else { 1.0 }
+    }
+
+    for car in moving_cars(morning, 0.99).filter(car => car.pose.at.x < 980.0) {
+      expect drawn.all(other => other.id == car.id or other.pose.at.distance_to(car.pose.at) > 14.0)
+    }
+  }
+}
+
+test "no car in the lot jumps from one tick to the next" {
+  var morning = Morning(:easter)
+  while not morning.is_over() {
+    before = Map.of(all_cars(morning, 0.999), car => (car.id, car.pose.at))
+    morning.tick()
+    for car in all_cars(morning, 0.0).filter(car => car.pose.at.x < 980.0) {
+      expect before.get(car.id) is some(at) and at.distance_to(car.pose.at) < 1.0
+    }
+  }
+}
+
+test "the line on the road leaves the north gate clear" {
+  var morning = Morning(:easter)
+  while morning.line.size < 12 { morning.tick() }
+  waiting = road_line(morning, :main, 0.999)
+  expect waiting.size > 8 and waiting.all(car => (car.pose.at.y - gate_y(:north)).abs() > 36.0)
+}
