@@ -1,7 +1,7 @@
 // The most stars that each Sunday has earned in this browser.
-import ./sim/sundays { Sunday }
 import json { Json }
 import storage
+import ./sim/sundays { Sunday }
 
 data Best { stars: Map<Text, Int> = Map() }
 Best is Json

@@ -140,5 +140,5 @@ fn pass_time(ticks: F64) {
   }
 
   @fraction = due
-  for item in @morning.news[heard..] { toasts.show(words.news(item.event, @plan)) }
+  for event in @morning.news[heard..] { toasts.show(words.news(event, @plan)) }
 }

@@ -1,6 +1,6 @@
 // The keyboard's shortcuts.
-import ./console { Speed }
 import widgets/shortcuts { Command, Listener }
+import ./console { Speed }
 
 pub type Action = toggle_clock | set_speed(Speed) | help
 

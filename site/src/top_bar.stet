@@ -13,7 +13,12 @@ pub view TopBar() {
     </button>
     <Sermon/>
     <ClockControls/>
-    <button class="ghost icon help-button" aria-label="How it works" data-tip="How it works" on.click={console.open_dialog(:help)}>
+    <button
+      class="ghost icon help-button"
+      aria-label="How it works"
+      data-tip="How it works"
+      on.click={console.open_dialog(:help)}
+    >
       <Icon name={icons.circle_help}/>
     </button>
   </header>

@@ -1,8 +1,8 @@
 // How to run the lot.
-import ../console
-import ../keys
 import widgets/dialog
 import widgets/shortcuts
+import ../console
+import ../keys
 
 pub view Help() {
   <dialog.Dialog class="help" aria-label="How it works" on.close={console.close_dialog()}>
@@ -12,15 +12,21 @@ pub view Help() {
     </p>
     <dl class="tools">
       <dt>"Lanes"</dt>
-      <dd>"Click one to reverse it. It closes, empties, and then turns round. The drives can be reversed too."</dd>
+      <dd>
+        "Click one to reverse it. It closes, empties, and then turns round. The drives can be reversed too."
+      </dd>
       <dt>"Cones"</dt>
-      <dd>"Drag them across a lane, or onto the grass to put them away. They can't cut a car off from every exit, or block the emergency lane."</dd>
+      <dd>
+        "Drag them across a lane, or onto the grass to put them away. They can't cut a car off from every exit, or block the emergency lane."
+      </dd>
       <dt>"Volunteers"</dt>
       <dd>"Drag one to a gate or a crosswalk, where cars then needn't stop to look."</dd>
       <dt>"Sermon"</dt>
       <dd>"Let it run up to ten minutes long. The lot empties later, but people linger less."</dd>
       <dt>"Cars"</dt>
-      <dd>"Purple ones came for the first service, gold for the second, and gray for both. A letter shows where one was sent, and a blue dot that it needs an accessible space."</dd>
+      <dd>
+        "Purple ones came for the first service, gold for the second, and gray for both. A letter shows where one was sent, and a blue dot that it needs an accessible space."
+      </dd>
     </dl>
     <shortcuts.Sheet commands={keys.commands}/>
     <footer><button class="primary" on.click={console.close_dialog()}>"Got it"</button></footer>

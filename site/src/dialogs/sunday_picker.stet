@@ -1,9 +1,9 @@
 // Choosing which Sunday to play.
+import widgets/dialog
 import ../best
 import ../console
 import ../sim/sundays { Sunday, crowd }
 import ./stars { Stars }
-import widgets/dialog
 
 pub view SundayPicker() {
   <dialog.Dialog aria-label="Choose a Sunday" on.close={console.close_dialog()}>

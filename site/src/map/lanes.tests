@@ -57,3 +57,14 @@ test "reversing an aisle's only way out is refused, and shows whose cars it woul
   test_tabs.wait(5s)
   expect tab.count(css(".car.cut-off")) == 0
 }
+
+test "a reversal is dropped, with a notice, if cones placed since would trap the aisle's cars" {
+  set_time_limit(120s)
+  tab = open_lanes()
+  play_until(tab, "10:42")
+  tab.click("Reverse Aisle C")
+  tab.click("Cones on Aisle C")
+  play_until(tab, "10:44")
+  expect tab.is_visible("Aisle C wasn't reversed, since that would now cut cars off.")
+  expect state_of(tab, "aisle_c") == ["Northbound"]
+}

@@ -97,3 +97,20 @@ test "a click on a post fills it, until the four volunteers are all out" {
   tab.click("Volunteer at Crosswalk C")
   expect posted(tab) == ["Main gate", "Crosswalk A", "Crosswalk C", "Crosswalk H"]
 }
+
+test "a drag that a dialog interrupts is abandoned, and the next one works" {
+  tab = open_console()
+  start_dragging(tab, cone_store, way_into_b)
+  tab.press("?")
+  tab.pointer_up()
+  tab.click("Got it")
+  expect tab.count(css(".cones")) == 0
+  drag(tab, cone_store, way_into_d)
+  expect cones_at(tab, way_into_d) == 1
+}
+
+test "a click on the store says to drag from it" {
+  tab = open_console()
+  tab.click(css("#cone-store"))
+  expect tab.is_visible("Drag the cones onto a lane.") and tab.count(css(".cones")) == 0
+}

@@ -3,9 +3,7 @@
 
 pub data Cell { column: Int, row: Int }
 
-pub const north_row = 1
 pub const center_row = 9
-pub const south_row = 17
 pub const road_column = 25
 
 // Every lane is one car wide. Its arrows are painted from `start` to `end`, each of which is a

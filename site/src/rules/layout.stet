@@ -11,6 +11,19 @@ pub data Plan {
 
 // The one way that a car may cross a gap, if there is one.
 pub fn Plan.move_across(self, gap: Gap) -> Move? {
+  // Every move follows its lane's arrows.
+  claim if result is some(move) {
+    (move.from, move.to)
+      == if @reversed.has(gaps[gap].lane) {
+        (gaps[gap].to, gaps[gap].from)
+      } else {
+        (gaps[gap].from, gaps[gap].to)
+      }
+  }
+
+  // Only cones and a reversal can close a gap.
+  claim result is not none or @cones.has(gap) or @clearing.has(gaps[gap].lane)
+
   facts = gaps[gap]
   if @cones.has(gap) { return none }
   move = if @reversed.has(facts.lane) {
@@ -21,6 +34,13 @@ pub fn Plan.move_across(self, gap: Gap) -> Move? {
 
   is_way_in = lanes[move.from] != facts.lane
   if is_way_in and @clearing.has(facts.lane) { none } else { move }
+}
+
+// The plan while a lane is emptying.
+pub fn Plan.closed(self, lane: Lane) -> Plan {
+  var plan = copy self
+  plan.clearing.add(lane)
+  plan
 }
 
 // The plan as it will be once a lane has finished reversing.

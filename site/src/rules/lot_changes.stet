@@ -49,11 +49,12 @@ pub fn Lot.set_cones(edit self, cones: [Gap]) {
 // Closes a lane so that it can empty. Every car needs a way out both while it's closed, and after
 // it has reversed.
 pub fn Lot.start_reversing(edit self, lane: Lane) {
+  spec closed = old @layout.plan.closed(lane)
+  claim succeeds == (is_safe(old @cars, closed) and is_safe(old @cars, closed.turned(lane)))
   claim if succeeds { @layout.plan.clearing.has(lane) } else { identical(self, old self) }
   claim @cars == old @cars
 
-  var plan = copy @layout.plan
-  plan.clearing.add(lane)
+  plan = @layout.plan.closed(lane)
   if @objection(plan.turned(lane)) is some(refusal) { fail refusal }
   if @objection(plan) is some(refusal) { fail refusal }
   @layout = Layout(plan)
@@ -78,6 +79,7 @@ pub fn Lot.cars_in(self, lane: Lane) -> Size {
 // Reverses a clearing lane if it's empty, and returns whether it did. Cars may have parked or cones
 // moved since the lane was closed, so it can still be refused.
 pub fn Lot.finish_reversing(edit self, lane: Lane) -> Bool {
+  claim succeeds or not is_safe(@cars, @layout.plan.turned(lane))
   claim if succeeds {
     result == (old @layout.plan.clearing.has(lane) and is_empty(@cars, lane))
   }

@@ -57,3 +57,9 @@ test "every Sunday can earn three stars, and none does by itself" (sunday: Sunda
   expect planned(sunday, orders).stars(sunday) == 3
   expect planned(sunday, []).stars(sunday) <= 1
 }
+
+test "families who are still trying to get out count toward the average" {
+  var morning = Morning(:rainy)
+  while morning.count(:driving_out) < 3 { morning.tick() }
+  expect morning.times_to_leave.is_empty() and average_time_to_leave(morning) > 0
+}

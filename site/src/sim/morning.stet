@@ -48,7 +48,6 @@ pub data Family {
 }
 
 pub type Event = reversed(Lane) | reversal_dropped(Lane)
-pub data News { at: Int, event: Event }
 
 // How many arriving cars are standing still on the drives, and on the public road.
 pub data LineLength { on_drives: Int = 0, on_road: Int = 0 }
@@ -60,7 +59,7 @@ pub type Morning {
   pub readonly now: Int = 0,
   pub readonly dismissal: Int = planned_dismissal,
   pub readonly posts: List<Post> = [],
-  pub readonly news: List<News> = [],
+  pub readonly news: List<Event> = [],
 
   // The cars that are stopped on the public road, in the order that they came.
   pub readonly line: List<Waiting> = [],

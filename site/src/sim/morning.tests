@@ -123,7 +123,7 @@ test "a busy drive reverses when its last car is out, and then takes arrivals" {
     morning.tick()
   }
 
-  expect morning.news == [News { at: morning.now, event: :reversed(:south_drive) }]
+  expect morning.news == [:reversed(:south_drive)]
   expect morning.way_in(:south) is not none
 }
 
@@ -149,6 +149,85 @@ test "everybody from the first service gets out in the end" (
   var morning = Morning(sunday)
   for (pause, order) in orders {
     morning.run_until(min(morning.now + pause / 4, 20 * minute))
+    _ = morning.obey(order) catch _ { continue }
+  }
+
+  while morning.count(:gone) < crowd(sunday).leaving {
+    expect morning.now < 6 * half_hour
+    morning.advance()
+  }
+}
+
+test "a driver parks in the section they were sent to, unless it turned out to be full" {
+  var morning = Morning(:easter)
+  var obeyed = 0
+  while not morning.is_over() {
+    before = copy morning.families
+    morning.tick()
+    for id, family in morning.families {
+      if before[id].stage != :hunting or family.stage != :unloading { continue }
+      if family.has_missed or family.habits.needs_accessible { continue }
+      expect before[id].sent_to?.section == spaces[morning.space_of(id)].section
+      obeyed += 1
+    }
+  }
+
+  expect obeyed > 100
+}
+
+test "arrivals are sent to a section that's full, if its families are on their way out" {
+  var morning = Morning(:rainy)
+  loop {
+    expect not morning.is_over()
+    morning.tick()
+    goal = morning.destination(Gate.main.top(), false) else panic("the lot is open")
+    chosen = morning.outlooks(false)[Int(goal.section)]
+    if chosen.free == 0 and morning.outlooks(false).any(other => other.free > 0) {
+      expect chosen.leaving > 0
+      return
+    }
+  }
+}
+
+test "people step onto a staffed crosswalk only when the volunteer lets them" {
+  var morning = Morning(:rainy)
+  morning.obey(:move_volunteer(none, :crosswalk(:a)))
+  var (helped, alone) = (0, 0)
+  while not morning.is_over() {
+    morning.tick()
+    if morning.crossed_at[Int(Section.a)] == morning.now {
+      expect morning.now % 14 < 4
+      helped += 1
+    }
+
+    if morning.crossed_at[Int(Section.e)] == morning.now { alone += 1 }
+  }
+
+  expect 0 < helped < alone
+}
+
+test "after a sermon that's six minutes over, people linger half as long" {
+  var (prompt, late) = (Morning(:donuts), Morning(:donuts))
+  late.obey(:run_sermon_over(6))
+  prompt.run_until(15 * minute)
+  late.run_until(16 * minute)
+  expect (prompt.count(:lingering) - late.count(:lingering)).abs() <= 1
+}
+
+// Generated orders are mostly refused, so this draws ones that tend to be obeyed, and many of them.
+test "a leader who meddles all morning never locks the lot up" (sunday: Sunday, seed: u16) {
+  set_time_limit(120s)
+  var rng = random.new(seed)
+  var morning = Morning(sunday)
+  while morning.now < 20 * minute {
+    lane = Lane.all[rng.below(Lane.all.size)]
+    order: Order = match rng.below(3) {
+      0 => :reverse(lane)
+      1 => :move_cone(none, rng.choice(lane.gaps()))
+      else => :move_cone(rng.choice(morning.lot.layout.plan.cones), lane.gaps().first())
+    }
+
+    morning.run_until(morning.now + rng.below(20))
     _ = morning.obey(order) catch _ { continue }
   }
 

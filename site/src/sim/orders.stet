@@ -78,13 +78,13 @@ fn Morning.finish_reversals(edit self) {
     has_reversed = @lot.finish_reversing(lane) catch _ {
       @lot.stop_reversing(lane)
       @follow_layout()
-      @news.push(News { at: @now, event: :reversal_dropped(lane) })
+      @news.push(:reversal_dropped(lane))
       continue
     }
 
     if has_reversed {
       @follow_layout()
-      @news.push(News { at: @now, event: :reversed(lane) })
+      @news.push(:reversed(lane))
     }
   }
 }
