@@ -40,6 +40,8 @@
 .fire-lane { fill: var(--alarm); opacity: 0.16 }
 .fire-line { fill: none; stroke: #f0625f; stroke-width: 2; stroke-dasharray: 10 5 }
 .first-aid { stroke: #f0625f; stroke-width: 5 }
+.gloom { fill: #2c4262; opacity: 0.25 }
+.drops { stroke: #e4f0ff; stroke-width: 1.2; stroke-linecap: round; opacity: 0.45 }
 
 .place-name {
   fill: #6a5f48;

@@ -1,9 +1,10 @@
 // The map of the lot.
+import ../console
 import ./geometry { map_height, map_top, map_width }
 import ./hand
 import ./lanes { Lanes }
 import ./pieces { Cones, Posts, Preview, Store }
-import ./scenery { Scenery }
+import ./scenery { Rain, Scenery }
 import ./signs { Signs }
 import ./traffic { Traffic }
 
@@ -19,6 +20,7 @@ pub view LotMap() {
     aria-label="The parking lot"
   >
     <Scenery/>
+    if console.morning.sunday == :rainy { <Rain/> }
     <Lanes/>
     <Store/>
     <Traffic/>

@@ -30,3 +30,11 @@ test "when the map is zoomed in, a drag on a lane only pans it, and cones land u
   drag(tab, (640.0, 60.0), (400.0, 60.0))
   expect tab.count(css(".cones[transform^='translate(400.0 60.0)']")) == 1
 }
+
+test "it only rains on the rainy Sunday" {
+  tab = open_console()
+  expect tab.count(css(".rain")) == 0
+  tab.click("An ordinary Sunday")
+  tab.click("Play A rainy Sunday")
+  expect tab.count(css(".rain")) == 1
+}

@@ -58,15 +58,15 @@ view Church() {
   <rect class="paving" x="14" y="530" width="150" height="146" rx="14"/>
   <text class="place-name" x="84" y="666">"Coffee patio"</text>
   <rect class="shadow" x="36" y="172" width="110" height="362" rx="4"/>
-  <rect class="shadow" x="10" y="292" width="168" height="148" rx="4"/>
+  <rect class="shadow" x="10" y="292" width="150" height="148" rx="4"/>
   <path class="roof" d="M 30 166 h 55 v 362 h -55 z"/>
   <path class="roof shaded" d="M 85 166 h 55 v 362 h -55 z"/>
-  <path class="roof" d="M 4 286 h 168 v 74 h -168 z"/>
-  <path class="roof shaded" d="M 4 360 h 168 v 74 h -168 z"/>
-  <path class="ridge" d="M 85 166 v 120 m 0 148 v 94 M 4 360 h 168 M 4 286 h 168 v 148 h -168 z"/>
-  <rect class="steeple" x="122" y="334" width="52" height="52" rx="3"/>
-  <path class="spire" d="M 174 334 l -26 26 l -26 26 h 52 z"/>
-  <path class="cross" d="M 148 345 v 30 m -10 -19 h 20"/>
+  <path class="roof" d="M 4 286 h 150 v 74 h -150 z"/>
+  <path class="roof shaded" d="M 4 360 h 150 v 74 h -150 z"/>
+  <path class="ridge" d="M 85 166 v 120 m 0 148 v 94 M 4 360 h 150 M 4 286 h 150 v 148 h -150 z"/>
+  <rect class="steeple" x="102" y="334" width="52" height="52" rx="3"/>
+  <path class="spire" d="M 154 334 l -26 26 l -26 26 h 52 z"/>
+  <path class="cross" d="M 128 345 v 30 m -10 -19 h 20"/>
 }
 
 view Bays(section: Section) {
@@ -90,4 +90,16 @@ view Bays(section: Section) {
       <path class="bay-line" d="M -17 -10 h 35 m 0 20 h -35"/>
     </g>
   }
+}
+
+pub view Rain() {
+  <defs>
+    <pattern id="drops" width="70" height="60" patternUnits="userSpaceOnUse">
+      <path class="drops" d="M 12 4 l -3 11 M 44 18 l -3 11 M 26 38 l -3 11 M 62 44 l -3 11"/>
+    </pattern>
+  </defs>
+  <g class="rain">
+    <rect class="gloom" y={map_top} width={map_width} height={map_height}/>
+    <rect fill="url(#drops)" y={map_top} width={map_width} height={map_height}/>
+  </g>
 }
