@@ -236,3 +236,20 @@ test "a leader who meddles all morning never locks the lot up" (sunday: Sunday, 
     morning.advance()
   }
 }
+
+test "the line on the drives is the arrivals there that didn't move" {
+  var morning = Morning(:ordinary)
+  while not morning.is_over() {
+    before = copy morning.lot.cars
+    morning.tick()
+    var stopped = 0
+    for id, car in morning.lot.cars {
+      :driving(spot) = car.place else continue
+      is_on_main_drive = grounds.cells[spot].row == 9 and grounds.cells[spot].column > 16
+      if is_on_main_drive and before[id].place == car.place { stopped += 1 }
+    }
+
+    expect morning.lines[morning.now]
+      == LineLength { on_drives: stopped, on_road: morning.line.size }
+  }
+}

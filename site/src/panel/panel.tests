@@ -1,0 +1,61 @@
+// These read the page back, and compare it with a morning that the test has played for itself.
+import test_tabs { BrowserTab, css, role }
+import ../playing { open_console, play_until }
+import ../rules/grounds { cells, spaces }
+import ../sim/morning { Morning, Stage }
+import ../sim/ticks { clock }
+
+with test_tabs
+
+// The chart is 360 units wide, so its line for the present gives the exact tick.
+fn same_morning_as(tab: BrowserTab) -> Morning {
+  path = tab.attribute(css(".line-chart .now"), "d") else panic("the chart has no present")
+  x = path.words().list()[1].to_float() else panic("that's not a number")
+  var morning = Morning(:ordinary)
+  while F64(morning.now) < x * 900.0 / 360.0 - 0.5 { morning.tick() }
+  expect tab.texts(role(:timer)) == [clock(morning.now)]
+  morning
+}
+
+test "the figures in the middle of the rush are those of the morning" {
+  set_time_limit(120s)
+  tab = open_console()
+  play_until(tab, "10:44")
+  var morning = same_morning_as(tab)
+
+  census = tab.texts(css(".census li"))
+  expect census[1] == "{morning.count(:lingering)} lingering"
+  expect census[2] == "{morning.count(:collecting_children)} getting children"
+  expect census[5] == "{morning.times_to_leave.size} gone"
+
+  taken = morning.lot.cars.count(car => car.place is :parked(space) and spaces[space].is_accessible)
+  expect tab.has_text(css(".accessible-count"), ": {12 - taken} of 12 free.")
+
+  on_main_drive = morning.lot.cars.count(
+    car => car.place is :driving(spot) and cells[spot].row == 9 and cells[spot].column > 16
+  )
+  while not morning.line.is_empty() { morning.tick() }
+  expect tab.texts(css(".road-warning"))
+    == ["The line is on County Road, until {clock(morning.now)}."]
+
+  tab.click("Lanes")
+  tab.click("Reverse Main drive")
+  expect tab.texts(css("li[data-lane=main_drive] small")) == ["Reverses after {on_main_drive} cars"]
+}
+
+test "each bar of the chart is the line at its worst in those twenty seconds" {
+  tab = open_console()
+  var morning = Morning(:ordinary)
+  for bar in 0..90 {
+    var worst = (0, 0)
+    for _ in 0..10 {
+      morning.tick()
+      worst = max(worst, (morning.line.size, morning.lines[morning.now].on_drives))
+    }
+
+    (on_road, on_drives) = worst
+    expect tab.attribute(css("rect.on-drives[x='{bar * 4}']"), "height") == "{on_drives}"
+    expect tab.attribute(css("rect.on-road[x='{bar * 4}']"), "height") == "{on_road}"
+    expect tab.attribute(css("rect.on-road[x='{bar * 4}']"), "y") == "{on_drives}"
+  }
+}
