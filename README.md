@@ -59,6 +59,7 @@ To check it all, run `stet prove --thorough` and `stet test --thorough --scripts
 - Cars may drive and wait in the emergency lane, and it can be reversed. Only cones count as blocking it.
 - A lane is empty when no car is driving in it. Cars that are parked along it stay in their spaces
   until it has reversed.
+- A lane that's emptying counts as closed, so it isn't a way out for cars that aren't in it.
 - A reversal is checked again when the lane has emptied, and is dropped with a notice if it has since
   become unsafe.
 - You may close every entrance. Arrivals then wait on the road.

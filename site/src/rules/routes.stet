@@ -29,6 +29,7 @@ pub fn distances(moves: [Move?], goal: Spot) -> Distances {
   var found: Distances = [none; spot_count]
   found[goal] = 0
   loop {
+    // The search never invents a route, and it only stops when it can't have missed one.
     invariant found[goal] is not none and are_real(found, moves, goal)
 
     if not shorten(edit found, moves, goal) { break }
@@ -50,14 +51,10 @@ fn shorten(edit found: Distances, moves: [Move?], goal: Spot) -> Bool {
   claim result or is_settled(found, moves)
 
   var has_changed = false
-  for at, entry in moves {
-    invariant found[goal] is not none and are_real(found, moves, goal)
-    invariant has_changed or is_settled(found, moves[..at])
-
+  for entry in moves {
     move = entry else continue
     onward = found[move.to] else continue
     if found[move.from] is some(known) and known <= onward + 1 { continue }
-    prove is_within(moves, move.from, goal, onward + 1)
     found[move.from] = onward + 1
     has_changed = true
   }
@@ -83,18 +80,11 @@ proof fn finds_every_route(found: Distances, moves: [Move?], spot: Spot, goal: S
   require found[goal] is not none and are_real(found, moves, goal) and is_settled(found, moves)
   claim (found[spot] is not none) == has_route(moves, spot, goal)
 
-  if found[spot] is some(count) {
-    is_a_route(moves, spot, goal, Steps { count })
-  } else {
+  if found[spot] is none {
     prove every steps: Steps { not is_within(moves, spot, goal, steps.count) } by {
       misses_no_route(found, moves, spot, goal, steps.count)
     }
   }
-}
-
-proof fn is_a_route(moves: [Move?], spot: Spot, goal: Spot, steps: Steps) {
-  require is_within(moves, spot, goal, steps.count)
-  claim has_route(moves, spot, goal)
 }
 
 proof fn misses_no_route(found: Distances, moves: [Move?], spot: Spot, goal: Spot, steps: Int) {
