@@ -62,6 +62,7 @@ To check it all, run `stet prove --thorough` and `stet test --thorough --scripts
 - A lane that's emptying counts as closed, so it isn't a way out for cars that aren't in it.
 - A reversal is checked again when the lane has emptied, and is dropped with a notice if it has since
   become unsafe.
+- An arrival takes any space after three minutes of hunting, and after ten gives up and counts as late.
 - You may close every entrance. Arrivals then wait on the road.
 - The forecast plays a copy of the morning to its end, so it's exact until your next change. A real
   parking team wouldn't be so lucky.

@@ -63,7 +63,7 @@
 
 .census {
   display: grid;
-  grid-template-columns: 6fr 5fr;
+  grid-template-columns: 1fr 1fr;
   gap: 8px;
   margin-top: 8px;
 }

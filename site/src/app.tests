@@ -28,11 +28,11 @@ test "the clock runs at the chosen speed, and only while it's started" {
 test "the line reaches the road in the minute that the warning gave" {
   set_time_limit(120s)
   tab = open_console()
-  expect tab.texts(css(".road-warning")) == ["The line will reach County Road at 10:42."]
+  expect tab.texts(css(".road-warning")) == ["The line will reach County Road at 10:43."]
   tab.click("30×")
   tab.click("Start")
   expect becomes_true(40s, () => tab.has_text(css(".road-warning"), "The line is on County Road"))
-  expect tab.texts(role(:timer)) == ["10:42"]
+  expect tab.texts(role(:timer)) == ["10:43"]
 }
 
 test "the goals and the chart show the morning that's forecast" {
@@ -45,8 +45,8 @@ test "the goals and the chart show the morning that's forecast" {
     longest_line = max(longest_line, morning.line.size)
   }
 
-  expect seconds_on_road == 13 * 60 + 44 and morning.times_to_leave.sum().ceil_div(150) == 63
-  expect tab.texts(css(".goals strong")) == ["13 min 44 s", "0", "2 min 6 s"]
+  expect seconds_on_road == 10 * 60 + 8 and morning.times_to_leave.sum().ceil_div(150) == 66
+  expect tab.texts(css(".goals strong")) == ["10 min 8 s", "0", "2 min 12 s"]
   expect tab.texts(css(".goals .met strong")) == ["0"]
   expect tab.count(css("rect.on-road[height='{longest_line}']")) > 0
   expect tab.count(css("rect.on-road[height='{longest_line + 1}']")) == 0

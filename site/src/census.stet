@@ -14,6 +14,7 @@ table Step      | title: Str         | is_first_service: Bool {
   hunting       | "finding a space"  | false
   walking_in    | "walking in"       | false
   seated        | "seated"           | false
+  gave_up       | "gave up"          | false
 }
 
 table step_of(stage: Stage) -> Step? {
@@ -29,6 +30,7 @@ table step_of(stage: Stage) -> Step? {
   :hunting                               => :hunting
   :unloading or :walking_in(_)           => :walking_in
   :seated                                => :seated
+  :giving_up or :gave_up                 => :gave_up
 }
 
 fn tally(morning: Morning) -> List<Int> {

@@ -22,7 +22,7 @@ test "a morning ends as it was forecast, its stars are kept, and trying again ke
   play_until(tab, "11:00")
   expect tab.texts(css(".report .goals strong")) == promised
   expect tab.attribute(css(".report .stars"), "aria-label") == "3 of 3 stars"
-  expect tab.has_text(css(".comparison"), "for 13 min 44 s, and taken 2 min 6 s to")
+  expect tab.has_text(css(".comparison"), "for 10 min 8 s, and taken 2 min 12 s to")
   expect tab.texts(css(".census li")).has("140 seated")
 
   tab.click("Try again")

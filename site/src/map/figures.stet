@@ -29,6 +29,7 @@ fn service_of(family: Family) -> Service {
     :staying => :both
     :expected | :approaching(_) | :in_line | :hunting | :unloading | :walking_in(_) | :seated =>
       :second
+    :giving_up | :gave_up => :second
     else => :first
   }
 }

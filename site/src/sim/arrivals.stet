@@ -5,6 +5,8 @@ part of morning
 pub const time_to_pull_in = 3
 const time_to_approach = 10
 const time_to_go_round = minute
+const time_to_lose_faith = 3 * minute
+const time_to_give_up = 10 * minute
 
 pub data Waiting { id: CarId, gate: Gate }
 
@@ -86,6 +88,7 @@ fn Morning.admit_line(edit self) {
     _ = @line.remove(at)
     @note_move(id, :away)
     @begin(id, :hunting)
+    if @families[id].entered_at is none { @families[id].entered_at = @now }
     @direct(id, spot)
   }
 }
@@ -93,7 +96,7 @@ fn Morning.admit_line(edit self) {
 fn Morning.stopped_on_drives(self) -> Int {
   var stopped = 0
   for id, family in @families {
-    if family.stage != :hunting or family.moved_at == @now { continue }
+    if family.stage is not :hunting | :giving_up or family.moved_at == @now { continue }
     :driving(spot) = @lot.cars[id].place else continue
     if Gate.all.any(gate => lanes[spot] == gate.drive) { stopped += 1 }
   }
@@ -101,12 +104,22 @@ fn Morning.stopped_on_drives(self) -> Int {
   stopped
 }
 
+// Nobody hunts forever. If they did, arrivals could keep the lanes so full that nobody got out.
+fn Morning.lose_patience(edit self, id: CarId) {
+  hunted = @now - (@families[id].entered_at else panic("a hunting car has come in"))
+  if hunted >= time_to_lose_faith { @families[id].will_take_any = true }
+  if hunted >= time_to_give_up {
+    @families[id].stage = :giving_up
+    @families[id].sent_to = none
+  }
+}
+
 // Called at a junction, where a driver who can't use their directions is given new ones.
 fn Morning.check_directions(edit self, id: CarId, junction: Spot) {
   goal = @families[id].sent_to else return @direct(id, junction)
   has_missed = @families[id].moved_from is :driving(last) and lanes[last] == goal.section.aisle
   is_new_here = @families[id].busy_until == @now
-  if has_missed and is_new_here { @families[id].has_missed = true }
+  if has_missed and is_new_here { @families[id].will_take_any = true }
   if (has_missed and is_new_here) or @directions.distance(junction, goal.section) is none {
     @direct(id, junction)
   }
@@ -122,14 +135,15 @@ fn Morning.try_to_park(edit self, id: CarId, spot: Spot) -> Bool {
   true
 }
 
-// Drivers do as they're told until it has failed them once. Then they take any space they pass.
+// Drivers do as they're told until that has failed them, or taken too long. Then they take any
+// space they pass.
 fn Morning.would_take(self, id: CarId, space: Space) -> Bool {
   if not @lot.may_use(id, space) { return false }
   (family, facts) = (@families[id], spaces[space])
   if facts.is_accessible { return true }
   if family.habits.needs_accessible and @outlooks(true)[Int(facts.section)].free > 0 {
-    return family.has_missed
+    return family.will_take_any
   }
 
-  family.has_missed or family.sent_to?.section == facts.section or family.sent_to is none
+  family.will_take_any or family.sent_to?.section == facts.section or family.sent_to is none
 }

@@ -26,10 +26,21 @@ fn Morning.note_move(edit self, id: CarId, from: Place) {
   if from is :driving(spot) { @vacated_at[spot] = @now }
 }
 
+// Whoever has waited longest goes first, so a stream of cars can't shut out a lane that joins it.
+fn Morning.drivers_in_turn(self) -> List<(CarId, Spot)> {
+  var drivers = List<(CarId, Spot)>()
+  for id, car in @lot.cars {
+    if car.place is :driving(spot) and @families[id].busy_until <= @now { drivers.push((id, spot)) }
+  }
+
+  drivers.sorted_by(((id, _)) => @families[id].busy_until)
+}
+
 fn Morning.steer(edit self, id: CarId, spot: Spot) {
   if @families[id].stage == :hunting {
     if @try_to_park(id, spot) { return }
     if lanes[spot] is none { @check_directions(id, spot) }
+    @lose_patience(id)
   }
 
   gap = @choose_gap(id, spot) else return
@@ -46,6 +57,8 @@ fn Morning.reach_road(edit self, id: CarId) {
   if @families[id].stage == :hunting {
     @families[id].sent_to = none
     @begin(id, :expected, lasting: time_to_go_round)
+  } else if @families[id].stage == :giving_up {
+    @begin(id, :gave_up)
   } else {
     @times_to_leave.push(@now - @families[id].ready_at)
     @begin(id, :gone)

@@ -31,6 +31,8 @@ pub type Stage =
   | unloading
   | walking_in(steps: Int)
   | seated
+  | giving_up
+  | gave_up
 
 pub data Destination { section: Section, is_accessible: Bool }
 
@@ -44,7 +46,8 @@ pub data Family {
   earlier_from: Place = :away,
   ready_at: Int = 0,  // When it was in its car, and wanted to go.
   sent_to: Destination? = none,
-  has_missed: Bool = false,  // It has been through the section it was sent to, and found nothing.
+  will_take_any: Bool = false,  // It has stopped looking only in the section it was sent to.
+  entered_at: Int? = none,      // When it first turned in from the road.
 }
 
 pub type Event = reversed(Lane) | reversal_dropped(Lane)
@@ -121,12 +124,7 @@ fn Morning.advance(edit self) {
     if @families[id].busy_until <= @now { @carry_on(id) }
   }
 
-  for id in 0..@families.size {
-    if @families[id].busy_until <= @now and @lot.cars[id].place is :driving(spot) {
-      @steer(id, spot)
-    }
-  }
-
+  for (id, spot) in @drivers_in_turn() { @steer(id, spot) }
   @admit_line()
   @finish_reversals()
   @lines.push(LineLength { on_drives: @stopped_on_drives(), on_road: @line.size })

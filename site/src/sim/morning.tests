@@ -166,7 +166,7 @@ test "a driver parks in the section they were sent to, unless it turned out to b
     morning.tick()
     for id, family in morning.families {
       if before[id].stage != :hunting or family.stage != :unloading { continue }
-      if family.has_missed or family.habits.needs_accessible { continue }
+      if family.will_take_any or family.habits.needs_accessible { continue }
       expect before[id].sent_to?.section == spaces[morning.space_of(id)].section
       obeyed += 1
     }
@@ -215,8 +215,7 @@ test "after a sermon that's six minutes over, people linger half as long" {
 }
 
 // Generated orders are mostly refused, so this draws ones that tend to be obeyed, and many of them.
-test "a leader who meddles all morning never locks the lot up" (sunday: Sunday, seed: u16) {
-  set_time_limit(120s)
+fn empties_despite_meddling(sunday: Sunday, seed: u16) -> Bool {
   var rng = random.new(seed)
   var morning = Morning(sunday)
   while morning.now < 20 * minute {
@@ -232,9 +231,20 @@ test "a leader who meddles all morning never locks the lot up" (sunday: Sunday, 
   }
 
   while morning.count(:gone) < crowd(sunday).leaving {
-    expect morning.now < 6 * half_hour
+    if morning.now >= 6 * half_hour { return false }
     morning.advance()
   }
+
+  true
+}
+
+test "a leader who meddles all morning never locks the lot up" (sunday: Sunday, seed: u16) {
+  set_time_limit(120s)
+  expect empties_despite_meddling(sunday, seed)
+}
+
+test "cars that circle two full aisles take turns with the lane that joins them" {
+  expect empties_despite_meddling(:donuts, 779)
 }
 
 test "the line on the drives is the arrivals there that didn't move" {
@@ -252,4 +262,27 @@ test "the line on the drives is the arrivals there that didn't move" {
     expect morning.lines[morning.now]
       == LineLength { on_drives: stopped, on_road: morning.line.size }
   }
+}
+
+test "with two ways in and one roundabout way out, arrivals don't keep the lot jammed for good" {
+  expect empties_despite_meddling(:easter, 34930)
+  var morning = after(:rainy, [:reverse(:north_bc), :reverse(:south_drive)])
+  while morning.count(:gone) < 160 {
+    expect morning.now < 6 * half_hour
+    morning.advance()
+  }
+}
+
+test "a family that finds no space in ten minutes gives up" {
+  // Only aisles A, B, E and F stay open, and a long sermon keeps them full.
+  cones =
+    [Lane.aisle_c, :aisle_d, :aisle_g, :aisle_h].map(lane => Order.move_cone(none, lane.gaps()[0]))
+  var morning = Morning(:easter)
+  for order in cones + [Order.run_sermon_over(10)] { morning.obey(order) }
+  while morning.count(:giving_up) == 0 and not morning.is_over() { morning.tick() }
+  first =
+    morning.families.first_where(family => family.stage == :giving_up) else panic("nobody did")
+  expect morning.now - (first.entered_at else panic("it came in")) >= 10 * minute
+  morning.run_until(half_hour)
+  expect morning.count(:gave_up) > 0
 }

@@ -20,7 +20,8 @@ fn Morning.carry_on(edit self, id: CarId) {
     :approaching(gate) => @join_line(id, gate)
     :unloading => @begin(id, :walking_in(walk_length(@space_of(id))))
     :walking_in(steps) => @walk_in(id, steps)
-    :staying | :driving_out | :gone | :in_line | :hunting | :seated => return
+    :staying | :driving_out | :gone | :in_line | :hunting | :seated | :giving_up | :gave_up =>
+      return
   }
 }
 
