@@ -108,6 +108,7 @@
   .top-bar { gap: 4px 8px }
   .top-bar h1 { flex: 1 0 80%; order: -2; font-size: 1.2rem }
   .help-button { order: -1 }
+  .top-bar > .ghost:not(.icon) { padding-inline: 0; font-size: 0.9rem }
   .sermon { font-size: 0.9rem }
   .clock-controls { flex: 1 0 100%; justify-content: space-between }
   .census { grid-template-columns: 1fr }
