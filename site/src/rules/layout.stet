@@ -21,8 +21,15 @@ pub fn Plan.move_across(self, gap: Gap) -> Move? {
       }
   }
 
-  // Only cones and a reversal can close a gap.
-  claim result is not none or @cones.has(gap) or @clearing.has(gaps[gap].lane)
+  // A gap is shut just when it has cones, or is the way into a lane that's emptying.
+  spec start = if @reversed.has(gaps[gap].lane) { gaps[gap].to } else { gaps[gap].from }
+  claim (result is none)
+    == (@cones.has(gap) or (@clearing.has(gaps[gap].lane) and lanes[start] is none))
+
+  // So no gap, of any lane, leads into a lane that's emptying.
+  claim if result is some(move) and lanes[move.to] is some(lane) and @clearing.has(lane) {
+    lanes[move.from] == lane
+  }
 
   facts = gaps[gap]
   if @cones.has(gap) { return none }
@@ -38,6 +45,18 @@ pub fn Plan.move_across(self, gap: Gap) -> Move? {
 
 // The plan while a lane is emptying.
 pub fn Plan.closed(self, lane: Lane) -> Plan {
+  claim identical(result, Plan { ..self, clearing: result.clearing })
+  claim every other: Lane {
+    result.clearing.has(other) == (@clearing.has(other) or other == lane)
+  }
+
+  // The cars that are in the lane keep every move that they had.
+  claim every gap: Gap {
+    if @move_across(gap) is some(move) and lanes[move.from] == lane {
+      result.move_across(gap) == move
+    }
+  }
+
   var plan = copy self
   plan.clearing.add(lane)
   plan
@@ -48,6 +67,10 @@ pub fn Plan.turned(self, lane: Lane) -> Plan {
   claim result.cones == @cones
   claim every other: Lane {
     result.reversed.has(other) == (@reversed.has(other) != (other == lane))
+  }
+
+  claim every other: Lane {
+    result.clearing.has(other) == (@clearing.has(other) and other != lane)
   }
 
   var plan = copy self
