@@ -1,6 +1,8 @@
 // The lot and the cars in it. The brief's rules are claims on this type, and only this module can
 // change one, so neither the simulation nor the page can break them.
-import ./grounds { Gap, Lane, Space, Spot, gaps, lanes, road, space_count, spaces, spot_count }
+import ./grounds {
+  Gap, Lane, Space, Spot, gap_count, gaps, lanes, road, space_count, spaces, spot_count,
+}
 import ./layout { Layout, Plan }
 import ./routes { has_route }
 
@@ -40,6 +42,23 @@ pub type Lot {
       }
     }
   }
+  // A lane that's emptying lets no car in, whether by driving or by backing out.
+  claim every method {
+    every lane: Lane {
+      if old @layout.plan.clearing.has(lane) { has_nobody_new(old @cars, @cars, lane) }
+    }
+  }
+  // No car is ever lost, or changes its need for an accessible space.
+  claim every method {
+    @cars.size >= old @cars.size
+      and every id, car in old @cars { @cars[id].needs_accessible == car.needs_accessible }
+  }
+  // Moving a car moves no cone, and turns no lane.
+  claim every method except [set_cones, start_reversing, stop_reversing, finish_reversing] {
+    identical(@layout, old @layout)
+  }
+  // A car on the road is away, and takes up no spot.
+  claim not is_anyone(@cars, :driving(road))
   // The two lists agree with the cars.
   claim every spot in 0..spot_count { @spot_taken[spot] == is_anyone(@cars, :driving(spot)) }
   claim every space in 0..space_count { @space_taken[space] == is_anyone(@cars, :parked(space)) }
@@ -54,6 +73,30 @@ spec fn is_empty(cars: [Car], lane: Lane) -> Bool {
   }
 }
 
+spec fn has_nobody_new(before: [Car], after: [Car], lane: Lane) -> Bool {
+  every id, car in after {
+    if car.place is :driving(spot) and lanes[spot] == lane {
+      id < before.size and before[id].place is :driving(earlier) and lanes[earlier] == lane
+    }
+  }
+}
+
+// A space is for a car if it's free, and isn't an accessible one that the car doesn't need.
+spec fn is_for(cars: [Car], id: CarId, space: Space) -> Bool {
+  require id < cars.size
+
+  not is_anyone(cars, :parked(space))
+    and if spaces[space].is_accessible { cars[id].needs_accessible }
+}
+
+spec fn is_at(car: Car, spot: Spot) -> Bool {
+  match car.place {
+    :away => spot == road
+    :driving(here) => spot == here
+    :parked(_) => false
+  }
+}
+
 spec fn can_leave(layout: Layout, place: Place) -> Bool {
   match place {
     :away => true
@@ -64,7 +107,11 @@ spec fn can_leave(layout: Layout, place: Place) -> Bool {
 
 pub fn Lot.new() -> Lot { Lot { layout: Layout(Plan {}) } }
 
-pub fn Lot.is_spot_free(self, spot: Spot) -> Bool { not @spot_taken[spot] }
+pub fn Lot.is_spot_free(self, spot: Spot) -> Bool {
+  claim result == not is_anyone(@cars, :driving(spot))
+
+  not @spot_taken[spot]
+}
 
 pub fn Lot.is_space_free(self, space: Space) -> Bool {
   claim result == not is_anyone(@cars, :parked(space))
@@ -82,6 +129,7 @@ pub fn Lot.add_car(edit self, needs_accessible: Bool) -> CarId {
 
 pub fn Lot.may_use(self, id: CarId, space: Space) -> Bool {
   require id < @cars.size
+  claim result == is_for(@cars, id, space)
 
   @is_space_free(space) and (@cars[id].needs_accessible or not spaces[space].is_accessible)
 }
@@ -89,6 +137,10 @@ pub fn Lot.may_use(self, id: CarId, space: Space) -> Bool {
 // Puts a car straight into a space, as if it had come before the morning began.
 pub fn Lot.park_earlier(edit self, id: CarId, space: Space) -> Bool {
   require id < @cars.size
+  claim result
+    == (old @cars[id].place == :away
+      and is_for(old @cars, id, space)
+      and can_leave(@layout, :parked(space)))
   claim has_moved(old @cars, @cars, id, if result { :parked(space) } else { old @cars[id].place })
 
   if @cars[id].place != :away or not @may_use(id, space) { return false }
@@ -102,10 +154,15 @@ pub fn Lot.park_earlier(edit self, id: CarId, space: Space) -> Bool {
 // turns into a dead end.
 pub fn Lot.drive(edit self, id: CarId, gap: Gap) -> Bool {
   require id < @cars.size
+  claim result
+    == (@layout.moves[gap] is some(move)
+      and is_at(old @cars[id], move.from)
+      and not is_anyone(old @cars, :driving(move.to))
+      and has_route(@layout.moves, move.to, road))
   claim if result {
     @layout.moves[gap] is some(move)
-      and old @cars[id].place == place_at(move.from)
-      and has_moved(old @cars, @cars, id, place_at(move.to))
+      and is_at(@cars[id], move.to)
+      and has_moved(old @cars, @cars, id, @cars[id].place)
   } else {
     identical(self, old self)
   }
@@ -119,10 +176,22 @@ pub fn Lot.drive(edit self, id: CarId, gap: Gap) -> Bool {
   true
 }
 
+// A rolling car always has a way on, even in a lane that's emptying. So by the claims above, only a
+// car in front can make `drive` refuse it.
+pub proof fn has_a_way_on(lot: Lot, id: CarId, spot: Spot) {
+  require id < lot.cars.size and lot.cars[id].place == :driving(spot)
+  claim any gap in 0..gap_count {
+    lot.layout.moves[gap] is some(move)
+      and move.from == spot
+      and has_route(lot.layout.moves, move.to, road)
+  }
+}
+
 // Pulls a car into a space that's beside it.
 pub fn Lot.park(edit self, id: CarId, space: Space) -> Bool {
   require id < @cars.size
-  claim result == (old @cars[id].place == :driving(spaces[space].spot) and old @may_use(id, space))
+  claim result
+    == (old @cars[id].place == :driving(spaces[space].spot) and is_for(old @cars, id, space))
   claim has_moved(old @cars, @cars, id, if result { :parked(space) } else { old @cars[id].place })
 
   spot = spaces[space].spot
@@ -136,6 +205,10 @@ pub fn Lot.park(edit self, id: CarId, space: Space) -> Bool {
 // Backs a parked car out across its aisle, unless a car is behind it or the aisle is clearing.
 pub fn Lot.back_out(edit self, id: CarId) -> Bool {
   require id < @cars.size
+  claim result
+    == (old @cars[id].place is :parked(space)
+      and not is_anyone(old @cars, :driving(spaces[space].spot))
+      and not @layout.plan.clearing.has(spaces[space].section.aisle))
   claim if result {
     old @cars[id].place is :parked(space)
       and has_moved(old @cars, @cars, id, :driving(spaces[space].spot))
@@ -145,6 +218,7 @@ pub fn Lot.back_out(edit self, id: CarId) -> Bool {
 
   :parked(space) = @cars[id].place else return false
   facts = spaces[space]
+  prove lanes[facts.spot] == facts.section.aisle  // So a car can only back out into its own aisle.
   if @spot_taken[facts.spot] or @layout.plan.clearing.has(facts.section.aisle) { return false }
   @space_taken[space] = false
   @spot_taken[facts.spot] = true
