@@ -62,6 +62,23 @@ pub fn Plan.closed(self, lane: Lane) -> Plan {
   plan
 }
 
+// The plan once a lane's reversal has been called off.
+pub fn Plan.opened(self, lane: Lane) -> Plan {
+  claim identical(result, Plan { ..self, clearing: result.clearing })
+  claim every other: Lane {
+    result.clearing.has(other) == (@clearing.has(other) and other != lane)
+  }
+
+  // Nobody loses a move.
+  claim every gap: Gap {
+    if @move_across(gap) is some(move) { result.move_across(gap) == move }
+  }
+
+  var plan = copy self
+  _ = plan.clearing.swap_remove(lane)
+  plan
+}
+
 // The plan as it will be once a lane has finished reversing.
 pub fn Plan.turned(self, lane: Lane) -> Plan {
   claim result.cones == @cones
@@ -73,8 +90,7 @@ pub fn Plan.turned(self, lane: Lane) -> Plan {
     result.clearing.has(other) == (@clearing.has(other) and other != lane)
   }
 
-  var plan = copy self
-  _ = plan.clearing.swap_remove(lane)
+  var plan = @opened(lane)
   if @reversed.has(lane) { _ = plan.reversed.swap_remove(lane) } else { plan.reversed.add(lane) }
   plan
 }

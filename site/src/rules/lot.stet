@@ -4,7 +4,7 @@ import ./grounds {
   Gap, Lane, Space, Spot, gap_count, gaps, lanes, road, space_count, spaces, spot_count,
 }
 import ./layout { Layout, Plan }
-import ./routes { has_route }
+import ./routes { has_route, keeps_every_route }
 
 part lot_changes
 

@@ -8,9 +8,19 @@ spec fn is_safe(cars: [Car], plan: Plan) -> Bool {
     and every car in cars { can_leave(Layout(plan), car.place) }
 }
 
+// Whether these are just the cars that have no way out, each named once.
+spec fn are_cut_off(named: [CarId], layout: Layout, cars: [Car]) -> Bool {
+  (every id in named { id < cars.size and not can_leave(layout, cars[id].place) })
+    and (every id in 0..cars.size { named.has(id) or can_leave(layout, cars[id].place) })
+    and every i in 1..named.size { named[i - 1] < named[i] }
+}
+
 // Why the lot can't have this plan, or none if it can.
 pub fn Lot.objection(self, plan: Plan) -> Refusal? {
   claim (result is none) == is_safe(@cars, plan)
+  claim (result == :blocks_emergency_lane)
+    == any gap in plan.cones { gaps[gap].lane.is_for_emergencies() }
+  claim if result is some(:cuts_off(named)) { are_cut_off(named, Layout(plan), @cars) }
 
   if plan.blocks_emergency_lane() { return :blocks_emergency_lane }
   cut_off = cut_off_by(Layout(plan), @cars)
@@ -18,8 +28,7 @@ pub fn Lot.objection(self, plan: Plan) -> Refusal? {
 }
 
 fn cut_off_by(layout: Layout, cars: [Car]) -> List<CarId> {
-  claim every id in result { id < cars.size and not can_leave(layout, cars[id].place) }
-  claim every id in 0..cars.size { result.has(id) or can_leave(layout, cars[id].place) }
+  claim are_cut_off(result, layout, cars)
 
   var found = List<CarId>()
   for id, car in cars {
@@ -37,8 +46,10 @@ fn cut_off_by(layout: Layout, cars: [Car]) -> List<CarId> {
 
 // A cone layout is refused just when it cuts a car off from the road or blocks the emergency lane.
 pub fn Lot.set_cones(edit self, cones: [Gap]) {
-  claim succeeds == is_safe(old @cars, Plan { ..old @layout.plan, cones })
-  claim if succeeds { @layout.plan.cones == cones } else { identical(self, old self) }
+  spec wanted = Plan { ..old @layout.plan, cones }
+  claim succeeds == is_safe(old @cars, wanted)
+  claim if fails refusal { refusal == old @objection(wanted) }
+  claim if succeeds { identical(@layout.plan, wanted) } else { identical(self, old self) }
   claim @cars == old @cars
 
   plan = Plan { ..@layout.plan, cones }
@@ -51,7 +62,7 @@ pub fn Lot.set_cones(edit self, cones: [Gap]) {
 pub fn Lot.start_reversing(edit self, lane: Lane) {
   spec closed = old @layout.plan.closed(lane)
   claim succeeds == (is_safe(old @cars, closed) and is_safe(old @cars, closed.turned(lane)))
-  claim if succeeds { @layout.plan.clearing.has(lane) } else { identical(self, old self) }
+  claim if succeeds { identical(@layout.plan, closed) } else { identical(self, old self) }
   claim @cars == old @cars
 
   plan = @layout.plan.closed(lane)
@@ -60,14 +71,14 @@ pub fn Lot.start_reversing(edit self, lane: Lane) {
   @layout = Layout(plan)
 }
 
-// Opens a clearing lane again, in the direction that it had.
+// Opens a clearing lane again, in the direction that it had. That can't cut anybody off.
 pub fn Lot.stop_reversing(edit self, lane: Lane) {
+  claim identical(@layout.plan, old @layout.plan.opened(lane))
   claim @cars == old @cars
 
-  var plan = copy @layout.plan
-  _ = plan.clearing.swap_remove(lane)
-  if @objection(plan) is not none { panic("opening a lane can't cut anybody off") }
-  @layout = Layout(plan)
+  layout = Layout(@layout.plan.opened(lane))
+  proof keeps_every_route(@layout.moves, layout.moves, road)
+  @layout = layout
 }
 
 pub fn Lot.cars_in(self, lane: Lane) -> Size {
@@ -79,10 +90,9 @@ pub fn Lot.cars_in(self, lane: Lane) -> Size {
 // Reverses a clearing lane if it's empty, and returns whether it did. Cars may have parked or cones
 // moved since the lane was closed, so it can still be refused.
 pub fn Lot.finish_reversing(edit self, lane: Lane) -> Bool {
-  claim succeeds or not is_safe(@cars, @layout.plan.turned(lane))
-  claim if succeeds {
-    result == (old @layout.plan.clearing.has(lane) and is_empty(@cars, lane))
-  }
+  spec is_due = old @layout.plan.clearing.has(lane) and is_empty(old @cars, lane)
+  claim fails == (is_due and not is_safe(old @cars, old @layout.plan.turned(lane)))
+  claim if succeeds { result == is_due }
 
   claim if succeeds and result {
     identical(@layout.plan, old @layout.plan.turned(lane))

@@ -23,6 +23,42 @@ pub spec fn has_route(moves: [Move?], start: Spot, goal: Spot) -> Bool {
   any steps: Steps { is_within(moves, start, goal, steps.count) }
 }
 
+// Whether `more` has each of these moves, and perhaps others too.
+pub spec fn are_among(moves: [Move?], more: [Move?]) -> Bool {
+  more.size == moves.size and every i in 0..moves.size { moves[i] is none or more[i] == moves[i] }
+}
+
+// Allowing more moves takes no route away.
+pub proof fn keeps_every_route(moves: [Move?], more: [Move?], goal: Spot) {
+  require are_among(moves, more)
+  claim every spot: Spot {
+    if has_route(moves, spot, goal) { has_route(more, spot, goal) }
+  }
+
+  prove every spot: Spot {
+    every steps: Steps {
+      if is_within(moves, spot, goal, steps.count) { is_within(more, spot, goal, steps.count) }
+    }
+  } by {
+    keeps_route(moves, more, spot, goal, steps.count)
+  }
+}
+
+proof fn keeps_route(moves: [Move?], more: [Move?], spot: Spot, goal: Spot, steps: Int) {
+  require are_among(moves, more)
+  claim if is_within(moves, spot, goal, steps) { is_within(more, spot, goal, steps) }
+  decreases steps
+
+  if steps <= 0 { return }
+  prove every i in 0..moves.size {
+    if moves[i] is some(move) and is_within(moves, move.to, goal, steps - 1) {
+      is_within(more, move.to, goal, steps - 1)
+    }
+  } by {
+    if moves[i] is some(move) { keeps_route(moves, more, move.to, goal, steps - 1) }
+  }
+}
+
 pub fn distances(moves: [Move?], goal: Spot) -> Distances {
   claim every spot in 0..spot_count { (result[spot] is not none) == has_route(moves, spot, goal) }
 
