@@ -41,6 +41,13 @@ fn headline(state: Warning) -> Text {
   }
 }
 
+test headline {
+  :all_clear          => "No line on County Road from now to 11:00."
+  :reaches_road(419)  => "The line will reach County Road at 10:43."
+  :on_road(some(420)) => "The line is on County Road, until 10:44."
+  :on_road(none)      => "The line is on County Road, past 11:00."
+}
+
 pub view Goals(outcome: Forecast, sunday: Sunday) {
   <ul class="goals">
     for goal in Goal.all {

@@ -48,6 +48,14 @@ pub fn warning(lines: [LineLength], now: Size) -> Warning {
       and every tick in now..at { lines[tick].on_road <= 0 }
   }
 
+  claim if result is :on_road(some(until)) {
+    now < until < lines.size
+      and lines[until].on_road <= 0
+      and every tick in now..until { lines[tick].on_road > 0 }
+  }
+
+  claim (result == :on_road(none)) == every tick in now..lines.size { lines[tick].on_road > 0 }
+
   is_on_road = lines[now].on_road > 0
   for tick in now..lines.size {
     if is_on_road and lines[tick].on_road <= 0 { return :on_road(tick) }
