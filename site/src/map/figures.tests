@@ -50,3 +50,13 @@ test "the line on the road leaves the north gate clear" {
   waiting = road_line(morning, :main, 0.999)
   expect waiting.size > 8 and waiting.all(car => (car.pose.at.y - gate_y(:north)).abs() > 36.0)
 }
+
+test "a car is drawn with a permit just when it needs an accessible space" {
+  var morning = Morning(:easter)
+  while morning.now < 500 { morning.tick() }
+  drawn = all_cars(morning, 0.5)
+  expect drawn.any(car => car.has_permit) and drawn.any(car => not car.has_permit)
+  for car in drawn {
+    expect car.has_permit == morning.lot.cars[car.id].needs_accessible
+  }
+}

@@ -79,6 +79,11 @@ pub type Morning {
   vacated_at: [Int; spot_count] = [-1; spot_count],
   crossed_at: [Int; 8] = [-1; 8],
 }
+  // Each family has one car, which needs an accessible space just when the family does.
+  claim @families.size == @lot.cars.size
+  claim every id, family in @families {
+    @lot.cars[id].needs_accessible == family.habits.needs_accessible
+  }
 
 pub fn Morning.new(sunday: Sunday) -> Morning {
   var rng = random.new(Int(sunday) + 1)
@@ -141,4 +146,12 @@ fn Morning.begin(edit self, id: CarId, stage: Stage, lasting: Int = 1) {
 pub fn Morning.space_of(self, id: CarId) -> Space {
   :parked(space) = @lot.cars[id].place else panic("this car isn't parked")
   space
+}
+
+// The lot only knows about cars. This is its rule as a family sees it.
+pub proof fn accessible_spaces_go_to_families_that_need_them(morning: Morning, id: CarId) {
+  require id < morning.families.size
+  claim if morning.lot.cars[id].place is :parked(space) and spaces[space].is_accessible {
+    morning.families[id].habits.needs_accessible
+  }
 }
