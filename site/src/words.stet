@@ -18,6 +18,15 @@ pub fn refusal(order: Order, problem: Problem) -> Text {
   }
 }
 
+test refusal {
+  :move_cone(none, 20), :unsafe(:cuts_off([7]))        => "Cones there would cut 1 car off from every exit."
+  :move_cone(none, 20), :none_left                     => "All the cones are out. Move some that you've placed."
+  :move_cone(none, 20), :place_is_taken                => "There are cones there already."
+  :move_volunteer(none, :gate(:main)), :place_is_taken => "A volunteer is there already."
+  :move_cone(20, none), :nothing_there                 => "There's nothing there to move."
+  :run_sermon_over(1), :too_late                       => "It's too late for that."
+}
+
 fn doing(order: Order) -> Text {
   if order is :reverse(lane) { "Reversing {lane.title}" } else { "Cones there" }
 }

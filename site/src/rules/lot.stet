@@ -67,7 +67,7 @@ spec fn is_anyone(cars: [Car], place: Place) -> Bool {
   any id in 0..cars.size { cars[id].place == place }
 }
 
-spec fn is_empty(cars: [Car], lane: Lane) -> Bool {
+pub spec fn is_empty(cars: [Car], lane: Lane) -> Bool {
   every car in cars {
     if car.place is :driving(spot) { lanes[spot] != lane }
   }

@@ -3,7 +3,7 @@ part of lot
 
 pub type Refusal = blocks_emergency_lane | cuts_off(cars: List<CarId>)
 
-spec fn is_safe(cars: [Car], plan: Plan) -> Bool {
+pub spec fn is_safe(cars: [Car], plan: Plan) -> Bool {
   (every gap in plan.cones { not gaps[gap].lane.is_for_emergencies() })
     and every car in cars { can_leave(Layout(plan), car.place) }
 }

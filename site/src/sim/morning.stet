@@ -4,7 +4,8 @@ import ../rules/grounds {
   spaces_at, spot_count,
 }
 import random { Rng }
-import ../rules/lot { CarId, Lot, Place, Refusal }
+import ../rules/layout { Plan }
+import ../rules/lot { CarId, Lot, Place, Refusal, is_empty, is_safe }
 import ./directions { Directions, Outlook, roomiest }
 import ./habits { Habits, draw_arrivals, draw_habits }
 import ./sundays { Sunday, crowd }
@@ -83,6 +84,14 @@ pub type Morning {
   claim @families.size == @lot.cars.size
   claim every id, family in @families {
     @lot.cars[id].needs_accessible == family.habits.needs_accessible
+  }
+  // There are six sets of cones and four volunteers, and no two are in one place.
+  claim @lot.layout.plan.cones.size <= 6 and are_apart(@lot.layout.plan.cones)
+  claim @posts.size <= 4 and are_apart(@posts)
+  // The sermon runs at most ten minutes long, and once it has ended, it stays ended.
+  claim planned_dismissal <= @dismissal <= planned_dismissal + 10 * minute
+  claim every method {
+    if old @now >= old @dismissal { @dismissal == old @dismissal }
   }
 
 pub fn Morning.new(sunday: Sunday) -> Morning {

@@ -97,6 +97,15 @@ test "there are four volunteers" {
   expect morning.is_staffed(:gate(:main)) and not morning.is_staffed(:crosswalk(:a))
 }
 
+test "once it's eleven o'clock, the clock stops and no order is taken" {
+  var morning = Morning(:ordinary)
+  morning.run_until(899)
+  morning.obey(:move_volunteer(none, :gate(:main)))
+  for _ in 0..2 { morning.tick() }
+  expect morning.now == 900
+  expect morning.obey(:move_volunteer(:gate(:main), none)) fails Problem.too_late
+}
+
 test "volunteers at the exits get the first service out sooner" {
   helped =
     after(:rainy, [:move_volunteer(none, :gate(:north)), :move_volunteer(none, :gate(:south))])

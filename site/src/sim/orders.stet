@@ -17,8 +17,63 @@ pub type Order =
 
 pub type Problem = unsafe(Refusal) | none_left | place_is_taken | nothing_there | too_late
 
-// An order that's refused changes nothing.
+spec fn are_apart<T: Equal>(places: [T]) -> Bool {
+  every later in 0..places.size {
+    every earlier in 0..later { places[earlier] != places[later] }
+  }
+}
+
+spec fn is_allowed(morning: Morning, order: Order) -> Bool {
+  (cars, plan) = (morning.lot.cars, morning.lot.layout.plan)
+  match order {
+    :move_cone(from, to) => can_move(plan.cones, from, to, cone_supply) and is_safe(cars, Plan {
+      ..plan,
+      cones: moved(plan.cones, from, to, cone_supply) catch _ { never },
+    })
+    :move_volunteer(from, to) => can_move(morning.posts, from, to, volunteer_count)
+    :reverse(lane) =>
+      is_safe(cars, plan.closed(lane)) and is_safe(cars, plan.closed(lane).turned(lane))
+    :call_off(_) => true
+    :run_sermon_over(minutes) =>
+      morning.now < morning.dismissal and morning.now < planned_dismissal + minutes * minute
+  }
+}
+
+spec fn is_carried_out(before: Morning, after: Morning, order: Order) -> Bool {
+  (was, plan) = (before.lot.layout.plan, after.lot.layout.plan)
+  match order {
+    :move_cone(from, to) => has_moved(was.cones, plan.cones, from, to)
+      and identical(plan, Plan { ..was, cones: plan.cones })
+    :move_volunteer(from, to) =>
+      has_moved(before.posts, after.posts, from, to) and identical(plan, was)
+    :reverse(lane) => identical(
+      plan,
+      if is_empty(before.lot.cars, lane) {
+        was.closed(lane).turned(lane)
+      } else {
+        was.closed(lane)
+      },
+    )
+    :call_off(lane) => identical(plan, was.opened(lane))
+    :run_sermon_over(minutes) =>
+      after.dismissal == planned_dismissal + minutes * minute and identical(plan, was)
+  }
+}
+
 pub fn Morning.obey(edit self, order: Order) fails Problem {
+  claim succeeds == (old @now < half_hour and is_allowed(old self, order))
+
+  // An order that's refused changes nothing, and one that isn't is carried out.
+  claim if fails { identical(self, old self) } else { is_carried_out(old self, self, order) }
+
+  // Only the order for it moves a cone or a volunteer, or the sermon's end.
+  claim order is :move_cone(_, _) or @lot.layout.plan.cones == old @lot.layout.plan.cones
+  claim order is :move_volunteer(_, _) or @posts == old @posts
+  claim order is :run_sermon_over(_) or @dismissal == old @dismissal
+
+  // No order moves a car or the clock.
+  claim @lot.cars == old @lot.cars and @families == old @families and @now == old @now
+
   if @is_over() { fail Problem.too_late }
   match order {
     :move_cone(from, to) => @move_cone(from, to)
@@ -38,14 +93,37 @@ pub fn Morning.obey(edit self, order: Order) fails Problem {
 
 // Why an order would be refused, if it would.
 pub fn Morning.problem_with(self, order: Order) -> Problem? {
+  claim (result is none) == (@now < half_hour and is_allowed(self, order))
+
   var trial = copy self
   trial.obey(order) catch problem { return problem }
   none
 }
 
+// There's something to pick up, and a free place to put it down.
+spec fn can_move<T: Equal>(places: [T], from: T?, to: T?, supply: Int) -> Bool {
+  (if from is some(place) { places.has(place) })
+    and if to is some(place) {
+      (to == from or not places.has(place)) and (from is not none or places.size < supply)
+    }
+}
+
+// One thing has moved, and the others are where they were.
+spec fn has_moved<T: Equal>(before: [T], after: [T], from: T?, to: T?) -> Bool {
+  every place: T {
+    after.has(place) == (to == place or (before.has(place) and from != place))
+  }
+}
+
 // Moves one of a limited supply of things, no two of which can be in one place.
 fn moved<T: Equal + Copy + Owned>(places: [T], from: T?, to: T?, supply: Int) -> List<T>
     fails Problem {
+  proved require are_apart(places) and places.size <= supply
+  claim succeeds == can_move(places, from, to, supply)
+  claim if succeeds {
+    are_apart(result) and result.size <= supply and has_moved(places, result, from, to)
+  }
+
   var after = List<T>()
   after.extend(places)
   if from is some(place) {
@@ -70,22 +148,24 @@ fn Morning.move_cone(edit self, from: Gap?, to: Gap?) fails Problem {
 fn Morning.reverse(edit self, lane: Lane) fails Problem {
   @lot.start_reversing(lane) catch refusal { fail Problem.unsafe(refusal) }
   @follow_layout()
-  @finish_reversals()
+  @finish_reversal(lane)
 }
 
 fn Morning.finish_reversals(edit self) {
-  for lane in copy @lot.layout.plan.clearing {
-    has_reversed = @lot.finish_reversing(lane) catch _ {
-      @lot.stop_reversing(lane)
-      @follow_layout()
-      @news.push(:reversal_dropped(lane))
-      continue
-    }
+  for lane in copy @lot.layout.plan.clearing { @finish_reversal(lane) }
+}
 
-    if has_reversed {
-      @follow_layout()
-      @news.push(:reversed(lane))
-    }
+fn Morning.finish_reversal(edit self, lane: Lane) {
+  has_reversed = @lot.finish_reversing(lane) catch _ {
+    @lot.stop_reversing(lane)
+    @follow_layout()
+    @news.push(:reversal_dropped(lane))
+    return
+  }
+
+  if has_reversed {
+    @follow_layout()
+    @news.push(:reversed(lane))
   }
 }
 
