@@ -117,6 +117,14 @@ pub fn Section.crosswalk(self) -> Cell {
   Cell { column: @aisle.start.0, row: (@aisle.start.1 + @aisle.end.1) / 2 }
 }
 
+pub fn Section.crosswalk_spot(self) -> Spot {
+  claim every spot: Spot { (crosswalks_at[spot] == self) == (spot == result) }
+
+  crosswalk_spots[Int(self)]
+}
+
+const crosswalk_spots: List<Spot> = Section.all.map(section => spot_at(section.crosswalk()))
+
 pub fn spot_at(cell: Cell) -> Spot {
   if cell.column == road_column { return road }
   cells.find(cell) else panic("no lane has this cell")

@@ -63,7 +63,7 @@ pub type Lot {
   claim every spot in 0..spot_count { @spot_taken[spot] == is_anyone(@cars, :driving(spot)) }
   claim every space in 0..space_count { @space_taken[space] == is_anyone(@cars, :parked(space)) }
 
-spec fn is_anyone(cars: [Car], place: Place) -> Bool {
+pub spec fn is_anyone(cars: [Car], place: Place) -> Bool {
   any id in 0..cars.size { cars[id].place == place }
 }
 

@@ -126,6 +126,8 @@ fn Morning.check_directions(edit self, id: CarId, junction: Spot) {
 }
 
 fn Morning.try_to_park(edit self, id: CarId, spot: Spot) -> Bool {
+  proved require id < @families.size and @families[id].stage == :hunting
+
   space = spaces_at[spot].first_where(space => @would_take(id, space)) else return false
   if not @lot.park(id, space) { return false }
   @note_move(id, :driving(spot))

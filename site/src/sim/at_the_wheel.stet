@@ -14,6 +14,7 @@ const wrong_way = spot_count
 
 fn Morning.back_out(edit self, id: CarId) {
   space = @space_of(id)
+  prove crosswalks_at[spaces[space].spot] is none
   if @vacated_at[spaces[space].spot] >= @now or not @lot.back_out(id) { return }
   @note_move(id, :parked(space))
   has_help = @is_staffed(:crosswalk(spaces[space].section))
@@ -37,6 +38,9 @@ fn Morning.drivers_in_turn(self) -> List<(CarId, Spot)> {
 }
 
 fn Morning.steer(edit self, id: CarId, spot: Spot) {
+  proved require @are_all_seen()
+  claim @are_all_seen()
+
   if @families[id].stage == :hunting {
     if @try_to_park(id, spot) { return }
     if lanes[spot] is none { @check_directions(id, spot) }
@@ -68,6 +72,8 @@ fn Morning.reach_road(edit self, id: CarId) {
 // A driver waits for the shortest way, but soon settles for any that's clear. That's what keeps a
 // ring of cars from waiting on each other for good.
 fn Morning.choose_gap(self, id: CarId, spot: Spot) -> Gap? {
+  claim if result is some(gap) { @lot.layout.moves[gap] is some(move) and @is_clear(move.to) }
+
   waited = @now - @families[id].busy_until
   would_turn_anywhere = lanes[spot] is not none or waited >= last_straw
   var best: (Gap, Spot, Int)? = none
@@ -93,6 +99,8 @@ fn Morning.distance_left(self, id: CarId, spot: Spot) -> Int? {
 
 // A driver leaves a length behind the car in front, and stops for anyone on a crosswalk.
 fn Morning.is_clear(self, spot: Spot) -> Bool {
+  claim if result and crosswalks_at[spot] is some(section) { @crossed_at[Int(section)] != @now }
+
   if spot == road { return true }
   if crosswalks_at[spot] is some(section) and @crossed_at[Int(section)] == @now { return false }
   @lot.is_spot_free(spot) and @vacated_at[spot] < @now

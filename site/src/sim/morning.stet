@@ -5,12 +5,12 @@ import ../rules/grounds {
 }
 import random { Rng }
 import ../rules/layout { Plan }
-import ../rules/lot { CarId, Lot, Place, Refusal, is_empty, is_safe }
+import ../rules/lot { CarId, Lot, Place, Refusal, is_anyone, is_empty, is_safe }
 import ./directions { Directions, Outlook, roomiest }
 import ./habits { Habits, draw_arrivals, draw_habits }
 import ./sundays { Sunday, crowd }
 import ./ticks { half_hour, minute, planned_dismissal }
-import ./walks { footstep, walk_length }
+import ./walks { crosswalks_are_apart, ends_are_off_the_lanes, footstep, walk_length }
 
 part on_foot, at_the_wheel, arrivals, orders
 
@@ -19,7 +19,7 @@ pub type Stage =
   | worshipping
   | lingering
   | collecting_children
-  | walking_out(steps: Int)
+  | walking_out(steps: Size)
   | loading
   | ready
   | backing_out
@@ -30,7 +30,7 @@ pub type Stage =
   | in_line
   | hunting
   | unloading
-  | walking_in(steps: Int)
+  | walking_in(steps: Size)
   | seated
   | giving_up
   | gave_up
@@ -85,6 +85,16 @@ pub type Morning {
   claim every id, family in @families {
     @lot.cars[id].needs_accessible == family.habits.needs_accessible
   }
+  // No car is ever on a crosswalk with someone, whether they're walking out or in.
+  claim every id, family in @families {
+    if crossing(family.stage, @lot.cars[id].place) is some(section) {
+      not is_anyone(@lot.cars, :driving(section.crosswalk_spot()))
+    }
+  }
+  // Nobody stops on a crosswalk.
+  claim every id, family in @families {
+    crossing(family.stage, @lot.cars[id].place) is none or family.busy_until <= @now + 1
+  }
   // There are six sets of cones and four volunteers, and no two are in one place.
   claim @lot.layout.plan.cones.size <= 6 and are_apart(@lot.layout.plan.cones)
   claim @posts.size <= 4 and are_apart(@posts)
@@ -114,6 +124,8 @@ fn Morning.add_family(edit self, family: Family) -> CarId {
 }
 
 fn Morning.add_parked(edit self, edit rng: Rng, stage: Stage) {
+  proved require stage is :staying | :worshipping
+
   id = @add_family(Family { habits: draw_habits(edit rng, crowd(@sunday)), stage })
 
   // People park near the doors, though not always in the very nearest space.
@@ -135,10 +147,21 @@ fn Morning.advance(edit self) {
 
   // People go before cars, and a car that's backing out goes before one that's driving by.
   for id in 0..@families.size {
+    invariant every earlier in 0..id { @is_seen(earlier) }
+    invariant every later in id..@families.size {
+      crossing(@families[later].stage, @lot.cars[later].place) is none
+        or @families[later].busy_until <= @now
+    }
+
     if @families[id].busy_until <= @now { @carry_on(id) }
   }
 
-  for (id, spot) in @drivers_in_turn() { @steer(id, spot) }
+  for (id, spot) in @drivers_in_turn() {
+    invariant @are_all_seen()
+
+    @steer(id, spot)
+  }
+
   @admit_line()
   @finish_reversals()
   @lines.push(LineLength { on_drives: @stopped_on_drives(), on_road: @line.size })
@@ -147,6 +170,10 @@ fn Morning.advance(edit self) {
 pub fn Morning.count(self, stage: Stage) -> Int { @families.count(family => family.stage == stage) }
 
 fn Morning.begin(edit self, id: CarId, stage: Stage, lasting: Int = 1) {
+  proved require if id < @families.size and crossing(stage, @lot.cars[id].place) is some(section) {
+    lasting == 1 and not is_anyone(@lot.cars, :driving(section.crosswalk_spot()))
+  }
+
   @families[id].stage = stage
   @families[id].busy_until = @now + lasting
 }

@@ -29,15 +29,66 @@ test "a family lingers, collects its children, walks out, loads up and backs out
   ]
 }
 
-test "no car is ever on a crosswalk with someone" {
-  var morning = Morning(:rainy)
+// An order of any kind. Reversals and cones at a lane's way in are the ones that tend to be obeyed.
+fn Morning.draw_order(self, edit rng: Rng) -> Order {
+  lane = Lane.all[rng.below(Lane.all.size)]
+  every_post =
+    Section.all.map(section => Post.crosswalk(section)) + Gate.all.map(gate => Post.gate(gate))
+  match rng.below(8) {
+    0 | 1 => :reverse(lane)
+    2 => :call_off(rng.choice(@lot.layout.plan.clearing.keys()) else lane)
+    3 => :move_cone(none, rng.choice(lane.gaps()))
+    4 => :move_cone(rng.choice(@lot.layout.plan.cones), lane.gaps().first())
+    5 => :move_volunteer(none, rng.choice(every_post))
+    6 => :move_volunteer(rng.choice(@posts), rng.choice(every_post))
+    else => :run_sermon_over(Overrun(rng.below(11)))
+  }
+}
+
+// Gives an order now and then, whether or not it's obeyed.
+fn Morning.meddle(edit self, edit rng: Rng) {
+  if rng.chance(0.05) {
+    _ = @obey(@draw_order(edit rng)) catch _ { return }
+  }
+}
+
+// Checks by the map's own distances that nobody is within a car's width of the middle of a car, and
+// returns the stages of the families that are in a lane.
+fn Morning.expect_walkers_are_safe(self) -> List<Stage> {
+  var in_a_lane = List<Stage>()
+  for id, family in @families {
+    :walking_out(steps) | :walking_in(steps) = family.stage else continue
+    here = footstep(@space_of(id), steps)
+    for spot, cell in grounds.cells {
+      if (2 * cell.column - here.x).abs() > 1 or (2 * cell.row - here.y).abs() > 1 { continue }
+      expect @lot.cars.all(car => car.place != :driving(spot))
+      in_a_lane.push(family.stage)
+    }
+  }
+
+  in_a_lane
+}
+
+test "no car is ever on a crosswalk with someone who's walking out or in" {
+  var morning = Morning(each(Sunday.all))
+  var crossed = List<Stage>()
   while not morning.is_over() {
     morning.tick()
-    for id, family in morning.families {
-      :walking_out(steps) = family.stage else continue
-      section = footstep(morning.space_of(id), steps).crosswalk() else continue
-      expect morning.lot.is_spot_free(grounds.spot_at(section.crosswalk()))
-    }
+    crossed += morning.expect_walkers_are_safe()
+  }
+
+  expect crossed.any(stage => stage is :walking_out(_))
+    and crossed.any(stage => stage is :walking_in(_))
+}
+
+test "no orders put a car on a crosswalk with someone" (sunday: Sunday, seed: u16) {
+  set_time_limit(120s)
+  var rng = random.new(seed)
+  var morning = Morning(sunday)
+  while not morning.is_over() {
+    morning.meddle(edit rng)
+    morning.tick()
+    _ = morning.expect_walkers_are_safe()
   }
 }
 

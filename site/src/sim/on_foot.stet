@@ -4,7 +4,40 @@ part of morning
 // The children's classes end at 10:38, however long the sermon is.
 const classes_end = 8 * minute
 
+// The crosswalk that a family is on, if it's on one.
+spec fn crossing(stage: Stage, place: Place) -> Section? {
+  :parked(space) = place else return none
+  match stage {
+    :walking_out(steps) | :walking_in(steps) => footstep(space, steps).crosswalk()
+    else => none
+  }
+}
+
+// Drivers know that a crosswalk is busy because somebody took a step on it at this tick.
+spec fn Morning.is_seen(self, id: CarId) -> Bool {
+  require id < @families.size
+
+  if crossing(@families[id].stage, @lot.cars[id].place) is some(section) {
+    @crossed_at[Int(section)] == @now
+  }
+}
+
+spec fn Morning.are_all_seen(self) -> Bool {
+  every id in 0..@families.size { @is_seen(id) }
+}
+
 fn Morning.carry_on(edit self, id: CarId) {
+  proved require id < @families.size
+  claim @families.size == old @families.size and @is_seen(id)
+  claim every other in 0..id {
+    if old @is_seen(other) { @is_seen(other) }
+  }
+
+  claim every other in id + 1..@families.size {
+    @families[other] == old @families[other] and @lot.cars[other] == old @lot.cars[other]
+  }
+
+  proof if @lot.cars[id].place is :parked(space) { ends_are_off_the_lanes(space) }
   match @families[id].stage {
     :worshipping => if @now >= @dismissal { @begin(id, :lingering, lasting: @time_to_chat(id)) }
     :lingering => @stop_lingering(id)
@@ -37,7 +70,10 @@ fn Morning.stop_lingering(edit self, id: CarId) {
   @begin(id, :collecting_children, lasting: wait_for_class + minute + children * minute / 2)
 }
 
-fn Morning.walk_out(edit self, id: CarId, steps: Int) {
+fn Morning.walk_out(edit self, id: CarId, steps: Size) {
+  proved require id < @families.size and @families[id].stage == :walking_out(steps)
+  claim @is_seen(id)
+
   space = @space_of(id)
   if steps == walk_length(space) {
     @begin(id, :loading, lasting: @families[id].habits.loading)
@@ -46,7 +82,10 @@ fn Morning.walk_out(edit self, id: CarId, steps: Int) {
   }
 }
 
-fn Morning.walk_in(edit self, id: CarId, steps: Int) {
+fn Morning.walk_in(edit self, id: CarId, steps: Size) {
+  proved require id < @families.size and @families[id].stage == :walking_in(steps)
+  claim @is_seen(id)
+
   if steps == 0 {
     @begin(id, :seated)
   } else if @try_step(@space_of(id), steps, steps - 1) {
@@ -55,7 +94,16 @@ fn Morning.walk_in(edit self, id: CarId, steps: Int) {
 }
 
 // Returns false if the step is off a curb, and has to wait.
-fn Morning.try_step(edit self, space: Space, from: Int, to: Int) -> Bool {
+fn Morning.try_step(edit self, space: Space, from: Size, to: Size) -> Bool {
+  proved require (to - from).abs() == 1
+  spec here = footstep(space, from).crosswalk()
+  claim result or here is none
+  claim if result and footstep(space, to).crosswalk() is some(section) {
+    @crossed_at[Int(section)] == @now
+      and (here == section or not is_anyone(@lot.cars, :driving(section.crosswalk_spot())))
+  }
+
+  proof crosswalks_are_apart(space, min(from, to), max(from, to))
   section = footstep(space, to).crosswalk() else return true
   is_on_curb = footstep(space, from).crosswalk() is none
   if is_on_curb and not @may_cross(section) { return false }
@@ -66,11 +114,9 @@ fn Morning.try_step(edit self, space: Space, from: Int, to: Int) -> Bool {
 // People cross as they come, unless a volunteer gathers them and takes them over together.
 fn Morning.may_cross(self, section: Section) -> Bool {
   if @is_holding_walkers(section) { return false }
-  @lot.is_spot_free(crosswalk_spots[Int(section)])
+  @lot.is_spot_free(section.crosswalk_spot())
 }
 
 pub fn Morning.is_holding_walkers(self, section: Section) -> Bool {
   @is_staffed(:crosswalk(section)) and @now % 14 >= 2
 }
-
-const crosswalk_spots: List<Spot> = Section.all.map(section => grounds.spot_at(section.crosswalk()))

@@ -38,7 +38,7 @@ pub fn walk_length(space: Space) -> Int {
 }
 
 // Where someone is after this many steps from the doors toward a space.
-pub fn footstep(space: Space, steps: Int) -> Footstep {
+pub fn footstep(space: Space, steps: Size) -> Footstep {
   points = corners(space)
   var left = steps
   for i in 1..points.size {
@@ -58,6 +58,29 @@ pub fn footstep(space: Space, steps: Int) -> Footstep {
 
 // The section whose aisle this footstep is in, if it's on a crosswalk.
 pub fn Footstep.crosswalk(self) -> Section? {
+  claim every section: Section {
+    (result == section)
+      == (@y == crosswalks[Int(section)].y and (@x - crosswalks[Int(section)].x).abs() <= 1)
+  }
+
   at = try crosswalks.find_where(middle => middle.y == @y and (middle.x - @x).abs() <= 1)
   Section.all[at]
+}
+
+// No walk starts or ends on a crosswalk.
+pub proof fn ends_are_off_the_lanes(space: Space) {
+  claim footstep(space, 0).crosswalk() is none
+  claim footstep(space, walk_length(space)).crosswalk() is none
+}
+
+// Nobody steps from one crosswalk straight onto another.
+pub proof fn crosswalks_are_apart(space: Space, steps: Size, next: Size) {
+  require next == steps + 1
+  claim if footstep(space, steps).crosswalk() is some(section)
+      and footstep(space, next).crosswalk() is some(other) {
+    other == section
+  }
+
+  prove (footstep(space, steps).x - footstep(space, next).x).abs() <= 1
+  prove (footstep(space, steps).y - footstep(space, next).y).abs() <= 1
 }
