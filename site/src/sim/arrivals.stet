@@ -10,6 +10,10 @@ const time_to_give_up = 10 * minute
 
 pub data Waiting { id: CarId, gate: Gate }
 
+spec fn are_in_same_order(before: [Waiting], after: [Waiting]) -> Bool {
+  after.size == before.size and every i in 0..before.size { after[i].id == before[i].id }
+}
+
 // Every section's prospects, for the accessible spaces or for the others.
 pub fn Morning.outlooks(self, is_accessible: Bool) -> List<Outlook> {
   var found = Section.all.map(section => Outlook { section })

@@ -2,7 +2,7 @@
 // morning to its end, so it holds until the next order.
 import ./morning { LineLength, Morning }
 import ./sundays { Sunday }
-import ./ticks { minute }
+import ./ticks { half_hour, minute }
 
 pub data Forecast {
   lines: List<LineLength>,  // One for each tick from 10:30 to 11:00, including those that are past.
@@ -11,6 +11,10 @@ pub data Forecast {
 }
 
 pub fn forecast(morning: Morning) -> Forecast {
+  // It starts with what has happened, and adds one entry for each tick that's left.
+  claim result.lines.size == morning.lines.size + max(half_hour - morning.now, 0)
+  claim result.lines[..morning.lines.size] == morning.lines
+
   var future = copy morning
   while not future.is_over() { future.tick() }
   Forecast {

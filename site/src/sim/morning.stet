@@ -103,6 +103,12 @@ pub type Morning {
   claim every method {
     if old @now >= old @dismissal { @dismissal == old @dismissal }
   }
+  // Only an order moves a cone or a volunteer, or the sermon's end.
+  claim every method except [obey, move_cone] {
+    @lot.layout.plan.cones == old @lot.layout.plan.cones
+      and @posts == old @posts
+      and @dismissal == old @dismissal
+  }
 
 pub fn Morning.new(sunday: Sunday) -> Morning {
   var rng = random.new(Int(sunday) + 1)
@@ -139,10 +145,24 @@ fn Morning.add_parked(edit self, edit rng: Rng, stage: Stage) {
 pub fn Morning.is_over(self) -> Bool { @now >= half_hour }
 
 pub fn Morning.tick(edit self) {
+  claim if old @now >= half_hour { identical(self, old self) } else { is_next_tick(old self, self) }
+
   if not @is_over() { @advance() }
 }
 
+spec fn is_next_tick(before: Morning, after: Morning) -> Bool {
+  after.now == before.now + 1
+    // The record of the line grows by one entry, which counts the cars that are on the road now.
+    and after.lines.size == before.lines.size + 1
+    and after.lines[..before.lines.size] == before.lines
+    and after.lines[before.lines.size].on_road == after.line.size
+    // A lane stays closed for no longer than it takes to empty.
+    and (every lane in after.lot.layout.plan.clearing { not is_empty(after.lot.cars, lane) })
+}
+
 fn Morning.advance(edit self) {
+  claim is_next_tick(old self, self)
+
   @now += 1
 
   // People go before cars, and a car that's backing out goes before one that's driving by.

@@ -71,7 +71,8 @@ pub fn Morning.obey(edit self, order: Order) fails Problem {
   claim order is :move_volunteer(_, _) or @posts == old @posts
   claim order is :run_sermon_over(_) or @dismissal == old @dismissal
 
-  // No order moves a car or the clock.
+  // No order moves a car or the clock, or changes anybody's place in the line.
+  claim are_in_same_order(old @line, @line) and @lines == old @lines
   claim @lot.cars == old @lot.cars and @families == old @families and @now == old @now
 
   if @is_over() { fail Problem.too_late }
@@ -152,7 +153,16 @@ fn Morning.reverse(edit self, lane: Lane) fails Problem {
 }
 
 fn Morning.finish_reversals(edit self) {
-  for lane in copy @lot.layout.plan.clearing { @finish_reversal(lane) }
+  claim every lane in @lot.layout.plan.clearing { not is_empty(@lot.cars, lane) }
+
+  clearing = copy @lot.layout.plan.clearing
+  for lane in clearing {
+    invariant every other in @lot.layout.plan.clearing {
+      _rest.has(other) or not is_empty(@lot.cars, other)
+    }
+
+    @finish_reversal(lane)
+  }
 }
 
 fn Morning.finish_reversal(edit self, lane: Lane) {
@@ -172,6 +182,8 @@ fn Morning.finish_reversal(edit self, lane: Lane) {
 // After any change, the routes are worked out again, and the cars on the road look for a gate
 // again.
 fn Morning.follow_layout(edit self) {
+  claim are_in_same_order(old @line, @line)
+
   @directions = Directions(@lot.layout)
   for waiting in replace(edit @line, []) {
     @line.push(Waiting { id: waiting.id, gate: @choose_gate() })
