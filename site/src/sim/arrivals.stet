@@ -16,6 +16,9 @@ spec fn are_in_same_order(before: [Waiting], after: [Waiting]) -> Bool {
 
 // Every section's prospects, for the accessible spaces or for the others.
 pub fn Morning.outlooks(self, is_accessible: Bool) -> List<Outlook> {
+  claim result.size == Section.all.size
+    and every section: Section { result[Int(section)].section == section }
+
   var found = Section.all.map(section => Outlook { section })
   for space in every_space {
     if spaces[space].is_accessible == is_accessible and @lot.is_space_free(space) {
@@ -35,8 +38,35 @@ pub fn Morning.outlooks(self, is_accessible: Bool) -> List<Outlook> {
   found
 }
 
+spec fn Morning.can_reach(self, from: Spot, section: Section) -> Bool {
+  @directions.distance(from, section) is not none
+}
+
+spec fn Morning.room_in(self, section: Section, is_accessible: Bool) -> Int {
+  outlook = @outlooks(is_accessible)[Int(section)]
+  outlook.free + outlook.leaving - outlook.sent
+}
+
 // Where a car at this spot would be sent now. It's none if no section can be reached.
 pub fn Morning.destination(self, from: Spot, needs_accessible: Bool) -> Destination? {
+  claim (result is none) == every section: Section { not @can_reach(from, section) }
+
+  // It's a section that the car can reach, and no other such section has more room expected.
+  claim if result is some(goal) {
+    @can_reach(from, goal.section) and every other: Section {
+      if @can_reach(from, other) {
+        @room_in(other, goal.is_accessible) <= @room_in(goal.section, goal.is_accessible)
+      }
+    }
+  }
+
+  // It's for an accessible space just when the car needs one, and one is expected within reach.
+  claim if result is some(goal) {
+    goal.is_accessible
+      == (needs_accessible
+        and any section: Section { @can_reach(from, section) and @room_in(section, true) > 0 })
+  }
+
   if needs_accessible and @roomiest_from(from, true) is some(best) and best.room() > 0 {
     return Destination { section: best.section, is_accessible: true }
   }
@@ -45,6 +75,15 @@ pub fn Morning.destination(self, from: Spot, needs_accessible: Bool) -> Destinat
 }
 
 fn Morning.roomiest_from(self, from: Spot, is_accessible: Bool) -> Outlook? {
+  claim (result is none) == every section: Section { not @can_reach(from, section) }
+  claim if result is some(best) {
+    @can_reach(from, best.section)
+      and best.room() == @room_in(best.section, is_accessible)
+      and every other: Section {
+        if @can_reach(from, other) { @room_in(other, is_accessible) <= best.room() }
+      }
+  }
+
   reachable = @outlooks(is_accessible)
     .filter(outlook => @directions.distance(from, outlook.section) is not none)
   roomiest(reachable.sorted_by(outlook => outlook.section.crosswalk().column))

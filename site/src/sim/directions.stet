@@ -30,6 +30,7 @@ pub fn roomiest(choices: [Outlook]) -> Outlook? {
 
 // For each section, how far every spot is from the way into its aisle.
 pub type Directions { to_section: List<Distances> }
+  claim @to_section.size == Section.all.size
 
 pub fn Directions.new(layout: Layout) -> Directions {
   usable = layout.moves.map(move => usable_move(layout, move))
