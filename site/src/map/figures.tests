@@ -1,3 +1,5 @@
+import random
+import ../sim/meddling { meddle }
 import ../sim/sundays { Sunday }
 
 fn all_cars(morning: Morning, fraction: F64) -> List<CarFigure> {
@@ -58,5 +60,26 @@ test "a car is drawn with a permit just when it needs an accessible space" {
   expect drawn.any(car => car.has_permit) and drawn.any(car => not car.has_permit)
   for car in drawn {
     expect car.has_permit == morning.lot.cars[car.id].needs_accessible
+  }
+}
+
+test "whatever is ordered, no car in the lot is missing, drawn twice, or jumps" (
+  sunday: Sunday,
+  seed: u16,
+) {
+  set_time_limit(120s)
+  var rng = random.new(seed)
+  var morning = Morning(sunday)
+  while not morning.is_over() {
+    before = Map.of(all_cars(morning, 0.999), car => (car.id, car.pose.at))
+    meddle(edit morning, edit rng)
+    morning.tick()
+    drawn = all_cars(morning, 0.0)
+    by_id = Map.of(drawn, car => (car.id, car.pose.at))
+    expect by_id.size == drawn.size
+    for id, car in morning.lot.cars { expect car.place == :away or by_id.has(id) }
+    for car in drawn.filter(car => car.pose.at.x < 980.0) {
+      expect before.get(car.id) is some(at) and at.distance_to(car.pose.at) < 1.0
+    }
   }
 }

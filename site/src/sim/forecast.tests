@@ -1,4 +1,6 @@
+import random
 import ../rules/grounds { Gate, Lane }
+import ./meddling { meddle }
 import ./morning { Order }
 
 fn lines_of(on_road: [Int]) -> List<LineLength> {
@@ -22,6 +24,29 @@ test "the forecast doesn't change as time passes" {
   first = forecast(morning)
   for _ in 0..500 { morning.tick() }
   expect forecast(morning) == first and first.lines.size == 901
+}
+
+test "a forecast that's made after the last order is how the morning ends" (
+  sunday: Sunday,
+  seed: u16,
+) {
+  set_time_limit(120s)
+  var rng = random.new(seed)
+  var morning = Morning(sunday)
+  for _ in 0..rng.below(half_hour) {
+    meddle(edit morning, edit rng)
+    morning.tick()
+  }
+
+  promised = forecast(morning)
+  while not morning.is_over() {
+    morning.tick()
+    expect morning.line.size == promised.lines[morning.now].on_road
+  }
+
+  expect forecast(morning) == promised
+  second_service = morning.families[morning.families.size - sundays.crowd(sunday).arriving..]
+  expect promised.late == second_service.count(family => family.stage != :seated)
 }
 
 fn planned(sunday: Sunday, orders: [Order]) -> Forecast {

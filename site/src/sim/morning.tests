@@ -1,3 +1,5 @@
+import ./meddling { meddle }
+
 fn Morning.run_until(edit self, tick: Int) {
   while @now < tick { @tick() }
 }
@@ -27,29 +29,6 @@ test "a family lingers, collects its children, walks out, loads up and backs out
     :worshipping, :lingering, :collecting_children, :walking_out(0), :loading, :ready, :backing_out,
     :driving_out, :gone,
   ]
-}
-
-// An order of any kind. Reversals and cones at a lane's way in are the ones that tend to be obeyed.
-fn Morning.draw_order(self, edit rng: Rng) -> Order {
-  lane = Lane.all[rng.below(Lane.all.size)]
-  every_post =
-    Section.all.map(section => Post.crosswalk(section)) + Gate.all.map(gate => Post.gate(gate))
-  match rng.below(8) {
-    0 | 1 => :reverse(lane)
-    2 => :call_off(rng.choice(@lot.layout.plan.clearing.keys()) else lane)
-    3 => :move_cone(none, rng.choice(lane.gaps()))
-    4 => :move_cone(rng.choice(@lot.layout.plan.cones), lane.gaps().first())
-    5 => :move_volunteer(none, rng.choice(every_post))
-    6 => :move_volunteer(rng.choice(@posts), rng.choice(every_post))
-    else => :run_sermon_over(Overrun(rng.below(11)))
-  }
-}
-
-// Gives an order now and then, whether or not it's obeyed.
-fn Morning.meddle(edit self, edit rng: Rng) {
-  if rng.chance(0.05) {
-    _ = @obey(@draw_order(edit rng)) catch _ { return }
-  }
 }
 
 // Checks by the map's own distances that nobody is within a car's width of the middle of a car, and
@@ -86,7 +65,7 @@ test "no orders put a car on a crosswalk with someone" (sunday: Sunday, seed: u1
   var rng = random.new(seed)
   var morning = Morning(sunday)
   while not morning.is_over() {
-    morning.meddle(edit rng)
+    meddle(edit morning, edit rng)
     morning.tick()
     _ = morning.expect_walkers_are_safe()
   }
@@ -345,4 +324,111 @@ test "a family that finds no space in ten minutes gives up" {
   expect morning.now - (first.entered_at else panic("it came in")) >= 10 * minute
   morning.run_until(half_hour)
   expect morning.count(:gave_up) > 0
+}
+
+table is_at_its_stage(stage: Stage, place: Place) -> Bool {
+  :staying or :worshipping or :lingering or :collecting_children | :parked(_) => true
+  :walking_out(_) or :loading or :ready   | :parked(_)                        => true
+  :unloading or :walking_in(_) or :seated | :parked(_)                        => true
+  :backing_out or :driving_out or :hunting or :giving_up | :driving(_)        => true
+  :expected or :approaching(_) or :in_line or :gone or :gave_up | :away       => true
+  _                                       | _                                 => false
+}
+
+test "whatever is ordered, the families, the line and the directions agree with the lot" (
+  sunday: Sunday,
+  seed: u16,
+) {
+  set_time_limit(120s)
+  var rng = random.new(seed)
+  var morning = Morning(sunday)
+  while not morning.is_over() {
+    plan = copy morning.lot.layout.plan
+    meddle(edit morning, edit rng)
+    morning.tick()
+    var in_line = List<CarId>()
+    for id, family in morning.families {
+      expect is_at_its_stage(family.stage, morning.lot.cars[id].place)
+      expect family.sent_to is none or family.stage == :hunting
+      if family.stage == :in_line { in_line.push(id) }
+    }
+
+    expect morning.line.map(waiting => waiting.id).sorted() == in_line
+    expect morning.times_to_leave.size == morning.count(:gone)
+
+    // Nobody waits at a closed gate while another is open.
+    is_any_open = Gate.all.any(gate => morning.way_in(gate) is not none)
+    expect morning.line.all(waiting => (morning.way_in(waiting.gate) is not none) == is_any_open)
+    if morning.lot.layout.plan != plan {
+      expect morning.directions == Directions(morning.lot.layout)
+    }
+  }
+}
+
+// Works out one section's figures from the cars alone.
+fn Morning.plain_outlook(self, section: Section, is_accessible: Bool) -> Outlook {
+  var outlook = Outlook {
+    section,
+    free: spaces.count(facts => facts.section == section and facts.is_accessible == is_accessible),
+  }
+
+  for id, family in @families {
+    if family.sent_to == Destination { section, is_accessible } { outlook.sent += 1 }
+    :parked(space) = @lot.cars[id].place else continue
+    if spaces[space].section != section or spaces[space].is_accessible != is_accessible { continue }
+    outlook.free -= 1
+    if family.stage is :walking_out(_) | :loading | :ready { outlook.leaving += 1 }
+  }
+
+  outlook
+}
+
+test "each section's figures are its own, and accessible spaces are counted apart" (
+  sunday: Sunday,
+  seed: u16,
+) {
+  set_time_limit(120s)
+  var rng = random.new(seed)
+  var morning = Morning(sunday)
+  while not morning.is_over() {
+    meddle(edit morning, edit rng)
+    morning.tick()
+    if morning.now % 10 != 0 { continue }
+    for is_accessible in [false, true] {
+      expect morning.outlooks(is_accessible)
+        == Section.all.map(section => morning.plain_outlook(section, is_accessible))
+    }
+  }
+}
+
+test "an arrival takes any space after three minutes, and gives up after ten" (
+  sunday: Sunday,
+  seed: u16,
+) {
+  set_time_limit(120s)
+  var rng = random.new(seed)
+  var morning = Morning(sunday)
+  var came_in = Map<CarId, Int>()
+  while not morning.is_over() {
+    meddle(edit morning, edit rng)
+    before = copy morning
+    morning.tick()
+    for id, family in morning.families {
+      if family.stage == :hunting and not came_in.has(id) { came_in[id] = morning.now }
+      if before.families[id].stage != :hunting or before.families[id].busy_until > morning.now {
+        continue
+      }
+
+      if family.stage == :unloading { continue }
+
+      // This driver had a turn, and didn't park.
+      hunted = morning.now - (came_in.get(id) else panic("it never came in"))
+      expect (family.stage is :giving_up | :gave_up) == (hunted >= 10 * minute)
+      :driving(spot) = before.lot.cars[id].place else panic("it wasn't driving")
+      if hunted >= 3 * minute { expect family.will_take_any }
+      if before.families[id].will_take_any {
+        expect not spaces_at[spot].any(space => before.lot.may_use(id, space))
+      }
+    }
+  }
 }
