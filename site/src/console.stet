@@ -65,6 +65,9 @@ pub fn try_again() {
 
 // Carries out an order, or says why it can't be.
 pub fn give(order: Order) {
+  // An order that's obeyed makes the last forecast stale.
+  claim after Morning.obey(_, _) returned _ { forecast called }
+
   @morning.obey(order) catch problem {
     toasts.show(words.refusal(order, problem), kind: :warning)
     if problem is :unsafe(:cuts_off(cars)) { point_out(cars) }

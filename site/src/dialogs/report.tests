@@ -28,6 +28,7 @@ test "a morning ends as it was forecast, its stars are kept, and trying again ke
   tab.click("Try again")
   expect tab.texts(role(:timer)) == ["10:30"] and tab.is_visible("Start")
   expect tab.count(css(".lane.reversed")) == 4 and tab.count(css(".post")) == 11 - 4
+  expect tab.texts(css(".goals strong")) == promised
 
   tab.reload()
   tab.click("An ordinary Sunday")
@@ -47,6 +48,27 @@ test "a worse morning doesn't replace the best, and nothing can be changed once 
   expect tab.is_disabled("Reverse Aisle B") and tab.is_disabled("Cones on Aisle B")
   tab.click("Results")
   expect tab.is_visible("A trial of patience")
+}
+
+test "each Sunday has its own stars and its own setup, which lasts for any number of tries" {
+  set_time_limit(240s)
+  tab = open_console()
+  tab.click("Lanes")
+  tab.click("Reverse Aisle B")
+  tab.click("An ordinary Sunday")
+  tab.click("Play Easter")
+  tab.click("Reverse Aisle H")
+  for _ in 0..2 {
+    play_until(tab, "11:00")
+    tab.click("Try again")
+    expect tab.count(css(".lane.reversed")) == 1
+      and tab.count(css(".lane.reversed[data-lane=aisle_h]")) == 1
+  }
+
+  var morning = Morning(:easter)
+  morning.obey(:reverse(:aisle_h))
+  expect tab.stored(:local, "best")
+    == `{"stars":{"easter":` + "{forecast(morning).stars(:easter)}" + `}}`
 }
 
 test "choosing a Sunday stops the clock and starts afresh, and Cancel leaves things as they were" {

@@ -1,9 +1,11 @@
 // These read the page back, and compare it with a morning that the test has played for itself.
 import test_tabs { BrowserTab, css, role }
 import ../playing { open_console, play_until }
-import ../rules/grounds { cells, spaces }
-import ../sim/morning { Morning, Stage }
+import ../rules/grounds { Lane, cells, spaces }
+import ../sim/forecast { Goal, forecast }
+import ../sim/morning { Morning, Order, Stage }
 import ../sim/ticks { clock }
+import ./forecast_card { goal_figure }
 
 with test_tabs
 
@@ -41,6 +43,28 @@ test "the figures in the middle of the rush are those of the morning" {
   tab.click("Lanes")
   tab.click("Reverse Main drive")
   expect tab.texts(css("li[data-lane=main_drive] small")) == ["Reverses after {on_main_drive} cars"]
+}
+
+test "the forecast follows each kind of order that's given while the cars roll" {
+  set_time_limit(120s)
+  tab = open_console()
+  play_until(tab, "10:32")
+  var morning = same_morning_as(tab)
+  orders: List<(Text, Text, Order)> = [
+    ("Lanes", "Let the sermon run a minute longer", :run_sermon_over(1)),
+    ("Lanes", "Reverse Aisle D", :reverse(:aisle_d)),
+    ("Lanes", "Cones on Aisle B", :move_cone(none, Lane.aisle_b.gaps().first())),
+    ("Volunteers", "Volunteer at Main gate", :move_volunteer(none, :gate(:main))),
+  ]
+  for (list, button, order) in orders {
+    before = tab.texts(css(".goals strong"))
+    tab.click(list)
+    tab.click(button)
+    morning.obey(order)
+    outcome = forecast(morning)
+    figures = Goal.all.map(goal => goal_figure(goal, outcome))
+    expect figures != before and tab.texts(css(".goals strong")) == figures
+  }
 }
 
 test "each bar of the chart is the line at its worst in those twenty seconds" {
