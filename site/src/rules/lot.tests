@@ -120,3 +120,15 @@ test "a reversal is refused at the last moment if a cone has since made it unsaf
   lot.stop_reversing(:aisle_a)
   expect lot.back_out(0)
 }
+
+test "a lane's count is of all the cars that are driving in it, and no others" {
+  var lot = with_a_parked_car()
+  drive = Lane.main_drive.gaps()
+
+  // The first car goes as far as the junction, and eight more fill the drive behind it.
+  for ahead in 0..9 {
+    id = lot.add_car(false)
+    for gap in drive[..9 - ahead] { expect lot.drive(id, gap) }
+    expect lot.cars_in(:main_drive) == ahead and lot.cars_in(:aisle_a) == 0
+  }
+}

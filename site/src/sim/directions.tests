@@ -27,3 +27,9 @@ test "there's no way to a section that's coned off, or that would be a dead end"
     expect directions.distance(top_of_drive, :a) == 11
   }
 }
+
+test "nobody is sent out to the road and in by another drive" {
+  directions = Directions(Layout(Plan {}))
+  on_north_drive = spot_at(Cell { column: 20, row: 1 })
+  expect Section.all.all(section => directions.distance(on_north_drive, section) is none)
+}

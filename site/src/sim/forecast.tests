@@ -88,3 +88,19 @@ test "families who are still trying to get out count toward the average" {
   while morning.count(:driving_out) < 3 { morning.tick() }
   expect morning.times_to_leave.is_empty() and average_time_to_leave(morning) > 0
 }
+
+test "the average is from being ready to reaching the road, or to now for those who haven't" {
+  var morning = Morning(:rainy)
+  var (ready_at, gone_at) = (Map<Int, Int>(), Map<Int, Int>())
+  while not morning.is_over() {
+    morning.tick()
+    for id, family in morning.families {
+      if family.stage == :ready and not ready_at.has(id) { ready_at[id] = morning.now }
+      if family.stage == :gone and not gone_at.has(id) { gone_at[id] = morning.now }
+    }
+
+    times = ready_at.map((id, start) => (gone_at.get(id) else morning.now) - start)
+    expect average_time_to_leave(morning)
+      == if times.is_empty() { 0 } else { times.sum().ceil_div(times.size) }
+  }
+}

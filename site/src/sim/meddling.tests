@@ -10,7 +10,7 @@ pub fn meddle(edit morning: Morning, edit rng: Rng) -> ignorable Bool {
   true
 }
 
-const every_post: List<Post> =
+pub const every_post: List<Post> =
   Section.all.map(section => Post.crosswalk(section)) + Gate.all.map(gate => Post.gate(gate))
 
 // Generated orders are mostly refused, so this leans toward ones that tend to be obeyed.

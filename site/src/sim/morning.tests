@@ -1,4 +1,4 @@
-import ./meddling { meddle }
+import ./meddling { every_post, meddle }
 
 fn Morning.run_until(edit self, tick: Int) {
   while @now < tick { @tick() }
@@ -425,10 +425,77 @@ test "an arrival takes any space after three minutes, and gives up after ten" (
       hunted = morning.now - (came_in.get(id) else panic("it never came in"))
       expect (family.stage is :giving_up | :gave_up) == (hunted >= 10 * minute)
       :driving(spot) = before.lot.cars[id].place else panic("it wasn't driving")
-      if hunted >= 3 * minute { expect family.will_take_any }
+      if hunted >= 3 * minute {
+        expect family.will_take_any
+      } else if family.will_take_any and not before.families[id].will_take_any {
+        // The only other reason is having driven the whole of their section.
+        expect before.families[id].moved_from is :driving(last)
+          and lanes[spot] is none
+          and lanes[last] == before.families[id].sent_to?.section.aisle
+      }
+
       if before.families[id].will_take_any {
         expect not spaces_at[spot].any(space => before.lot.may_use(id, space))
       }
+    }
+  }
+}
+
+test "a driver with a permit is sent to an accessible space, and takes the first that they pass" {
+  var morning = Morning(:ordinary)
+  var (sent, parked) = (0, 0)
+  while not morning.is_over() {
+    before = copy morning
+    morning.tick()
+    for id, family in morning.families {
+      if family.sent_to?.is_accessible == true { sent += 1 }
+      if before.families[id].stage != :hunting or before.families[id].busy_until > morning.now {
+        continue
+      }
+
+      :driving(spot) = before.lot.cars[id].place else panic("it wasn't driving")
+      is_passing_one = spaces_at[spot].any(
+        space => spaces[space].is_accessible and before.lot.is_space_free(space)
+      )
+      if family.habits.needs_accessible and is_passing_one {
+        expect spaces[morning.space_of(id)].is_accessible
+        parked += 1
+      }
+    }
+  }
+
+  expect sent > 0 and parked > 0
+}
+
+// How many ticks a car needs after its move, where a volunteer can make a difference.
+fn Morning.expected_pause(self, from: Place, spot: Spot) -> Int? {
+  if from is :parked(space) {
+    return if @posts.has(:crosswalk(spaces[space].section)) { 3 } else { 6 }
+  }
+
+  if crosswalks_at[spot] is some(section) {
+    return if @posts.has(:crosswalk(section)) { 1 } else { 2 }
+  }
+
+  gate = try Gate.all.first_where(gate => lanes[spot] == gate.drive)
+  :driving(last) = from else return none
+  (column, is_leaving) =
+    (grounds.cells[spot].column, grounds.cells[spot].column > grounds.cells[last].column)
+  if @posts.has(:gate(gate)) { return 1 }
+  if is_leaving and column == 24 { 3 } else { none }
+}
+
+test "a volunteer speeds up the cars at their own post, and nowhere else" {
+  post = each(every_post)
+  var morning = Morning(:ordinary)
+  morning.obey(:move_volunteer(none, post))
+  while not morning.is_over() {
+    morning.tick()
+    for id, family in morning.families {
+      :driving(spot) = morning.lot.cars[id].place else continue
+      if family.moved_at != morning.now { continue }
+      pause = morning.expected_pause(family.moved_from, spot) else continue
+      expect family.busy_until == morning.now + pause
     }
   }
 }
