@@ -14,7 +14,7 @@ const wrong_way = spot_count
 
 fn Morning.back_out(edit self, id: CarId) {
   space = @space_of(id)
-  prove crosswalks_at[spaces[space].spot] is none
+  prove crosswalks_at[spaces[space].spot] is none  // So nobody backs out onto a crosswalk.
   if @vacated_at[spaces[space].spot] >= @now or not @lot.back_out(id) { return }
   @note_move(id, :parked(space))
   has_help = @is_staffed(:crosswalk(spaces[space].section))

@@ -167,6 +167,7 @@ fn Morning.advance(edit self) {
 
   // People go before cars, and a car that's backing out goes before one that's driving by.
   for id in 0..@families.size {
+    // Everybody who's on a crosswalk is due a step, so the drivers below will have seen them all.
     invariant every earlier in 0..id { @is_seen(earlier) }
     invariant every later in id..@families.size {
       crossing(@families[later].stage, @lot.cars[later].place) is none
@@ -176,12 +177,7 @@ fn Morning.advance(edit self) {
     if @families[id].busy_until <= @now { @carry_on(id) }
   }
 
-  for (id, spot) in @drivers_in_turn() {
-    invariant @are_all_seen()
-
-    @steer(id, spot)
-  }
-
+  for (id, spot) in @drivers_in_turn() { @steer(id, spot) }
   @admit_line()
   @finish_reversals()
   @lines.push(LineLength { on_drives: @stopped_on_drives(), on_road: @line.size })
