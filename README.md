@@ -27,30 +27,70 @@ morning in progress isn't.
 
 ## The rules
 
-These are proved for every state that the lot can be in. They're claims in site/src/rules, on a type
-that nothing outside its own module can change.
+### Proved of the lot
 
-- **A lane reverses only when no car is in it.**
+These hold for every state that the lot can be in. They're claims in site/src/rules, on a type that
+nothing outside its own module can change.
+
+- **A lane reverses only when no car is in it.** While it's emptying, no car drives or backs into it.
+  Closing it takes no move away from the cars that are in it.
 - **A cone layout is refused if it cuts any car off from every exit, or puts a cone in the emergency
-  lane,** and the lot refuses it for no other reason. A refusal leaves the lot as it was.
+  lane,** and the lot refuses it for no other reason. A refusal leaves the lot as it was, and gives
+  the right reason: the emergency lane, or else just the cars that would be trapped.
 - **Every car in the lot, parked or rolling, always has a route to the road** that follows the arrows
-  and passes no cone. So a reversal that would take that away is refused too.
+  and passes no cone. So a reversal that would take that away is refused too. Calling one off is
+  always safe.
 - **Accessible spaces go only to cars that need them.**
 - **No space holds two cars,** and nor does any place in a lane.
+- **The lot lets a car move whenever it safely can.** A car may drive on just when the arrows, cones
+  and closed lanes allow it, the next place is free, and there's a way out from there. It may back out
+  just when nobody is behind it and its aisle isn't emptying.
+- **A change to the cones or to one lane leaves the rest of the plan as it was.**
 
-Two smaller things are proved in site/src/sim. Of the sections that it's offered, the chooser picks
-one with the most room expected. Given a forecast, the warning names the first moment at which a
-car is stopped on the road, and gives the all clear only if there's none.
+### Proved of the morning
 
-The rest is only tested:
+These are claims in site/src/sim, and hold whatever is ordered, on any Sunday.
 
-- The map that the proofs read: which places touch, which lane each is in, which spaces are
-  accessible, and which lanes make up the emergency lane.
-- The families and the drivers, including that cars stop for people on a crosswalk, and that traffic
-  never locks up for good. Having a route is proved, but getting to drive it isn't.
-- Counting each section's room, finding which sections can be reached, and making the forecast.
-- The supply of cones and volunteers, the sermon, and that every Sunday can earn three stars.
+- **No car is ever on a crosswalk with someone,** whether they're walking out or in.
+- **A family's car needs an accessible space just when the family does.**
+- **An order that's refused changes nothing,** and one that isn't is carried out. It's refused just
+  when it's too late, it's unsafe by the rules above, the place is taken, or there's nothing to move,
+  in the lot or in the store.
+- **At most six sets of cones and four volunteers are out,** no two in one place, and only an order
+  moves one. The sermon runs at most ten minutes long, and can't be changed once it has ended.
+- **No order moves a car, or changes anybody's place in the line.**
+- **No lane that has emptied is still closed at the end of a tick.** It has reversed, or has opened again.
+- **Given each section's figures and which sections a car can reach,** the section that's chosen for
+  it is one of those, with the most room expected. It's chosen for its accessible spaces just when the
+  car needs one and one is expected.
+- **Given a forecast,** the warning names the first moment at which a car is stopped on the road, and
+  gives the all clear only if there's none. If the line is on the road now, it names the first moment
+  at which it's gone, or says that it lasts past 11:00.
+
+### Where the proofs stop
+
+They take the map as it's written: which places touch, which lane each is in, which spaces are
+accessible, which lanes make up the emergency lane, and where the walks and crosswalks lie. That this
+map is the lot that's described and drawn is only tested.
+
+They're about calls that return, and don't show that every call does. Indexes and sums that aren't
+proved safe are checked as the page runs. So are a few things that the code takes for granted: that
+each Sunday's crowd fits in the lot, that a walking family's car is parked, that a hunting car has come
+in, and that Try again can repeat its orders.
+
+### Only tested
+
+- That traffic never locks up for good. The lot is proved to allow each safe move, but not that the
+  drivers get to make them all.
+- The families' and drivers' habits: lingering, following directions, losing patience and giving up,
+  and how much a volunteer or a long sermon helps.
+- Counting each section's room, finding which sections can be reached, and that routes are the shortest.
+- That the forecast comes true, and that the page shows the latest one. It's proved only that a
+  forecast begins with what has happened, and that a new one is made when the leader's order is obeyed.
+- The goals, and that every Sunday can earn three stars.
 - Everything that the page draws, and all its controls.
+
+Several of the tests play whole mornings under random orders, and check each tick.
 
 To check it all, run `stet prove --thorough` and `stet test --thorough --scripts`.
 
