@@ -228,6 +228,36 @@ test "arrivals are sent to a section that's full, if its families are on their w
   }
 }
 
+test "when every section is full, arrivals aren't sent to one whose cars are all staying" {
+  var morning = Morning(:donuts)
+  morning.obey(:move_cone(none, Lane.aisle_b.gaps().first()))
+  morning.run_until(741)
+  expect morning.outlooks(false).all(it => it.room() <= 0 or not morning.is_open(it.section))
+
+  // Section A has turned over by now, and families are still chatting whose cars are elsewhere.
+  in_a = morning.stages_parked_in(:a)
+  expect in_a.size == 18 and in_a.all(stage => not is_yet_to_leave(stage))
+  goal = morning.destination(Gate.main.top(), false) else panic("the lot is open")
+  expect morning.stages_parked_in(goal.section).any(is_yet_to_leave)
+}
+
+// These are the families in a section's ordinary spaces.
+fn Morning.stages_parked_in(self, section: Section) -> List<Stage> {
+  var stages = List<Stage>()
+  for id, car in @lot.cars {
+    :parked(space) = car.place else continue
+    if spaces[space].section == section and not spaces[space].is_accessible {
+      stages.push(@families[id].stage)
+    }
+  }
+
+  stages
+}
+
+fn is_yet_to_leave(parked: Stage) -> Bool {
+  parked is not :staying | :unloading | :walking_in(_) | :seated
+}
+
 test "people step onto a staffed crosswalk only when the volunteer lets them" {
   var morning = Morning(:rainy)
   morning.obey(:move_volunteer(none, :crosswalk(:a)))
