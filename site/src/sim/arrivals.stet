@@ -30,6 +30,9 @@ pub fn Morning.outlooks(self, is_accessible: Bool) -> List<Outlook> {
     if family.stage is :walking_out(_) | :loading | :ready {
       facts = spaces[@space_of(id)]
       if facts.is_accessible == is_accessible { found[Int(facts.section)].leaving += 1 }
+    } else if family.stage is :worshipping | :lingering | :collecting_children {
+      facts = spaces[@space_of(id)]
+      if facts.is_accessible == is_accessible { found[Int(facts.section)].leaving_later += 1 }
     } else if family.sent_to is some(goal) and goal.is_accessible == is_accessible {
       found[Int(goal.section)].sent += 1
     }
@@ -47,6 +50,12 @@ spec fn Morning.room_in(self, section: Section, is_accessible: Bool) -> Int {
   outlook.free + outlook.leaving - outlook.sent
 }
 
+// Whether a space will be left over, once the first service has gone and those sent have parked.
+spec fn Morning.will_have_room(self, section: Section, is_accessible: Bool) -> Bool {
+  outlook = @outlooks(is_accessible)[Int(section)]
+  outlook.free + outlook.leaving + outlook.leaving_later > outlook.sent
+}
+
 // Where a car at this spot would be sent now. It's none if no section can be reached.
 pub fn Morning.destination(self, from: Spot, needs_accessible: Bool) -> Destination? {
   claim (result is none) == every section: Section { not @can_reach(from, section) }
@@ -56,6 +65,15 @@ pub fn Morning.destination(self, from: Spot, needs_accessible: Bool) -> Destinat
     @can_reach(from, goal.section) and every other: Section {
       if @can_reach(from, other) {
         @room_in(other, goal.is_accessible) <= @room_in(goal.section, goal.is_accessible)
+      }
+    }
+  }
+
+  // Nobody is sent where they'll never get a space, if they can reach a section where they will.
+  claim if result is some(goal) {
+    every other: Section {
+      if @can_reach(from, other) and @will_have_room(other, goal.is_accessible) {
+        @will_have_room(goal.section, goal.is_accessible)
       }
     }
   }

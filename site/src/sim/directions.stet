@@ -8,6 +8,7 @@ pub data Outlook {
   section: Section,
   free: Int = 0,
   leaving: Int = 0,  // These cars' families are walking to them, or getting in.
+  leaving_later: Size = 0,  // These are the first service's other cars.
   sent: Int = 0,     // These cars have been sent there, and haven't parked yet.
 }
 

@@ -407,7 +407,11 @@ fn Morning.plain_outlook(self, section: Section, is_accessible: Bool) -> Outlook
     :parked(space) = @lot.cars[id].place else continue
     if spaces[space].section != section or spaces[space].is_accessible != is_accessible { continue }
     outlook.free -= 1
-    if family.stage is :walking_out(_) | :loading | :ready { outlook.leaving += 1 }
+    if family.stage is :walking_out(_) | :loading | :ready {
+      outlook.leaving += 1
+    } else if is_yet_to_leave(family.stage) {
+      outlook.leaving_later += 1
+    }
   }
 
   outlook
