@@ -61,8 +61,9 @@ These are claims in site/src/sim, and hold whatever is ordered, on any Sunday.
 - **No order moves a car, or changes anybody's place in the line.**
 - **No lane that has emptied is still closed at the end of a tick.** It has reversed, or has opened again.
 - **Given each section's figures and which sections a car can reach,** the section that's chosen for
-  it is one of those, with the most room expected. It's chosen for its accessible spaces just when the
-  car needs one and one is expected.
+  it is one of those. If any will have a space left over once the first service has gone, it's the one
+  of them with the most room expected now, and otherwise it's the least overfull. It's chosen for its
+  accessible spaces just when the car needs one and one is expected.
 - **Given a forecast,** the warning names the first moment at which a car is stopped on the road, and
   gives the all clear only if there's none. If the line is on the road now, it names the first moment
   at which it's gone, or says that it lasts past 11:00.

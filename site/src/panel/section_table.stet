@@ -31,7 +31,7 @@ pub view SectionTable() {
 
   <data_table.Table table={@table} label="Sections" cards={false} class="sections"/>
   <p class="hint">
-    "Room is the free spaces, plus families heading for their cars, less the cars already sent. Each arrival is sent to the open section with the most."
+    "Room is the free spaces, plus families heading for their cars, less the cars already sent. Each arrival is sent to the open section with the most. If all are full, it's sent to one that will have room later."
   </p>
   <p class="hint accessible-count">
     "Accessible spaces are counted apart: {@accessible_free} of 12 free."

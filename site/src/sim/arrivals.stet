@@ -60,11 +60,14 @@ spec fn Morning.will_have_room(self, section: Section, is_accessible: Bool) -> B
 pub fn Morning.destination(self, from: Spot, needs_accessible: Bool) -> Destination? {
   claim (result is none) == every section: Section { not @can_reach(from, section) }
 
-  // It's a section that the car can reach, and no other such section has more room expected.
+  // It's a section that the car can reach. One with more room expected is only passed over if it
+  // will never have a space, for one that will.
   claim if result is some(goal) {
     @can_reach(from, goal.section) and every other: Section {
-      if @can_reach(from, other) {
-        @room_in(other, goal.is_accessible) <= @room_in(goal.section, goal.is_accessible)
+      if @can_reach(from, other)
+          and @room_in(other, goal.is_accessible) > @room_in(goal.section, goal.is_accessible) {
+        @will_have_room(goal.section, goal.is_accessible)
+          and not @will_have_room(other, goal.is_accessible)
       }
     }
   }
@@ -96,9 +99,11 @@ fn Morning.roomiest_from(self, from: Spot, is_accessible: Bool) -> Outlook? {
   claim (result is none) == every section: Section { not @can_reach(from, section) }
   claim if result is some(best) {
     @can_reach(from, best.section)
-      and best.room() == @room_in(best.section, is_accessible)
+      and best == @outlooks(is_accessible)[Int(best.section)]
       and every other: Section {
-        if @can_reach(from, other) { @room_in(other, is_accessible) <= best.room() }
+        if @can_reach(from, other) {
+          not @outlooks(is_accessible)[Int(other)].is_roomier_than(best)
+        }
       }
   }
 

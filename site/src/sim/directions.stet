@@ -7,23 +7,31 @@ import ../rules/routes { Distances, Move, distances }
 pub data Outlook {
   section: Section,
   free: Int = 0,
-  leaving: Int = 0,  // These cars' families are walking to them, or getting in.
+  leaving: Int = 0,         // These cars' families are walking to them, or getting in.
   leaving_later: Size = 0,  // These are the first service's other cars.
-  sent: Int = 0,     // These cars have been sent there, and haven't parked yet.
+  sent: Int = 0,            // These cars have been sent there, and haven't parked yet.
 }
 
 pub fn Outlook.room(self) -> Int { @free + @leaving - @sent }
 
-// Picks the section that's expected to have the most room. The first of equals wins.
+// Whether it's full even after all of the first service has gone.
+pub fn Outlook.stays_full(self) -> Bool { @room() + @leaving_later <= 0 }
+
+pub fn Outlook.is_roomier_than(self, other: Outlook) -> Bool {
+  if @stays_full() == other.stays_full() { @room() > other.room() } else { other.stays_full() }
+}
+
+// Picks the section that's expected to have the most room, passing over any that stays full unless
+// they all do. The first of equals wins.
 pub fn roomiest(choices: [Outlook]) -> Outlook? {
   claim (result is none) == choices.is_empty()
   claim if result is some(best) {
-    choices.has(best) and every other in choices { other.room() <= best.room() }
+    choices.has(best) and every other in choices { not other.is_roomier_than(best) }
   }
 
   var best = try choices.first()
   for choice in choices {
-    if choice.room() > best.room() { best = choice }
+    if choice.is_roomier_than(best) { best = choice }
   }
 
   best
