@@ -1,4 +1,5 @@
 import random
+import ../rules/grounds { Lane }
 import ../sim/meddling { meddle }
 import ../sim/sundays { Sunday }
 
@@ -82,4 +83,27 @@ test "whatever is ordered, no car in the lot is missing, drawn twice, or jumps" 
       expect before.get(car.id) is some(at) and at.distance_to(car.pose.at) < 1.0
     }
   }
+}
+
+// The cars that are drawn on a lane as a tick begins, other than those that stand in its spaces.
+fn drawn_in(morning: Morning, lane: Lane) -> Int {
+  path = lane.path()
+  moving_cars(morning, 0.0)
+    .count(car => path[1..path.size - 1].any(cell => center(cell).distance_to(car.pose.at) < 39.0))
+}
+
+test "an aisle doesn't reverse while its last car is still pulling into a space" {
+  var morning = Morning(:ordinary)
+  while morning.lot.cars_in(:aisle_h) == 0 { morning.tick() }
+  is_ordered_late = each(false, true)
+  while is_ordered_late and morning.count(:unloading) == 0 { morning.tick() }
+  morning.obey(:reverse(:aisle_h))
+  while morning.count(:unloading) == 0 { morning.tick() }
+  expect drawn_in(morning, :aisle_h) == 1
+  while drawn_in(morning, :aisle_h) > 0 {
+    expect not morning.lot.layout.plan.reversed.has(:aisle_h)
+    morning.tick()
+  }
+
+  expect morning.lot.layout.plan.reversed.has(:aisle_h)
 }
