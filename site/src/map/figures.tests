@@ -2,6 +2,7 @@ import random
 import ../rules/grounds { Lane }
 import ../sim/meddling { meddle }
 import ../sim/sundays { Sunday }
+import ../sim/ticks { half_hour }
 
 fn all_cars(morning: Morning, fraction: F64) -> List<CarFigure> {
   parked_cars(morning) + moving_cars(morning, fraction)
@@ -106,4 +107,22 @@ test "an aisle doesn't reverse while its last car is still pulling into a space"
   }
 
   expect morning.lot.layout.plan.reversed.has(:aisle_h)
+}
+
+test "whatever is ordered, no car is drawn on a lane as its arrows turn" (
+  sunday: Sunday,
+  seed: u16,
+) {
+  set_time_limit(120s)
+  var rng = random.new(seed)
+  var morning = Morning(sunday)
+  for step in 0..2 * half_hour {
+    reversed = copy morning.lot.layout.plan.reversed
+    if step % 2 == 0 { meddle(edit morning, edit rng) } else { morning.tick() }
+    for lane in Lane.all {
+      if morning.lot.layout.plan.reversed.has(lane) != reversed.has(lane) {
+        expect drawn_in(morning, lane) == 0
+      }
+    }
+  }
 }

@@ -95,6 +95,14 @@ pub type Morning {
   claim every id, family in @families {
     crossing(family.stage, @lot.cars[id].place) is none or family.busy_until <= @now + 1
   }
+  // A lane reverses only when every car is right out of it.
+  claim every method {
+    every lane: Lane {
+      if @lot.layout.plan.reversed.has(lane) != old @lot.layout.plan.reversed.has(lane) {
+        @has_emptied(lane)
+      }
+    }
+  }
   // There are six sets of cones and four volunteers, and no two are in one place.
   claim @lot.layout.plan.cones.size <= 6 and are_apart(@lot.layout.plan.cones)
   claim @posts.size <= 4 and are_apart(@posts)

@@ -152,6 +152,15 @@ fn Morning.reverse(edit self, lane: Lane) fails Problem {
   @finish_reversal(lane)
 }
 
+// No car is driving in the lane, or is part of the way out of it.
+spec fn Morning.has_emptied(self, lane: Lane) -> Bool {
+  is_empty(@lot.cars, lane) and every id, family in @families {
+    if family.moved_from is :driving(spot) and lanes[spot] == lane {
+      @now - family.moved_at >= if @lot.cars[id].place is :parked(_) { time_to_pull_in } else { 1 }
+    }
+  }
+}
+
 fn Morning.finish_reversals(edit self) {
   claim every lane in @lot.layout.plan.clearing { not is_empty(@lot.cars, lane) }
 
