@@ -59,6 +59,8 @@ These are claims in site/src/sim, and hold whatever is ordered, on any Sunday.
 - **At most six sets of cones and four volunteers are out,** no two in one place, and only an order
   moves one. The sermon runs at most ten minutes long, and can't be changed once it has ended.
 - **No order moves a car, or changes anybody's place in the line.**
+- **A lane reverses only when every car is right out of it,** including one that's still pulling into
+  a space.
 - **No lane that has emptied is still closed at the end of a tick.** It has reversed, or has opened again.
 - **Given each section's figures and which sections a car can reach,** the section that's chosen for
   it is one of those. If any will have a space left over once the first service has gone, it's the one
@@ -98,8 +100,8 @@ To check it all, run `stet prove --thorough` and `stet test --thorough --scripts
 ## Where the brief was silent
 
 - Cars may drive and wait in the emergency lane, and it can be reversed. Only cones count as blocking it.
-- A lane is empty when no car is driving in it. Cars that are parked along it stay in their spaces
-  until it has reversed.
+- A lane is empty when no car is driving in it or pulling into a space. Cars that are parked along it
+  stay in their spaces until it has reversed.
 - A lane that's emptying counts as closed, so it isn't a way out for cars that aren't in it.
 - A reversal is checked again when the lane has emptied, and is dropped with a notice if it has since
   become unsafe.

@@ -1,3 +1,4 @@
+import math { pi }
 import random
 import ../rules/grounds { Lane }
 import ../sim/meddling { meddle }
@@ -86,11 +87,17 @@ test "whatever is ordered, no car in the lot is missing, drawn twice, or jumps" 
   }
 }
 
-// The cars that are drawn on a lane as a tick begins, other than those that stand in its spaces.
+// The cars that are drawn with a nose or a tail on the lane, as a tick begins.
 fn drawn_in(morning: Morning, lane: Lane) -> Int {
   path = lane.path()
-  moving_cars(morning, 0.0)
-    .count(car => path[1..path.size - 1].any(cell => center(cell).distance_to(car.pose.at) < 39.0))
+  middles = path[1..path.size - 1].map(center)
+  moving_cars(morning, 0.0).count(car => {
+    angle = car.pose.angle * pi / 180.0
+    half = Point { x: angle.cos(), y: angle.sin() } * 16.0
+    [car.pose.at + half, car.pose.at - half].any(end => {
+      middles.any(middle => max((end.x - middle.x).abs(), (end.y - middle.y).abs()) < 20.0)
+    })
+  })
 }
 
 test "an aisle doesn't reverse while its last car is still pulling into a space" {

@@ -18,7 +18,7 @@ view LaneRow(lane: Lane) {
       {lane.title}
       <small class.warning={@is_clearing}>
         if @is_clearing {
-          "Reverses after {console.morning.lot.cars_in(lane).with_noun("car", "cars")}"
+          "Reverses after {console.morning.cars_left_in(lane).with_noun("car", "cars")}"
         } else {
           {words.direction(lane, console.plan)}
         }

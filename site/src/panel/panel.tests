@@ -1,7 +1,7 @@
 // These read the page back, and compare it with a morning that the test has played for itself.
 import test_tabs { BrowserTab, css, role }
 import ../playing { open_console, play_until }
-import ../rules/grounds { Lane, cells, spaces }
+import ../rules/grounds { Gate, Lane, cells, spaces }
 import ../sim/forecast { Goal, forecast }
 import ../sim/morning { Morning, Order, Stage }
 import ../sim/ticks { clock }
@@ -33,7 +33,10 @@ test "the figures in the middle of the rush are those of the morning" {
   taken = morning.lot.cars.count(car => car.place is :parked(space) and spaces[space].is_accessible)
   expect tab.has_text(css(".accessible-count"), ": {12 - taken} of 12 free.")
 
-  on_main_drive = morning.lot.cars.count(
+  crossing_its_end = morning.families.count(
+    family => family.moved_at == morning.now and family.moved_from == :driving(Gate.main.top())
+  )
+  on_main_drive = crossing_its_end + morning.lot.cars.count(
     car => car.place is :driving(spot) and cells[spot].row == 9 and cells[spot].column > 16
   )
   while not morning.line.is_empty() { morning.tick() }

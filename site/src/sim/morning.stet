@@ -165,7 +165,7 @@ spec fn is_next_tick(before: Morning, after: Morning) -> Bool {
     and after.lines[..before.lines.size] == before.lines
     and after.lines[before.lines.size].on_road == after.line.size
     // A lane stays closed for no longer than it takes to empty.
-    and (every lane in after.lot.layout.plan.clearing { not is_empty(after.lot.cars, lane) })
+    and (every lane in after.lot.layout.plan.clearing { not after.has_emptied(lane) })
 }
 
 fn Morning.advance(edit self) {

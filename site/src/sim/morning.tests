@@ -162,6 +162,9 @@ test "a busy drive reverses when its last car is out, and then takes arrivals" {
     morning.tick()
   }
 
+  // The last car takes this tick to turn onto the road.
+  expect morning.news.is_empty()
+  morning.tick()
   expect morning.news == [:reversed(:south_drive)]
   expect morning.way_in(:south) is not none
 }

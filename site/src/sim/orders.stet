@@ -48,11 +48,7 @@ spec fn is_carried_out(before: Morning, after: Morning, order: Order) -> Bool {
       has_moved(before.posts, after.posts, from, to) and identical(plan, was)
     :reverse(lane) => identical(
       plan,
-      if is_empty(before.lot.cars, lane) {
-        was.closed(lane).turned(lane)
-      } else {
-        was.closed(lane)
-      },
+      if before.has_emptied(lane) { was.closed(lane).turned(lane) } else { was.closed(lane) },
     )
     :call_off(lane) => identical(plan, was.opened(lane))
     :run_sermon_over(minutes) =>
@@ -161,13 +157,29 @@ spec fn Morning.has_emptied(self, lane: Lane) -> Bool {
   }
 }
 
+// In the lot a move takes no time, so this adds the cars that are still on their way out of a lane.
+pub fn Morning.cars_left_in(self, lane: Lane) -> Size {
+  claim (result == 0) == @has_emptied(lane)
+
+  var count = @lot.cars_in(lane)
+  for id, family in @families {
+    :driving(from) = family.moved_from else continue
+    place = @lot.cars[id].place
+    if lanes[from] != lane or (place is :driving(to) and lanes[to] == lane) { continue }
+    time_to_move = if place is :parked(_) { time_to_pull_in } else { 1 }
+    if @now < family.moved_at + time_to_move { count += 1 }
+  }
+
+  count
+}
+
 fn Morning.finish_reversals(edit self) {
-  claim every lane in @lot.layout.plan.clearing { not is_empty(@lot.cars, lane) }
+  claim every lane in @lot.layout.plan.clearing { not @has_emptied(lane) }
 
   clearing = copy @lot.layout.plan.clearing
   for lane in clearing {
     invariant every other in @lot.layout.plan.clearing {
-      _rest.has(other) or not is_empty(@lot.cars, other)
+      _rest.has(other) or not @has_emptied(other)
     }
 
     @finish_reversal(lane)
@@ -175,6 +187,7 @@ fn Morning.finish_reversals(edit self) {
 }
 
 fn Morning.finish_reversal(edit self, lane: Lane) {
+  if @cars_left_in(lane) > 0 { return }
   has_reversed = @lot.finish_reversing(lane) catch _ {
     @lot.stop_reversing(lane)
     @follow_layout()
