@@ -181,6 +181,16 @@ test "with no entrance open, arrivals wait on the road, and come in once there's
   expect morning.count(:hunting) > 0
 }
 
+test "cones in a far aisle send nobody on the road to another gate" {
+  var morning = Morning(:easter)
+  morning.obey(:reverse(:north_drive))
+  morning.run_until(413)
+  line = copy morning.line
+  expect line.map(car => car.gate) == [:north, :north, :main, :main, :main, :main]
+  morning.obey(:move_cone(none, Lane.aisle_f.gaps().first()))
+  expect morning.line == line
+}
+
 // Whatever the leader does, the lot never locks up. This plays orders at any time in the first
 // twenty minutes, and then lets the clock run on for as long as it takes.
 test "everybody from the first service gets out in the end" (
