@@ -14,6 +14,12 @@ spec fn are_in_same_order(before: [Waiting], after: [Waiting]) -> Bool {
   after.size == before.size and every i in 0..before.size { after[i].id == before[i].id }
 }
 
+// The cars on the road keep their order, and keep their gates unless an entrance opens or closes.
+spec fn keeps_the_line(before: Morning, after: Morning) -> Bool {
+  are_in_same_order(before.line, after.line)
+    and if after.entrances() == before.entrances() { after.line == before.line }
+}
+
 // Every section's prospects, for the accessible spaces or for the others.
 pub fn Morning.outlooks(self, is_accessible: Bool) -> List<Outlook> {
   claim result.size == Section.all.size
@@ -124,6 +130,8 @@ pub fn Morning.way_in(self, gate: Gate) -> Spot? {
   if move.from == road and leads_somewhere { move.to } else { none }
 }
 
+fn Morning.entrances(self) -> List<Gate> { Gate.all.filter(gate => @way_in(gate) is not none) }
+
 // Whether a car that's on the road could get into a section.
 pub fn Morning.is_open(self, section: Section) -> Bool {
   Gate.all.any(
@@ -133,8 +141,7 @@ pub fn Morning.is_open(self, section: Section) -> Bool {
 
 // A driver picks the entrance with the shortest line. If there's none, they wait at the main one.
 fn Morning.choose_gate(self) -> Gate {
-  Gate.all
-      .filter(gate => @way_in(gate) is not none)
+  @entrances()
       .min_by(gate => @lot.cars_in(gate.drive) + @line.count(waiting => waiting.gate == gate))
     else Gate.main
 }

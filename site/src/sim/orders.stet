@@ -68,7 +68,7 @@ pub fn Morning.obey(edit self, order: Order) fails Problem {
   claim order is :run_sermon_over(_) or @dismissal == old @dismissal
 
   // No order moves a car or the clock, or changes anybody's place in the line.
-  claim are_in_same_order(old @line, @line) and @lines == old @lines
+  claim keeps_the_line(old self, self) and @lines == old @lines
   claim @lot.cars == old @lot.cars and @families == old @families and @now == old @now
 
   if @is_over() { fail Problem.too_late }
@@ -174,6 +174,7 @@ pub fn Morning.cars_left_in(self, lane: Lane) -> Size {
 }
 
 fn Morning.finish_reversals(edit self) {
+  claim keeps_the_line(old self, self)
   claim every lane in @lot.layout.plan.clearing { not @has_emptied(lane) }
 
   clearing = copy @lot.layout.plan.clearing
