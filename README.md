@@ -58,7 +58,8 @@ These are claims in site/src/sim, and hold whatever is ordered, on any Sunday.
   in the lot or in the store.
 - **At most six sets of cones and four volunteers are out,** no two in one place, and only an order
   moves one. The sermon runs at most ten minutes long, and can't be changed once it has ended.
-- **No order moves a car, or changes anybody's place in the line.**
+- **No order moves a car in the lot.** Those on the road keep their gates and their places, unless an
+  entrance opens or closes. Even then, none gets ahead of an earlier car at the same gate.
 - **A lane reverses only when every car is right out of it,** including one that's still pulling into
   a space.
 - **No lane that has emptied is still closed at the end of a tick.** It has reversed, or has opened again.
@@ -107,6 +108,7 @@ To check it all, run `stet prove --thorough` and `stet test --thorough --scripts
   become unsafe.
 - An arrival takes any space after three minutes of hunting, and after ten gives up and counts as late.
 - You may close every entrance. Arrivals then wait on the road.
+- When an entrance opens or closes, every car on the road chooses the shortest line again.
 - The forecast plays a copy of the morning to its end, so it's exact until your next change. A real
   parking team wouldn't be so lucky.
 

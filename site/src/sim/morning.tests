@@ -191,6 +191,14 @@ test "cones in a far aisle send nobody on the road to another gate" {
   expect morning.line == line
 }
 
+test "when a second entrance opens, the cars on the road spread over both" {
+  var morning = Morning(:easter)
+  while morning.line.size < 12 { morning.tick() }
+  morning.obey(:reverse(:north_drive))
+  while morning.way_in(:north) is none { morning.tick() }
+  expect morning.line[0].gate == :north and morning.line.any(car => car.gate == :main)
+}
+
 // Whatever the leader does, the lot never locks up. This plays orders at any time in the first
 // twenty minutes, and then lets the clock run on for as long as it takes.
 test "everybody from the first service gets out in the end" (

@@ -72,6 +72,7 @@ pub fn Morning.obey(edit self, order: Order) fails Problem {
   claim @lot.cars == old @lot.cars and @families == old @families and @now == old @now
 
   if @is_over() { fail Problem.too_late }
+  entrances = @entrances()
   match order {
     :move_cone(from, to) => @move_cone(from, to)
     :move_volunteer(from, to) => @posts = moved(@posts, from, to, volunteer_count)
@@ -86,6 +87,8 @@ pub fn Morning.obey(edit self, order: Order) fails Problem {
       @dismissal = dismissal
     }
   }
+
+  @regroup_line(entrances)
 }
 
 // Why an order would be refused, if it would.
@@ -177,6 +180,7 @@ fn Morning.finish_reversals(edit self) {
   claim keeps_the_line(old self, self)
   claim every lane in @lot.layout.plan.clearing { not @has_emptied(lane) }
 
+  entrances = @entrances()
   clearing = copy @lot.layout.plan.clearing
   for lane in clearing {
     invariant every other in @lot.layout.plan.clearing {
@@ -185,6 +189,8 @@ fn Morning.finish_reversals(edit self) {
 
     @finish_reversal(lane)
   }
+
+  @regroup_line(entrances)
 }
 
 fn Morning.finish_reversal(edit self, lane: Lane) {
@@ -202,12 +208,16 @@ fn Morning.finish_reversal(edit self, lane: Lane) {
   }
 }
 
-// After any change, the routes are worked out again, and the cars on the road look for a gate
-// again.
-fn Morning.follow_layout(edit self) {
-  claim are_in_same_order(old @line, @line)
+fn Morning.follow_layout(edit self) { @directions = Directions(@lot.layout) }
 
-  @directions = Directions(@lot.layout)
+// If an entrance has opened or closed, the cars on the road choose again, in the order that they
+// came.
+fn Morning.regroup_line(edit self, earlier_entrances: [Gate]) {
+  claim identical(self, Morning { ..old self, line: @line })
+  claim are_in_same_order(old @line, @line)
+  claim if @entrances() == earlier_entrances { @line == old @line }
+
+  if @entrances() == earlier_entrances { return }
   for waiting in replace(edit @line, []) {
     @line.push(Waiting { id: waiting.id, gate: @choose_gate() })
   }
