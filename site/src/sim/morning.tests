@@ -169,6 +169,15 @@ test "a busy drive reverses when its last car is out, and then takes arrivals" {
   expect morning.way_in(:south) is not none
 }
 
+test "a drive that's coned off behind its last cars can be told to reverse once they're out" {
+  var morning = Morning(:rainy)
+  while morning.lot.cars_in(:south_drive) < 2 { morning.tick() }
+  morning.obey(:move_cone(none, Lane.south_drive.gaps().first()))
+  morning.obey(:reverse(:south_drive))
+  morning.run_until(morning.now + minute)
+  expect morning.news == [:reversed(:south_drive)]
+}
+
 test "with no entrance open, arrivals wait on the road, and come in once there's one" {
   var morning = Morning(:ordinary)
   morning.obey(:reverse(:main_drive))
