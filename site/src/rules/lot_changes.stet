@@ -57,11 +57,24 @@ pub fn Lot.set_cones(edit self, cones: [Gap]) {
   @layout = Layout(plan)
 }
 
-// Closes a lane so that it can empty. Every car needs a way out both while it's closed, and after
-// it has reversed.
+// A car needs a way out while the lane is closed, and again once it has reversed. But one that's
+// driving in the lane will have left it by then.
+pub spec fn is_trapped_by_reversing(car: Car, plan: Plan, lane: Lane) -> Bool {
+  will_have_left = car.place is :driving(spot) and lanes[spot] == lane
+  not can_leave(Layout(plan.closed(lane)), car.place)
+    or not (will_have_left or can_leave(Layout(plan.closed(lane).turned(lane)), car.place))
+}
+
+// Closes a lane so that it can empty.
 pub fn Lot.start_reversing(edit self, lane: Lane) {
   spec closed = old @layout.plan.closed(lane)
-  claim succeeds == (is_safe(old @cars, closed) and is_safe(old @cars, closed.turned(lane)))
+  claim fails == any car in old @cars { is_trapped_by_reversing(car, old @layout.plan, lane) }
+  claim if fails refusal {
+    refusal is :cuts_off(named) and not named.is_empty() and every id in named {
+      id < @cars.size and is_trapped_by_reversing(@cars[id], old @layout.plan, lane)
+    }
+  }
+
   claim if succeeds { identical(@layout.plan, closed) } else { identical(self, old self) }
   claim @cars == old @cars
 

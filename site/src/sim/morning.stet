@@ -5,7 +5,9 @@ import ../rules/grounds {
 }
 import random { Rng }
 import ../rules/layout { Plan }
-import ../rules/lot { CarId, Lot, Place, Refusal, is_anyone, is_empty, is_safe }
+import ../rules/lot {
+  CarId, Lot, Place, Refusal, is_anyone, is_empty, is_safe, is_trapped_by_reversing,
+}
 import ./directions { Directions, Outlook, roomiest }
 import ./habits { Habits, draw_arrivals, draw_habits }
 import ./sundays { Sunday, crowd }

@@ -31,8 +31,7 @@ spec fn is_allowed(morning: Morning, order: Order) -> Bool {
       cones: moved(plan.cones, from, to, cone_supply) catch _ { never },
     })
     :move_volunteer(from, to) => can_move(morning.posts, from, to, volunteer_count)
-    :reverse(lane) =>
-      is_safe(cars, plan.closed(lane)) and is_safe(cars, plan.closed(lane).turned(lane))
+    :reverse(lane) => every car in cars { not is_trapped_by_reversing(car, plan, lane) }
     :call_off(_) => true
     :run_sermon_over(minutes) =>
       morning.now < morning.dismissal and morning.now < planned_dismissal + minutes * minute
