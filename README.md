@@ -38,8 +38,10 @@ nothing outside its own module can change.
   lane,** and the lot refuses it for no other reason. A refusal leaves the lot as it was, and gives
   the right reason: the emergency lane, or else just the cars that would be trapped.
 - **Every car in the lot, parked or rolling, always has a route to the road** that follows the arrows
-  and passes no cone. So a reversal that would take that away is refused too. Calling one off is
-  always safe.
+  and passes no cone.
+- **A reversal is refused just when it would take a car's route away,** while the lane is closed or
+  once its cars have left and it has turned. The refusal names only such cars. Calling a reversal off
+  is always safe.
 - **Accessible spaces go only to cars that need them.**
 - **No space holds two cars,** and nor does any place in a lane.
 - **The lot lets a car move whenever it safely can.** A car may drive on just when the arrows, cones

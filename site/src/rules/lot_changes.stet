@@ -79,7 +79,8 @@ pub fn Lot.start_reversing(edit self, lane: Lane) {
   claim @cars == old @cars
 
   plan = @layout.plan.closed(lane)
-  if @objection(plan.turned(lane)) is some(refusal) { fail refusal }
+  cut_off = cut_off_by(Layout(plan.turned(lane)), @cars).filter(id => not @cars[id].is_driving_in(lane))
+  if not cut_off.is_empty() { fail Refusal.cuts_off(cut_off) }
   if @objection(plan) is some(refusal) { fail refusal }
   @layout = Layout(plan)
 }
@@ -94,10 +95,12 @@ pub fn Lot.stop_reversing(edit self, lane: Lane) {
   @layout = layout
 }
 
+fn Car.is_driving_in(self, lane: Lane) -> Bool { @place is :driving(spot) and lanes[spot] == lane }
+
 pub fn Lot.cars_in(self, lane: Lane) -> Size {
   claim (result == 0) == is_empty(@cars, lane)
 
-  @cars.count(car => car.place is :driving(spot) and lanes[spot] == lane)
+  @cars.count(car => car.is_driving_in(lane))
 }
 
 // Reverses a clearing lane if it's empty, and returns whether it did. Cars may have parked or cones
