@@ -386,6 +386,21 @@ test "a family that finds no space in ten minutes gives up" {
   expect morning.count(:gave_up) > 0
 }
 
+test "a family that has waited on the road for a second try doesn't give up as it comes back in" {
+  var morning = Morning(:easter)
+  morning.obey(:run_sermon_over(4))
+  for stage in [Stage.hunting, :in_line, :hunting] {
+    while morning.families[223].stage != stage {
+      expect not morning.is_over()
+      morning.tick()
+    }
+  }
+
+  expect morning.outlooks(false).sum(outlook => outlook.free) > 90
+  morning.run_until(half_hour)
+  expect morning.families[223].stage == :seated
+}
+
 table is_at_its_stage(stage: Stage, place: Place) -> Bool {
   :staying or :worshipping or :lingering or :collecting_children | :parked(_) => true
   :walking_out(_) or :loading or :ready   | :parked(_)                        => true
