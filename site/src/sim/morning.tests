@@ -487,13 +487,13 @@ test "an arrival takes any space after three minutes, and gives up after ten" (
   set_time_limit(120s)
   var rng = random.new(seed)
   var morning = Morning(sunday)
-  var came_in = Map<CarId, Int>()
+  var ticks_hunted = List.filled(morning.families.size, 0)
   while not morning.is_over() {
     meddle(edit morning, edit rng)
     before = copy morning
     morning.tick()
     for id, family in morning.families {
-      if family.stage == :hunting and not came_in.has(id) { came_in[id] = morning.now }
+      if before.families[id].stage == :hunting { ticks_hunted[id] += 1 }
       if before.families[id].stage != :hunting or before.families[id].busy_until > morning.now {
         continue
       }
@@ -501,7 +501,7 @@ test "an arrival takes any space after three minutes, and gives up after ten" (
       if family.stage == :unloading { continue }
 
       // This driver had a turn, and didn't park.
-      hunted = morning.now - (came_in.get(id) else panic("it never came in"))
+      hunted = ticks_hunted[id]
       expect (family.stage is :giving_up | :gave_up) == (hunted >= 10 * minute)
       :driving(spot) = before.lot.cars[id].place else panic("it wasn't driving")
       if hunted >= 3 * minute {
