@@ -79,7 +79,8 @@ pub fn Lot.start_reversing(edit self, lane: Lane) {
   claim @cars == old @cars
 
   plan = @layout.plan.closed(lane)
-  cut_off = cut_off_by(Layout(plan.turned(lane)), @cars).filter(id => not @cars[id].is_driving_in(lane))
+  cut_off =
+    cut_off_by(Layout(plan.turned(lane)), @cars).filter(id => not @cars[id].is_driving_in(lane))
   if not cut_off.is_empty() { fail Refusal.cuts_off(cut_off) }
   if @objection(plan) is some(refusal) { fail refusal }
   @layout = Layout(plan)

@@ -161,7 +161,7 @@ fn Morning.admit_line(edit self) {
     _ = @line.remove(at)
     @note_move(id, :away)
     @begin(id, :hunting)
-    if @families[id].entered_at is none { @families[id].entered_at = @now }
+    @families[id].entered_at = @now
     @direct(id, spot)
   }
 }
@@ -177,9 +177,14 @@ fn Morning.stopped_on_drives(self) -> Int {
   stopped
 }
 
+fn Morning.time_hunted(self, id: CarId) -> Int {
+  family = @families[id]
+  family.hunted_before + @now - (family.entered_at else panic("a hunting car has come in"))
+}
+
 // Nobody hunts forever. If they did, arrivals could keep the lanes so full that nobody got out.
 fn Morning.lose_patience(edit self, id: CarId) {
-  hunted = @now - (@families[id].entered_at else panic("a hunting car has come in"))
+  hunted = @time_hunted(id)
   if hunted >= time_to_lose_faith { @families[id].will_take_any = true }
   if hunted >= time_to_give_up {
     @families[id].stage = :giving_up

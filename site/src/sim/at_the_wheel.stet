@@ -60,6 +60,7 @@ fn Morning.steer(edit self, id: CarId, spot: Spot) {
 fn Morning.reach_road(edit self, id: CarId) {
   if @families[id].stage == :hunting {
     @families[id].sent_to = none
+    @families[id].hunted_before = @time_hunted(id)
     @begin(id, :expected, lasting: time_to_go_round)
   } else if @families[id].stage == :giving_up {
     @begin(id, :gave_up)

@@ -50,7 +50,8 @@ pub data Family {
   ready_at: Int = 0,  // When it was in its car, and wanted to go.
   sent_to: Destination? = none,
   will_take_any: Bool = false,  // It has stopped looking only in the section it was sent to.
-  entered_at: Int? = none,      // When it first turned in from the road.
+  entered_at: Int? = none,      // When it last turned in from the road.
+  hunted_before: Int = 0,       // How long it hunted on its earlier times through the lot.
 }
 
 pub type Event = reversed(Lane) | reversal_dropped(Lane)
