@@ -22,8 +22,8 @@ Set up before you press Start, or while the cars roll. After every change, the f
 the line will reach the road and how the morning will end. The Lanes and Volunteers tabs have
 buttons for a keyboard or a phone, and `?` opens the help.
 
-There are four Sundays, with three stars to earn on each. Your best is kept in the browser, but a
-morning in progress isn't.
+There are four Sundays, with three stars to earn on each. Your best is kept in the browser, and so is
+the morning in progress, which comes back paused. Choosing a Sunday starts it afresh.
 
 ## The rules
 
@@ -81,8 +81,8 @@ map is the lot that's described and drawn is only tested.
 
 They're about calls that return, and don't show that every call does. Indexes and sums that aren't
 proved safe are checked as the page runs. So are a few things that the code takes for granted: that
-each Sunday's crowd fits in the lot, that a walking family's car is parked, that a hunting car has come
-in, and that Try again can repeat its orders.
+each Sunday's crowd fits in the lot, that a walking family's car is parked, and that a hunting car has
+come in.
 
 ### Only tested
 
@@ -94,6 +94,7 @@ in, and that Try again can repeat its orders.
 - That the forecast comes true, and that the page shows the latest one. It's proved only that a
   forecast begins with what has happened, and that a new one is made when the leader's order is obeyed.
 - The goals, and that every Sunday can earn three stars.
+- That a morning comes back as it was left, and that Try again keeps the setup.
 - Everything that the page draws, and all its controls.
 
 Several of the tests play whole mornings under random orders, and check each tick.
@@ -111,6 +112,8 @@ To check it all, run `stet prove --thorough` and `stet test --thorough --scripts
 - An arrival takes any space after three minutes of hunting, and after ten gives up and counts as late.
 - You may close every entrance. Arrivals then wait on the road.
 - When an entrance opens or closes, every car on the road chooses the shortest line again.
+- Each tab keeps its own morning, and a new tab takes up the one that was saved last. It's saved as its
+  orders, so if a later version of the page would refuse one of them, that one is left out.
 - The forecast plays a copy of the morning to its end, so it's exact until your next change. A real
   parking team wouldn't be so lucky.
 
@@ -121,6 +124,7 @@ To check it all, run `stet prove --thorough` and `stet test --thorough --scripts
 | rules/ | The grounds, routes, and the lot with its claims |
 | sim/ | Families, drivers, the leader's orders and the forecast, with no page in them |
 | console.stet | The morning that's being played, and its clock |
+| best.stet, bookmark.stet | What's kept in the browser |
 | map/, panel/, dialogs/ | The views |
 
 The page uses Stet's look, icons, data table, zoomable frame, tabs, dialogs, toasts, tooltips and

@@ -1,9 +1,11 @@
 // The morning that's being played, and its clock.
 import widgets/toasts
 import ./best
+import ./bookmark
 import ./rules/grounds { Lane }
 import ./rules/lot { CarId }
 import ./sim/forecast { forecast }
+import ./sim/journal { Entry, Journal }
 import ./sim/morning as simulation { Morning, Order, Post }
 import ./sim/sundays { Sunday }
 import ./sim/ticks { seconds_per_tick }
@@ -15,10 +17,10 @@ pub table Speed | times: Int {
   fast          | 30
 }
 
-pub var morning = Morning(:ordinary)
+pub var morning = bookmark.load().replay()
 
 // How the morning will end. Only an order can change that, so it isn't worked out at every tick.
-pub var outcome = forecast(Morning(:ordinary))
+pub var outcome = forecast(@morning)
 
 pub var is_running = false
 pub var speed = Speed.usual
@@ -31,8 +33,16 @@ pub live plan = @morning.lot.layout.plan
 // The cars that the last refused order would have cut off.
 pub var cut_off: List<CarId> = []
 
-// The orders that were given before the clock started.
-var setup: List<Order> = []
+// The orders that have led to this morning.
+var entries = bookmark.load().entries
+
+live journal = Journal { sunday: @morning.sunday, entries: @entries, now: @morning.now }
+
+task keep_place {
+  restart on @journal
+
+  bookmark.save(@journal)
+}
 
 pub type Dialog = sundays | report | help
 pub var dialog: Dialog? = none
@@ -44,23 +54,16 @@ pub fn open_dialog(chosen: Dialog) {
 
 pub fn close_dialog() { @dialog = none }
 
-pub fn begin(sunday: Sunday) {
-  @morning = Morning(sunday)
+pub fn begin(sunday: Sunday, setup: [Entry] = []) {
+  @morning = Journal { sunday, entries: setup }.replay()
   @outcome = forecast(@morning)
-  (@is_running, @fraction, @setup) = (false, 0.0, [])
+  (@is_running, @fraction, @entries) = (false, 0.0, setup)
   point_out([])
   close_dialog()
 }
 
 pub fn try_again() {
-  orders = copy @setup
-  begin(@morning.sunday)
-  for order in orders {
-    @morning.obey(order) catch _ { panic("the same orders were obeyed last time") }
-  }
-
-  @setup = orders
-  @outcome = forecast(@morning)
+  begin(@morning.sunday, setup: @entries.filter(entry => entry.at == 0))
 }
 
 // Carries out an order, or says why it can't be.
@@ -74,7 +77,7 @@ pub fn give(order: Order) {
     return
   }
 
-  if @morning.now == 0 { @setup.push(order) }
+  @entries.push(Entry { at: @morning.now, order })
   point_out([])
   @outcome = forecast(@morning)
 }

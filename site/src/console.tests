@@ -78,3 +78,54 @@ test "whatever the leader has done, the page comes back as it was left" {
     expect all_that_shows(tab) == left
   }
 }
+
+test "two tabs that play at once each get their own morning back" {
+  (first, second) = (open_console(), open_console())
+  first.click(css(".lane[data-lane=aisle_b]"))
+  second.click(css(".lane[data-lane=aisle_h]"))
+  for tab in [first, second] { tab.click("Start") }
+  wait(7s)
+  for (tab, lane) in [(first, "aisle_b"), (second, "aisle_h")] {
+    tab.reload()
+    expect tab.attribute(css(".lane.reversed"), "data-lane") == lane
+    expect tab.texts(role(:timer)) == ["10:31"] and tab.is_visible("Resume")
+  }
+}
+
+fn open_with_saved(text: Str) -> BrowserTab {
+  earlier = open_console()
+  earlier.store(:local, "morning", text)
+  earlier.close()
+  open_console()
+}
+
+test "a saved order that's refused is left out, and Try again keeps the rest of the setup" {
+  tab = open_with_saved(
+    `{"sunday":"rainy","now":999999999999,"entries":[{"at":0,"order":{"reverse":"north_ab"}},`
+      + `{"at":0,"order":{"reverse":"aisle_b"}},{"at":1,"order":{"reverse":"aisle_h"}}]}`
+  )
+  expect tab.texts(role(:timer)) == ["11:00"] and tab.count(css(".lane.reversed")) == 2
+  tab.click("Results")
+  tab.click("Try again")
+  expect tab.attribute(css(".lane.reversed"), "data-lane") == "aisle_b"
+  expect tab.is_visible("A rainy Sunday") and tab.is_visible("Start")
+}
+
+test "a saved morning that can't be read gives a fresh one" {
+  tab = open_with_saved(
+    each(
+      "",
+      `{"sunday":"advent"}`,
+      `{"sunday":"rainy","entries":[{"at":0,"order":{"move_cone":[null,118]}}]}`,
+    )
+  )
+  expect tab.is_visible("An ordinary Sunday") and tab.is_visible("Start")
+}
+
+test "if the morning can't be saved, the page says so once, and plays on" {
+  tab = open_console()
+  tab.set_storage_full(true)
+  play_until(tab, "10:31")
+  expect tab.count(css(".toast")) == 1
+  expect tab.is_visible("This morning couldn't be saved on this device.")
+}

@@ -3,6 +3,7 @@ import ../rules/grounds {
   Gap, Gate, Lane, Section, Space, Spot, crosswalks_at, every_space, gaps_at, lanes, road, spaces,
   spaces_at, spot_count,
 }
+import json { Json }
 import random { Rng }
 import ../rules/layout { Plan }
 import ../rules/lot {

@@ -5,6 +5,8 @@ pub const cone_supply = 6
 pub const volunteer_count = 4
 
 pub type Post = crosswalk(Section) | gate(Gate)
+Post is Json
+
 pub type Overrun = Int where 0 <= it <= 10
 
 // `from` is none for something that's fetched from the store, and `to` for something put back.
@@ -14,6 +16,8 @@ pub type Order =
   | reverse(Lane)
   | call_off(Lane)
   | run_sermon_over(minutes: Overrun)
+
+Order is Json
 
 pub type Problem = unsafe(Refusal) | none_left | place_is_taken | nothing_there | too_late
 
