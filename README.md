@@ -64,7 +64,8 @@ These are claims in site/src/sim, and hold whatever is ordered, on any Sunday.
   entrance opens or closes. Even then, none gets ahead of an earlier car at the same gate.
 - **A lane reverses only when every car is right out of it,** including one that's still pulling into
   a space.
-- **No lane that has emptied is still closed at the end of a tick.** It has reversed, or has opened again.
+- **No lane that has emptied is still closed at the end of a tick.** Finishing a reversal turns the
+  lane if that's safe, and otherwise opens it again. No lane closes or turns without an order.
 - **Given each section's figures and which sections a car can reach,** the section that's chosen for
   it is one of those. If any will have a space left over once the first service has gone, it's the one
   of them with the most room expected now, and otherwise it's the least overfull. It's chosen for its

@@ -107,6 +107,15 @@ pub type Morning {
       }
     }
   }
+  // Only an order closes a lane, and only a lane that was closed can reverse.
+  claim every method except [obey, reverse] {
+    every lane: Lane {
+      if not old @lot.layout.plan.clearing.has(lane) {
+        not @lot.layout.plan.clearing.has(lane)
+          and @lot.layout.plan.reversed.has(lane) == old @lot.layout.plan.reversed.has(lane)
+      }
+    }
+  }
   // There are six sets of cones and four volunteers, and no two are in one place.
   claim @lot.layout.plan.cones.size <= 6 and are_apart(@lot.layout.plan.cones)
   claim @posts.size <= 4 and are_apart(@posts)

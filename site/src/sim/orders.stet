@@ -197,6 +197,17 @@ fn Morning.finish_reversals(edit self) {
 }
 
 fn Morning.finish_reversal(edit self, lane: Lane) {
+  // A lane that has emptied turns if that's safe, and otherwise opens again. Either makes the news.
+  spec was = old @lot.layout.plan
+  claim if not was.clearing.has(lane) or not old @has_emptied(lane) {
+    identical(self, old self)
+  } else if is_safe(old @lot.cars, was.turned(lane)) {
+    identical(@lot.layout.plan, was.turned(lane)) and @news == old @news + [Event.reversed(lane)]
+  } else {
+    identical(@lot.layout.plan, was.opened(lane))
+      and @news == old @news + [Event.reversal_dropped(lane)]
+  }
+
   if @cars_left_in(lane) > 0 { return }
   has_reversed = @lot.finish_reversing(lane) catch _ {
     @lot.stop_reversing(lane)
