@@ -346,6 +346,25 @@ test "cars that circle two full aisles take turns with the lane that joins them"
   expect empties_despite_meddling(:donuts, 779)
 }
 
+test "where lanes meet, no car goes before one that has waited longer" {
+  var morning = Morning(:rainy)
+  var contests = 0
+  while not morning.is_over() {
+    before = copy morning
+    morning.tick()
+    for move in morning.lot.layout.moves.filter_map(move => move) {
+      winner = morning.lot.cars.find_where(car => car.place == :driving(move.to)) else continue
+      if lanes[move.to] is not none or morning.families[winner].moved_at != morning.now { continue }
+      other = before.lot.cars.find_where(car => car.place == :driving(move.from)) else continue
+      if morning.families[other].moved_at == morning.now { continue }
+      expect before.families[winner].busy_until <= before.families[other].busy_until
+      contests += 1
+    }
+  }
+
+  expect contests > 0
+}
+
 test "the line on the drives is the arrivals there that didn't move" {
   var morning = Morning(:ordinary)
   while not morning.is_over() {
