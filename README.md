@@ -92,6 +92,8 @@ come in.
 - The families' and drivers' habits: lingering, following directions, losing patience and giving up,
   and how much a volunteer or a long sermon helps.
 - Counting each section's room, finding which sections can be reached, and that routes are the shortest.
+- Finding which gates are open entrances, and noting each car's last move. The rules about the line's
+  gates, and about a car that's still pulling in, rely on those.
 - That the forecast comes true, and that the page shows the latest one. It's proved only that a
   forecast begins with what has happened, and that a new one is made when the leader's order is obeyed.
 - The goals, and that every Sunday can earn three stars.
@@ -102,6 +104,17 @@ Several of the tests play whole mornings under random orders, and check each tic
 
 To check it all, run `stet prove --thorough` and `stet test --thorough --scripts`.
 
+## Questions for the owner
+
+- **Should anything but cones count as blocking the emergency lane?** It's also the main way in, so cars
+  queue in it. On an untouched Easter it has a standing car for eleven minutes on end. The leader may
+  also reverse it against an ambulance, or cone off aisles A and E so that it's a dead end. The page
+  could warn of these or refuse them, or the lane could be kept apart from the traffic.
+- **Should an emptying lane have the right of way?** Its cars wait their turn like any others, so in a
+  crowded lot a reversal can take a quarter of an hour.
+- **Should there be a way to start over in mid-morning and keep the setup?** Try again is only offered
+  at 11:00, and choosing a Sunday discards the plan.
+
 ## Where the brief was silent
 
 - Cars may drive and wait in the emergency lane, and it can be reversed. Only cones count as blocking it.
@@ -111,6 +124,7 @@ To check it all, run `stet prove --thorough` and `stet test --thorough --scripts
 - A reversal is checked again when the lane has emptied, and is dropped with a notice if it has since
   become unsafe.
 - An arrival takes any space after three minutes of hunting, and after ten gives up and counts as late.
+  Time out on the road between tries doesn't count.
 - You may close every entrance. Arrivals then wait on the road.
 - When an entrance opens or closes, every car on the road chooses the shortest line again.
 - Each tab keeps its own morning, and a new tab takes up the one that was saved last. It's saved as its
