@@ -22,8 +22,35 @@ Set up before you press Start, or while the cars roll. After every change, the f
 the line will reach the road and how the morning will end. The Lanes and Volunteers tabs have
 buttons for a keyboard or a phone, and `?` opens the help.
 
-There are four Sundays, with three stars to earn on each. Your best is kept in the browser, and so is
-the morning in progress, which comes back paused. Choosing a Sunday starts it afresh.
+There are four Sundays, with three stars to earn on each, and your best is kept in the browser. At
+11:00 the banner says how long the road was blocked, and is green only if that goal was met.
+
+### The plan
+
+The Plan tab lists steps by time. A step is a time and one order.
+
+- **An order that's given by hand and obeyed** becomes a step at that second. **Add a step** makes one
+  for any whole minute from now to 10:59, at any place that's open to the hand.
+- **A step is carried out when its time comes,** by the same rules as an order by hand. Steps at one
+  time go in the order that they were added, and a retimed one goes last. One that's refused is skipped
+  with a notice, changes nothing, isn't tried again, and stays listed with its reason.
+- **A lane step names the direction wanted.** It's skipped if the lane already runs that way or is still
+  emptying. So is calling off a lane that isn't emptying.
+- **The forecast includes the steps to come.** Each says whether it will be skipped and why, and a lane
+  step says when the lane will turn, or why it won't.
+- **Steps to come can be retimed or deleted.** Past ones can't, and nothing can be put in the past.
+  Until the clock has moved, the 10:30 steps can be changed too.
+- **Start over** and **Try again** return to 10:30, paused, with the whole plan. **Clear plan** asks
+  first, and returns there with none.
+- **Each Sunday keeps its own plan** in the browser, and the morning in progress comes back paused. A
+  plan can be copied to another Sunday, which asks first if that one has steps.
+
+### The sheet
+
+**Sheet** opens a page for the volunteers, which prints in black and white without the console. It has
+the Sunday, a map of the 10:30 setup, the forecast's three figures, the steps in order, and each
+volunteer's own times and posts. Skipped steps are left off, and it says how many. A volunteer who's
+newly posted takes the lowest free number from 1 to 4, and keeps it until released.
 
 ## The rules
 
@@ -104,20 +131,14 @@ Several of the tests play whole mornings under random orders, and check each tic
 
 To check it all, run `stet prove --thorough` and `stet test --thorough --scripts`.
 
-## Questions for the owner
+## What the owner has settled
 
-- **Should anything but cones count as blocking the emergency lane?** It's also the main way in, so cars
-  queue in it. On an untouched Easter it has a standing car for eleven minutes on end. The leader may
-  also reverse it against an ambulance, or cone off aisles A and E so that it's a dead end. The page
-  could warn of these or refuse them, or the lane could be kept apart from the traffic.
-- **Should an emptying lane have the right of way?** Its cars wait their turn like any others, so in a
-  crowded lot a reversal can take a quarter of an hour.
-- **Should there be a way to start over in mid-morning and keep the setup?** Try again is only offered
-  at 11:00, and choosing a Sunday discards the plan.
+- Only cones count as blocking the emergency lane. Cars may drive and wait in it, and it can be reversed.
+- An emptying lane gets no right of way, so in a crowded lot a reversal can take a quarter of an hour.
+- The forecast stays exact. It plays a copy of the morning to its end, so it holds until your next change.
 
 ## Where the brief was silent
 
-- Cars may drive and wait in the emergency lane, and it can be reversed. Only cones count as blocking it.
 - A lane is empty when no car is driving in it or pulling into a space. Cars that are parked along it
   stay in their spaces until it has reversed.
 - A lane that's emptying counts as closed, so it isn't a way out for cars that aren't in it.
@@ -127,10 +148,13 @@ To check it all, run `stet prove --thorough` and `stet test --thorough --scripts
   Time out on the road between tries doesn't count.
 - You may close every entrance. Arrivals then wait on the road.
 - When an entrance opens or closes, every car on the road chooses the shortest line again.
-- Each tab keeps its own morning, and a new tab takes up the one that was saved last. It's saved as its
-  orders, so if a later version of the page would refuse one of them, that one is left out.
-- The forecast plays a copy of the morning to its end, so it's exact until your next change. A real
-  parking team wouldn't be so lucky.
+- Each tab keeps its own morning and its own plans. A new tab takes up the morning that was saved last,
+  and for each Sunday the plan that was last changed or played.
+- A morning that was saved before there were plans opens with its orders as steps.
+- Choosing a Sunday starts it at 10:30, with its plan.
+- A step is past from the second that it's due. So one that's added for this very second is carried out
+  at once, and at 10:46:02 the first minute on offer is 10:47.
+- A copied plan replaces the other Sunday's.
 
 ## The code
 
