@@ -26,7 +26,7 @@
 
 .road-warning[data-state="clear"] { background: light-dark(#dcf0d6, #1d3a20); color: light-dark(#1c5423, #b5e6b0) }
 .road-warning[data-state="coming"] { background: light-dark(#fdeab8, #45350c); color: light-dark(#634200, #fbdc8c) }
-.road-warning[data-state="now"] { background: #c1272d; color: white }
+.road-warning[data-state="blocked"] { background: #c1272d; color: white }
 
 .line-chart { margin: 0 }
 .line-chart svg { display: block; width: 100% }

@@ -44,6 +44,8 @@ test "a worse morning doesn't replace the best, and nothing can be changed once 
   expect tab.attribute(css(".report .stars"), "aria-label") == "1 of 3 stars"
   expect tab.stored(:local, "best") == `{"stars":{"ordinary":2}}`
   tab.press("escape")
+  expect tab.texts(css(".road-warning[data-state=blocked]"))
+    == ["County Road was blocked for 10 min 8 s."]
   tab.click("Lanes")
   expect tab.is_disabled("Reverse Aisle B") and tab.is_disabled("Cones on Aisle B")
   tab.click("Results")

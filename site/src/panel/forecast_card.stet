@@ -2,17 +2,20 @@
 import icons { Icon }
 import ../console
 import ../sim/forecast { Forecast, Goal, Warning, most_time_on_road, warning }
+import ../sim/morning { Morning }
 import ../sim/sundays { Sunday }
 import ../sim/ticks { clock, length }
 import ./line_chart { LineChart }
 
 pub view ForecastCard() {
-  live state = warning(console.outcome.lines, console.morning.now)
+  live banner = banner_at(console.morning, console.outcome)
 
   <section class="forecast" aria-label="Forecast">
-    <p class="road-warning" role="status" data-state={severity(@state)}>
-      <Icon name={if @state == :all_clear { icons.circle_check } else { icons.triangle_alert }}/>
-      {headline(@state)}
+    <p class="road-warning" role="status" data-state={@banner.severity.name}>
+      <Icon
+        name={if @banner.severity == :clear { icons.circle_check } else { icons.triangle_alert }}
+      />
+      {@banner.text}
     </p>
     <LineChart
       lines={console.outcome.lines}
@@ -26,10 +29,27 @@ pub view ForecastCard() {
   </section>
 }
 
-table severity(state: Warning) -> Str {
-  :all_clear       => "clear"
-  :reaches_road(_) => "coming"
-  :on_road(_)      => "now"
+// These are green, amber and red.
+type Severity = clear | coming | blocked
+data Banner { text: Text, severity: Severity }
+
+// It looks ahead until 11:00, and then looks back.
+fn banner_at(morning: Morning, outcome: Forecast) -> Banner {
+  if morning.is_over() {
+    return Banner {
+      text: "County Road was blocked for {goal_figure(:clear_road, outcome)}.",
+      severity: if outcome.meets(:clear_road, morning.sunday) { :clear } else { :blocked },
+    }
+  }
+
+  state = warning(outcome.lines, morning.now)
+  Banner { text: headline(state), severity: severity(state) }
+}
+
+table severity(state: Warning) -> Severity {
+  :all_clear       => :clear
+  :reaches_road(_) => :coming
+  :on_road(_)      => :blocked
 }
 
 fn headline(state: Warning) -> Text {
