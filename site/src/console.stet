@@ -5,7 +5,7 @@ import ./bookmark
 import ./rules/grounds { Lane }
 import ./rules/lot { CarId }
 import ./sim/forecast { forecast }
-import ./sim/journal { Entry, Journal }
+import ./sim/journal { Entry, Journal, SavedOrder }
 import ./sim/morning as simulation { Morning, Order, Post }
 import ./sim/sundays { Sunday }
 import ./sim/ticks { seconds_per_tick }
@@ -77,7 +77,7 @@ pub fn give(order: Order) {
     return
   }
 
-  @entries.push(Entry { at: @morning.now, order })
+  @entries.push(Entry { at: @morning.now, order: SavedOrder.of(order) })
   point_out([])
   @outcome = forecast(@morning)
 }
@@ -91,7 +91,7 @@ action point_out(cars: List<CarId>) {
 }
 
 pub fn toggle_reversal(lane: Lane) {
-  give(if @plan.clearing.has(lane) { :call_off(lane) } else { :reverse(lane) })
+  give(if @plan.clearing.has(lane) { :call_off(lane) } else { @morning.reversal_of(lane) })
 }
 
 // Takes a set of cones off a lane that has any, and otherwise puts one across the way in.
@@ -146,5 +146,5 @@ fn pass_time(ticks: F64) {
   }
 
   @fraction = due
-  for event in @morning.news[heard..] { toasts.show(words.news(event, @plan)) }
+  for event in @morning.news[heard..] { toasts.show(words.news(event)) }
 }

@@ -1,6 +1,6 @@
 // How the page puts things.
 import ./rules/grounds { Gate, Lane }
-import ./rules/layout { Plan }
+import ./rules/layout { Way }
 import ./sim/morning { Event, Order, Post, Problem }
 
 pub fn refusal(order: Order, problem: Problem) -> Text {
@@ -14,6 +14,9 @@ pub fn refusal(order: Order, problem: Problem) -> Text {
     :place_is_taken if order is :move_cone(_, _) => "There are cones there already."
     :place_is_taken => "A volunteer is there already."
     :nothing_there => "There's nothing there to move."
+    :already_that_way => "The lane already runs that way."
+    :still_emptying => "The lane is still emptying."
+    :not_emptying => "The lane isn't emptying."
     :too_late => "It's too late for that."
   }
 }
@@ -28,13 +31,13 @@ test refusal {
 }
 
 fn doing(order: Order) -> Text {
-  if order is :reverse(lane) { "Reversing {lane.title}" } else { "Cones there" }
+  if order is :reverse(lane, _) { "Reversing {lane.title}" } else { "Cones there" }
 }
 
-pub fn news(event: Event, plan: Plan) -> Text {
+pub fn news(event: Event) -> Text {
   match event {
-    :reversed(lane) =>
-      "{lane.title} has emptied and reversed: {direction(lane, plan).lower_ascii()}."
+    :reversed(lane, way) =>
+      "{lane.title} has emptied and reversed: {direction(lane, way).lower_ascii()}."
     :reversal_dropped(lane) => "{lane.title} wasn't reversed, since that would now cut cars off."
   }
 }
@@ -46,8 +49,8 @@ pub fn post_name(post: Post) -> Text {
   }
 }
 
-pub fn direction(lane: Lane, plan: Plan) -> Str {
-  (from, to) = if plan.reversed.has(lane) { (lane.end, lane.start) } else { (lane.start, lane.end) }
+pub fn direction(lane: Lane, way: Way) -> Str {
+  (from, to) = if way == :as_painted { (lane.start, lane.end) } else { (lane.end, lane.start) }
   if Gate.all.any(gate => gate.drive == lane) {
     return if to.0 < from.0 { "Entrance" } else { "Exit" }
   }
@@ -59,7 +62,11 @@ pub fn direction(lane: Lane, plan: Plan) -> Str {
   if to.1 < from.1 { "Northbound" } else { "Southbound" }
 }
 
-expect direction(:main_drive, Plan {}) == "Entrance" and direction(:south_drive, Plan {}) == "Exit"
-expect direction(:aisle_a, Plan {}) == "Northbound" and direction(:aisle_e, Plan {}) == "Southbound"
-expect direction(:north_ab, Plan {}) == "Eastbound"
-expect direction(:north_ab, Plan {}.turned(:north_ab)) == "Westbound"
+expect direction(:main_drive, :as_painted) == "Entrance"
+  and direction(:south_drive, :as_painted) == "Exit"
+
+expect direction(:aisle_a, :as_painted) == "Northbound"
+  and direction(:aisle_e, :as_painted) == "Southbound"
+
+expect direction(:north_ab, :as_painted) == "Eastbound"
+expect direction(:north_ab, :against_paint) == "Westbound"

@@ -68,7 +68,7 @@ test "each Sunday has its own stars and its own setup, which lasts for any numbe
   }
 
   var morning = Morning(:easter)
-  morning.obey(:reverse(:aisle_h))
+  morning.obey(:reverse(:aisle_h, :against_paint))
   expect tab.stored(:local, "best")
     == `{"stars":{"easter":` + "{forecast(morning).stars(:easter)}" + `}}`
 }

@@ -14,7 +14,7 @@ test "every car in the lot is drawn once, where it is, and never on top of anoth
 ) {
   set_time_limit(120s)
   var morning = Morning(sunday)
-  morning.obey(:reverse(:aisle_d))
+  morning.obey(:reverse(:aisle_d, :against_paint))
   while not morning.is_over() {
     morning.tick()
     drawn = all_cars(morning, 0.99)
@@ -105,7 +105,7 @@ test "an aisle doesn't reverse while its last car is still pulling into a space"
   while morning.lot.cars_in(:aisle_h) == 0 { morning.tick() }
   is_ordered_late = each(false, true)
   while is_ordered_late and morning.count(:unloading) == 0 { morning.tick() }
-  morning.obey(:reverse(:aisle_h))
+  morning.obey(:reverse(:aisle_h, :against_paint))
   while morning.count(:unloading) == 0 { morning.tick() }
   expect drawn_in(morning, :aisle_h) == 1
   while drawn_in(morning, :aisle_h) > 0 {

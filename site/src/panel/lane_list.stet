@@ -20,7 +20,7 @@ view LaneRow(lane: Lane) {
         if @is_clearing {
           "Reverses after {console.morning.cars_left_in(lane).with_noun("car", "cars")}"
         } else {
-          {words.direction(lane, console.plan)}
+          {words.direction(lane, console.plan.way(lane))}
         }
       </small>
     </span>

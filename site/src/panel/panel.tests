@@ -55,7 +55,7 @@ test "the forecast follows each kind of order that's given while the cars roll" 
   var morning = same_morning_as(tab)
   orders: List<(Text, Text, Order)> = [
     ("Lanes", "Let the sermon run a minute longer", :run_sermon_over(1)),
-    ("Lanes", "Reverse Aisle D", :reverse(:aisle_d)),
+    ("Lanes", "Reverse Aisle D", :reverse(:aisle_d, :against_paint)),
     ("Lanes", "Cones on Aisle B", :move_cone(none, Lane.aisle_b.gaps().first())),
     ("Volunteers", "Volunteer at Main gate", :move_volunteer(none, :gate(:main))),
   ]

@@ -1,4 +1,5 @@
 // Where the cones stand and which way the lanes run, and so where a car can go.
+import json { Json }
 import ./grounds { Gap, Lane, Spot, gap_count, gaps, lanes, road, spot_count }
 import ./routes { Distances, Move, distances, has_route }
 
@@ -7,6 +8,20 @@ pub data Plan {
   cones: List<Gap> = [],
   reversed: Set<Lane> = Set(),  // These run against their painted arrows.
   clearing: Set<Lane> = Set(),  // These let nobody in, so that they can empty and then reverse.
+}
+
+pub type Way = as_painted | against_paint
+Way is Json
+
+// A lane that's emptying still runs the way that it did.
+pub fn Plan.way(self, lane: Lane) -> Way {
+  claim (result == :against_paint) == @reversed.has(lane)
+
+  if @reversed.has(lane) { :against_paint } else { :as_painted }
+}
+
+pub fn Way.opposite(self) -> Way {
+  if self == :as_painted { :against_paint } else { :as_painted }
 }
 
 // The one way that a car may cross a gap, if there is one.

@@ -56,7 +56,7 @@ fn planned(sunday: Sunday, orders: [Order]) -> Forecast {
 }
 
 test "with the entrance closed, everybody is late" {
-  expect planned(:ordinary, [:reverse(:main_drive)]).late == 140
+  expect planned(:ordinary, [:reverse(:main_drive, :against_paint)]).late == 140
 }
 
 test "a plan earns a star for each goal that it meets" {
@@ -76,7 +76,7 @@ test "every Sunday can earn three stars, and none does by itself" (sunday: Sunda
     [:aisle_b, :aisle_d, :aisle_f, :aisle_h]
   }
 
-  var orders = outward.map(lane => Order.reverse(lane))
+  var orders = outward.map(lane => Order.reverse(lane, :against_paint))
   for gate in Gate.all { orders.push(:move_volunteer(none, :gate(gate))) }
   orders.push(:move_volunteer(none, :crosswalk(if sunday == :easter { :b } else { :a })))
   expect planned(sunday, orders).stars(sunday) == 3

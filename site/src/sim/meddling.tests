@@ -18,7 +18,7 @@ fn draw_order(morning: Morning, edit rng: Rng) -> Order {
   lane = Lane.all[rng.below(Lane.all.size)]
   plan = morning.lot.layout.plan
   match rng.below(8) {
-    0 | 1 => :reverse(lane)
+    0 | 1 => morning.reversal_of(lane)
     2 => :call_off(rng.choice(plan.clearing.keys()) else lane)
     3 => :move_cone(none, rng.choice(lane.gaps()))
     4 => :move_cone(rng.choice(plan.cones), lane.gaps().first())

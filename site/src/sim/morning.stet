@@ -5,7 +5,7 @@ import ../rules/grounds {
 }
 import json { Json }
 import random { Rng }
-import ../rules/layout { Plan }
+import ../rules/layout { Plan, Way }
 import ../rules/lot {
   CarId, Lot, Place, Refusal, is_anyone, is_empty, is_safe, is_trapped_by_reversing,
 }
@@ -55,7 +55,7 @@ pub data Family {
   hunted_before: Int = 0,       // How long it hunted on its earlier times through the lot.
 }
 
-pub type Event = reversed(Lane) | reversal_dropped(Lane)
+pub type Event = reversed(Lane, Way) | reversal_dropped(Lane)
 
 // How many arriving cars are standing still on the drives, and on the public road.
 pub data LineLength { on_drives: Int = 0, on_road: Int = 0 }

@@ -156,7 +156,7 @@ test "the sermon can run long, but not once it's over, and it can't end in the p
 test "a busy drive reverses when its last car is out, and then takes arrivals" {
   var morning = Morning(:rainy)
   while morning.lot.cars_in(:south_drive) < 2 { morning.tick() }
-  morning.obey(:reverse(:south_drive))
+  morning.obey(:reverse(:south_drive, :against_paint))
   while morning.lot.cars_in(:south_drive) > 0 {
     expect not morning.lot.layout.plan.reversed.has(:south_drive)
     morning.tick()
@@ -165,25 +165,39 @@ test "a busy drive reverses when its last car is out, and then takes arrivals" {
   // The last car takes this tick to turn onto the road.
   expect morning.news.is_empty()
   morning.tick()
-  expect morning.news == [:reversed(:south_drive)]
+  expect morning.news == [:reversed(:south_drive, :against_paint)]
   expect morning.way_in(:south) is not none
+}
+
+test "a lane isn't sent the way that it runs, or while it's emptying, and only then is called off" {
+  var morning = Morning(:rainy)
+  while morning.lot.cars_in(:south_drive) < 2 { morning.tick() }
+  expect morning.obey(:reverse(:south_drive, :as_painted)) fails Problem.already_that_way
+  expect morning.obey(:call_off(:south_drive)) fails Problem.not_emptying
+  morning.obey(:reverse(:south_drive, :against_paint))
+  for way in Way.all {
+    expect morning.obey(:reverse(:south_drive, way)) fails Problem.still_emptying
+  }
+
+  morning.obey(:call_off(:south_drive))
+  expect morning.lot.layout.plan == Plan {}
 }
 
 test "a drive that's coned off behind its last cars can be told to reverse once they're out" {
   var morning = Morning(:rainy)
   while morning.lot.cars_in(:south_drive) < 2 { morning.tick() }
   morning.obey(:move_cone(none, Lane.south_drive.gaps().first()))
-  morning.obey(:reverse(:south_drive))
+  morning.obey(:reverse(:south_drive, :against_paint))
   morning.run_until(morning.now + minute)
-  expect morning.news == [:reversed(:south_drive)]
+  expect morning.news == [:reversed(:south_drive, :against_paint)]
 }
 
 test "with no entrance open, arrivals wait on the road, and come in once there's one" {
   var morning = Morning(:ordinary)
-  morning.obey(:reverse(:main_drive))
+  morning.obey(:reverse(:main_drive, :against_paint))
   morning.run_until(15 * minute)
   expect morning.line.size > 10 and morning.count(:hunting) + morning.count(:seated) == 0
-  morning.obey(:reverse(:north_drive))
+  morning.obey(:reverse(:north_drive, :against_paint))
   while not morning.lot.layout.plan.clearing.is_empty() { morning.tick() }
   expect morning.line.size > 10 and morning.line.all(car => car.gate == :north)
   morning.run_until(morning.now + minute)
@@ -192,7 +206,7 @@ test "with no entrance open, arrivals wait on the road, and come in once there's
 
 test "cones in a far aisle send nobody on the road to another gate" {
   var morning = Morning(:easter)
-  morning.obey(:reverse(:north_drive))
+  morning.obey(:reverse(:north_drive, :against_paint))
   morning.run_until(413)
   line = copy morning.line
   expect line.map(car => car.gate) == [:north, :north, :main, :main, :main, :main]
@@ -203,7 +217,7 @@ test "cones in a far aisle send nobody on the road to another gate" {
 test "when a second entrance opens, the cars on the road spread over both" {
   var morning = Morning(:easter)
   while morning.line.size < 12 { morning.tick() }
-  morning.obey(:reverse(:north_drive))
+  morning.obey(:reverse(:north_drive, :against_paint))
   while morning.way_in(:north) is none { morning.tick() }
   expect morning.line[0].gate == :north and morning.line.any(car => car.gate == :main)
 }
@@ -218,7 +232,10 @@ test "everybody from the first service gets out in the end" (
   var morning = Morning(sunday)
   for (pause, order) in orders {
     morning.run_until(min(morning.now + pause / 4, 20 * minute))
-    _ = morning.obey(order) catch _ { continue }
+
+    // Half of the generated reversals would be refused for their direction alone.
+    given = if order is :reverse(lane, _) { morning.reversal_of(lane) } else { order }
+    _ = morning.obey(given) catch _ { continue }
   }
 
   while morning.count(:gone) < crowd(sunday).leaving {
@@ -320,7 +337,7 @@ fn empties_despite_meddling(sunday: Sunday, seed: u16) -> Bool {
   while morning.now < 20 * minute {
     lane = Lane.all[rng.below(Lane.all.size)]
     order: Order = match rng.below(3) {
-      0 => :reverse(lane)
+      0 => morning.reversal_of(lane)
       1 => :move_cone(none, rng.choice(lane.gaps()))
       else => :move_cone(rng.choice(morning.lot.layout.plan.cones), lane.gaps().first())
     }
@@ -384,7 +401,8 @@ test "the line on the drives is the arrivals there that didn't move" {
 
 test "with two ways in and one roundabout way out, arrivals don't keep the lot jammed for good" {
   expect empties_despite_meddling(:easter, 34930)
-  var morning = after(:rainy, [:reverse(:north_bc), :reverse(:south_drive)])
+  var morning =
+    after(:rainy, [:reverse(:north_bc, :against_paint), :reverse(:south_drive, :against_paint)])
   while morning.count(:gone) < 160 {
     expect morning.now < 6 * half_hour
     morning.advance()

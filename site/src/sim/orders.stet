@@ -13,13 +13,21 @@ pub type Overrun = Int where 0 <= it <= 10
 pub type Order =
   | move_cone(from: Gap?, to: Gap?)
   | move_volunteer(from: Post?, to: Post?)
-  | reverse(Lane)
+  | reverse(Lane, wanted: Way)
   | call_off(Lane)
   | run_sermon_over(minutes: Overrun)
 
 Order is Json
 
-pub type Problem = unsafe(Refusal) | none_left | place_is_taken | nothing_there | too_late
+pub type Problem =
+  | unsafe(Refusal)
+  | none_left
+  | place_is_taken
+  | nothing_there
+  | already_that_way
+  | still_emptying
+  | not_emptying
+  | too_late
 
 spec fn are_apart<T: Equal>(places: [T]) -> Bool {
   every later in 0..places.size {
@@ -35,8 +43,10 @@ spec fn is_allowed(morning: Morning, order: Order) -> Bool {
       cones: moved(plan.cones, from, to, cone_supply) catch _ { never },
     })
     :move_volunteer(from, to) => can_move(morning.posts, from, to, volunteer_count)
-    :reverse(lane) => every car in cars { not is_trapped_by_reversing(car, plan, lane) }
-    :call_off(_) => true
+    :reverse(lane, wanted) => not plan.clearing.has(lane)
+      and plan.way(lane) != wanted
+      and every car in cars { not is_trapped_by_reversing(car, plan, lane) }
+    :call_off(lane) => plan.clearing.has(lane)
     :run_sermon_over(minutes) =>
       morning.now < morning.dismissal and morning.now < planned_dismissal + minutes * minute
   }
@@ -49,7 +59,7 @@ spec fn is_carried_out(before: Morning, after: Morning, order: Order) -> Bool {
       and identical(plan, Plan { ..was, cones: plan.cones })
     :move_volunteer(from, to) =>
       has_moved(before.posts, after.posts, from, to) and identical(plan, was)
-    :reverse(lane) => identical(
+    :reverse(lane, _) => identical(
       plan,
       if before.has_emptied(lane) { was.closed(lane).turned(lane) } else { was.closed(lane) },
     )
@@ -79,8 +89,13 @@ pub fn Morning.obey(edit self, order: Order) fails Problem {
   match order {
     :move_cone(from, to) => @move_cone(from, to)
     :move_volunteer(from, to) => @posts = moved(@posts, from, to, volunteer_count)
-    :reverse(lane) => @reverse(lane)
+    :reverse(lane, wanted) => {
+      if @lot.layout.plan.clearing.has(lane) { fail Problem.still_emptying }
+      if @lot.layout.plan.way(lane) == wanted { fail Problem.already_that_way }
+      @reverse(lane)
+    }
     :call_off(lane) => {
+      if not @lot.layout.plan.clearing.has(lane) { fail Problem.not_emptying }
       @lot.stop_reversing(lane)
       @follow_layout()
     }
@@ -202,7 +217,8 @@ fn Morning.finish_reversal(edit self, lane: Lane) {
   claim if not was.clearing.has(lane) or not old @has_emptied(lane) {
     identical(self, old self)
   } else if is_safe(old @lot.cars, was.turned(lane)) {
-    identical(@lot.layout.plan, was.turned(lane)) and @news == old @news + [Event.reversed(lane)]
+    identical(@lot.layout.plan, was.turned(lane))
+      and @news == old @news + [Event.reversed(lane, was.way(lane).opposite())]
   } else {
     identical(@lot.layout.plan, was.opened(lane))
       and @news == old @news + [Event.reversal_dropped(lane)]
@@ -218,7 +234,7 @@ fn Morning.finish_reversal(edit self, lane: Lane) {
 
   if has_reversed {
     @follow_layout()
-    @news.push(:reversed(lane))
+    @news.push(:reversed(lane, @lot.layout.plan.way(lane)))
   }
 }
 
@@ -235,6 +251,11 @@ fn Morning.regroup_line(edit self, earlier_entrances: [Gate]) {
   for waiting in replace(edit @line, []) {
     @line.push(Waiting { id: waiting.id, gate: @choose_gate() })
   }
+}
+
+// The order to make a lane run the other way.
+pub fn Morning.reversal_of(self, lane: Lane) -> Order {
+  :reverse(lane, @lot.layout.plan.way(lane).opposite())
 }
 
 pub fn Morning.overrun(self) -> Int { (@dismissal - planned_dismissal) / minute }
