@@ -68,6 +68,29 @@ pub fn Rehearsal.add(edit self, time: Minute, order: Order) fails InThePast {
   @insert(Step { at: time * minute, order })
 }
 
+// Until the clock has moved, even the steps that have been carried out can be changed.
+pub fn Rehearsal.can_change(self, index: Size) -> Bool { index >= @fates.size or @morning.now == 0 }
+
+pub fn Rehearsal.delete(edit self, index: Size) fails InThePast {
+  require index < @steps.size
+
+  if not @can_change(index) { fail InThePast {} }
+  if index >= @fates.size {
+    _ = @steps.remove(index)
+  } else {
+    self = Rehearsal(@morning.sunday, @steps[..index] + @steps[index + 1..])
+  }
+}
+
+pub fn Rehearsal.retime(edit self, index: Size, time: Minute) fails InThePast {
+  require index < @steps.size
+
+  if not @is_open(time) { fail InThePast {} }
+  step = Step { at: time * minute, order: @steps[index].order }
+  @delete(index)
+  @insert(step)
+}
+
 // A step goes after the others of its time, and is carried out at once if that time is now.
 fn Rehearsal.insert(edit self, step: Step) {
   var index = @steps.size

@@ -68,6 +68,35 @@ test "a step can be added for this very second, but for no earlier one" {
   expect rehearsal.steps.size == 1
 }
 
+test "retimed lanes turn later, at the seconds that are forecast" {
+  var rehearsal = Rehearsal(:ordinary, outward_plan())
+  for _ in 0..4 { rehearsal.retime(3, 15) }
+  expect rehearsal.figures() == "2 min 12 s / 0 / 1 min 20 s"
+  expect rehearsal.ending().fates[3..] == [6, 12, 24, 28].map(s => Fate.turned(tick_at(45, s)))
+}
+
+test "deleting a lane step doesn't change what another means" {
+  var rehearsal = Rehearsal(:ordinary, [step_at(32, turn(:aisle_b)), step_at(40, turn(:aisle_b))])
+  expect rehearsal.ending().fates[1] == :skipped(:already_that_way)
+  expect rehearsal.figures() == "11 min 28 s / 0 / 2 min 18 s"
+  rehearsal.delete(0)
+  expect rehearsal.ending().fates == [:turned(tick_at(40, 0))]
+  expect rehearsal.figures() == "10 min 32 s / 0 / 2 min 14 s"
+}
+
+test "the 10:30 steps can be changed until the clock has moved, and the lot follows" {
+  var rehearsal = Rehearsal(:ordinary, outward_plan())
+  rehearsal.delete(0)
+  rehearsal.retime(0, 1)
+  rehearsal.retime(2, 0)
+  expect rehearsal.morning.posts == [:gate(:south)]
+  expect rehearsal.morning.lot.layout.plan.reversed.keys() == [:aisle_b]
+  rehearsal.tick()
+  expect rehearsal.delete(0) fails InThePast {}
+  expect rehearsal.retime(0, 5) fails InThePast {}
+  expect rehearsal.retime(2, 0) fails InThePast {}
+}
+
 // A slow model: a leader with a watch, who reads down the whole list at every tick, and learns what
 // became of each lane from the news.
 fn play_by_hand(sunday: Sunday, steps: [Step]) -> (Morning, List<Fate>) {
@@ -130,4 +159,63 @@ test "a morning that's run by hand becomes a plan that plays it again" (sunday: 
 
   expect rehearsal.morning == morning and rehearsal.fates.all(fate => fate is not :skipped(_))
   expect Rehearsal(sunday, rehearsal.steps).ending() == rehearsal
+}
+
+// The model keeps the steps in the order that they were added or retimed.
+test "however the plan is changed, the past stays, and the last forecast comes true" (
+  sunday: Sunday,
+  seed: u16,
+) {
+  set_time_limit(120s)
+  var rng = random.new(seed)
+  var added = draw_plan(edit rng)
+  var rehearsal = Rehearsal(sunday, added)
+  for _ in 0..rng.below(40) {
+    if rng.chance(0.4) {
+      rehearsal.play_until(rehearsal.morning.now + rng.below(3) * minute)
+    }
+
+    if rng.chance(0.1) { rehearsal.tick() }
+    before = copy rehearsal
+    change_at_random(edit rehearsal, edit added, edit rng) catch _ {
+      expect rehearsal == before
+      continue
+    }
+
+    expect rehearsal.steps == added.sorted_by(step => step.at)
+    expect rehearsal.morning.lines == before.morning.lines
+    if before.morning.now > 0 {
+      expect rehearsal.steps[..before.fates.size] == before.steps[..before.fates.size]
+    }
+  }
+
+  promised = rehearsal.ending()
+  expect (promised.morning, promised.fates) == play_by_hand(sunday, added)
+  while not rehearsal.morning.is_over() {
+    rehearsal.tick()
+    for i, fate in rehearsal.fates { expect fate == :emptying or fate == promised.fates[i] }
+  }
+
+  expect rehearsal == promised
+}
+
+fn change_at_random(edit rehearsal: Rehearsal, edit added: List<Step>, edit rng: random.Rng) {
+  time =
+    Minute(if rng.chance(0.3) { min(rehearsal.morning.now / minute, 29) } else { rng.below(30) })
+  if added.is_empty() or rng.chance(0.3) {
+    order = draw_order(edit rng)
+    rehearsal.add(time, order)
+    return added.push(Step { at: time * minute, order })
+  }
+
+  index = rng.below(added.size)
+  in_model = List.filled_by(added.size, i => i).sorted_by(i => added[i].at)[index]
+  if rng.chance(0.5) {
+    rehearsal.delete(index)
+  } else {
+    rehearsal.retime(index, time)
+    added.push(Step { ..added[in_model], at: time * minute })
+  }
+
+  _ = added.remove(in_model)
 }
