@@ -12,6 +12,15 @@ pub fn clock(tick: Int) -> Text {
   "{minutes / 60}:{(minutes % 60).zero_pad(2)}"
 }
 
+pub fn clock_with_seconds(tick: Int) -> Text {
+  "{clock(tick)}:{(tick % minute * seconds_per_tick).zero_pad(2)}"
+}
+
+// This leaves the seconds off a whole minute.
+pub fn exact_clock(tick: Int) -> Text {
+  if tick % minute == 0 { clock(tick) } else { clock_with_seconds(tick) }
+}
+
 // A length of time, such as "45 s" or "2 min 10 s".
 pub fn length(ticks: Int) -> Text {
   (minutes, seconds) = (ticks / minute, ticks % minute * seconds_per_tick)
@@ -21,5 +30,7 @@ pub fn length(ticks: Int) -> Text {
 
 expect clock(0) == "10:30" and clock(29) == "10:30" and clock(150) == "10:35"
 expect clock(899) == "10:59" and clock(900) == "11:00"
+expect clock_with_seconds(300) == "10:40:00" and clock_with_seconds(453) == "10:45:06"
+expect exact_clock(300) == "10:40" and exact_clock(899) == "10:59:58"
 expect length(0) == "0 s" and length(29) == "58 s"
 expect length(60) == "2 min" and length(65) == "2 min 10 s"
