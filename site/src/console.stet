@@ -1,14 +1,14 @@
-// The morning that's being played, and its clock.
+// The morning that's being played, its plan and its clock.
 import widgets/toasts
 import ./best
 import ./bookmark
 import ./rules/grounds { Lane }
 import ./rules/lot { CarId }
 import ./sim/forecast { forecast }
-import ./sim/journal { Entry, Journal, SavedOrder }
-import ./sim/morning as simulation { Morning, Order, Post }
+import ./sim/morning as simulation { Order, Post }
+import ./sim/rehearsal { Rehearsal }
 import ./sim/sundays { Sunday }
-import ./sim/ticks { seconds_per_tick }
+import ./sim/ticks { exact_clock, seconds_per_tick }
 import ./words
 
 pub table Speed | times: Int {
@@ -17,10 +17,13 @@ pub table Speed | times: Int {
   fast          | 30
 }
 
-pub var morning = bookmark.load().replay()
+pub var rehearsal = bookmark.load()
+pub live morning = @rehearsal.morning
 
-// How the morning will end. Only an order can change that, so it isn't worked out at every tick.
-pub var outcome = forecast(@morning)
+// How the morning will end. Only a change to the steps can alter that, so it isn't worked out at
+// every tick.
+pub var ending = @rehearsal.ending()
+pub live outcome = forecast(@ending.morning)
 
 pub var is_running = false
 pub var speed = Speed.usual
@@ -33,15 +36,10 @@ pub live plan = @morning.lot.layout.plan
 // The cars that the last refused order would have cut off.
 pub var cut_off: List<CarId> = []
 
-// The orders that have led to this morning.
-var entries = bookmark.load().entries
+task keep_time {
+  restart on @morning.now
 
-live journal = Journal { sunday: @morning.sunday, entries: @entries, now: @morning.now }
-
-task keep_place {
-  restart on @journal
-
-  bookmark.save(@journal)
+  bookmark.save(@rehearsal)
 }
 
 pub type Dialog = sundays | report | help
@@ -54,32 +52,46 @@ pub fn open_dialog(chosen: Dialog) {
 
 pub fn close_dialog() { @dialog = none }
 
-pub fn begin(sunday: Sunday, setup: [Entry] = []) {
-  @morning = Journal { sunday, entries: setup }.replay()
-  @outcome = forecast(@morning)
-  (@is_running, @fraction, @entries) = (false, 0.0, setup)
-  point_out([])
+// Goes to 10:30 on a Sunday, with its own plan.
+pub fn begin(sunday: Sunday) {
+  @rehearsal = Rehearsal(sunday, bookmark.plan_for(sunday))
+  (@is_running, @fraction) = (false, 0.0)
+  follow_steps(from: 0)
   close_dialog()
 }
 
-pub fn try_again() {
-  begin(@morning.sunday, setup: @entries.filter(entry => entry.at == 0))
-}
+pub fn start_over() { begin(@morning.sunday) }
 
-// Carries out an order, or says why it can't be.
+// Carries out an order and makes it a step, or says why it can't be.
 pub fn give(order: Order) {
   // An order that's obeyed makes the last forecast stale.
-  claim after Morning.obey(_, _) returned _ { forecast called }
+  claim after Rehearsal.give(_, _) returned _ { Rehearsal.ending called }
 
-  @morning.obey(order) catch problem {
+  past = @rehearsal.fates.size
+  @rehearsal.give(order) catch problem {
     toasts.show(words.refusal(order, problem), kind: :warning)
     if problem is :unsafe(:cuts_off(cars)) { point_out(cars) }
     return
   }
 
-  @entries.push(Entry { at: @morning.now, order: SavedOrder.of(order) })
+  follow_steps(from: past)
+}
+
+// This comes after every change to the steps. Those before `from` are as they were.
+fn follow_steps(from: Size) {
+  @ending = @rehearsal.ending()
+  bookmark.save(@rehearsal)
   point_out([])
-  @outcome = forecast(@morning)
+  announce_skipped(from)
+}
+
+fn announce_skipped(from: Size) {
+  for i in from..@rehearsal.fates.size {
+    :skipped(problem) = @rehearsal.fates[i] else continue
+    step = @rehearsal.steps[i]
+    name = "{exact_clock(step.at)}, {words.order_name(step.order)}"
+    toasts.show("Skipped: {name}. {words.refusal(step.order, problem)}", kind: :warning)
+  }
 }
 
 action point_out(cars: List<CarId>) {
@@ -138,13 +150,14 @@ task run_clock {
 }
 
 fn pass_time(ticks: F64) {
-  heard = @morning.news.size
+  (heard, past) = (@morning.news.size, @rehearsal.fates.size)
   var due = @fraction + ticks
   while due >= 1.0 {
-    @morning.tick()
+    @rehearsal.tick()
     due -= 1.0
   }
 
   @fraction = due
   for event in @morning.news[heard..] { toasts.show(words.news(event)) }
+  announce_skipped(from: past)
 }

@@ -1,7 +1,8 @@
 import random
 import test_tabs { BrowserTab, css, role, wait }
 import ./map/targets { every_post }
-import ./playing { open_console, play_until }
+import ./playing { figures, open_console, open_plan, play_until }
+import ./sim/plans { outward_plan, step_at, turn }
 
 with test_tabs
 
@@ -92,14 +93,16 @@ test "two tabs that play at once each get their own morning back" {
   }
 }
 
+// This is how the page saved a morning before it had plans.
 fn open_with_saved(text: Str) -> BrowserTab {
   earlier = open_console()
+  earlier.store(:local, "plans", none)
   earlier.store(:local, "morning", text)
   earlier.close()
   open_console()
 }
 
-test "a saved order that's refused is left out, and Try again keeps the rest of the setup" {
+test "a saved order that's refused is left out, and Try again keeps the rest" {
   tab = open_with_saved(
     `{"sunday":"rainy","now":999999999999,"entries":[{"at":0,"order":{"reverse":"north_ab"}},`
       + `{"at":0,"order":{"reverse":"aisle_b"}},{"at":1,"order":{"reverse":"aisle_h"}}]}`
@@ -128,4 +131,68 @@ test "if the morning can't be saved, the page says so once, and plays on" {
   play_until(tab, "10:31")
   expect tab.count(css(".toast")) == 1
   expect tab.is_visible("This morning couldn't be saved on this device.")
+}
+
+fn choose(tab: BrowserTab, sunday: Sunday) {
+  tab.click(css(".top-bar > .ghost:not(.icon)"))
+  tab.click("Play {sunday.title}")
+}
+
+test "a plan that can't be saved still lasts while the page is open" {
+  tab = open_console()
+  tab.set_storage_full(true)
+  tab.click(css(".lane[data-lane=aisle_b]"))
+  choose(tab, :easter)
+  expect tab.count(css(".lane.reversed")) == 0
+  choose(tab, :ordinary)
+  expect tab.count(css(".lane.reversed")) == 1
+}
+
+test "a plan plays to the figures that were forecast, at any speed" {
+  set_time_limit(240s)
+  (button, frame_rate) = each(("10×", 4), ("30×", 4), ("30×", 1))
+  tab = open_plan(outward_plan())
+  expect figures(tab) == "18 s / 0 / 1 min 2 s" and tab.count(css(".lane.reversed")) == 0
+  tab.set_frame_rate(frame_rate)
+  tab.click(button)
+  tab.click("Start")
+  wait(245s)
+  expect tab.texts(css(".report .goals strong")) == ["18 s", "0", "1 min 2 s"]
+  expect tab.count(css(".lane.reversed")) == 4 and tab.texts(css(".census li")).has("140 seated")
+  expect tab.texts(css(".road-warning[data-state=clear]")) == ["County Road was blocked for 18 s."]
+}
+
+test "a refused step is skipped with one notice, and later steps go on" {
+  tab = open_plan([step_at(31, turn(:north_ab)), step_at(31, turn(:aisle_b))])
+  expect tab.count(css(".toast")) == 0
+  play_until(tab, "10:31")
+  notice = "Skipped: 10:31, Make North lane A–B westbound. "
+    + "Reversing North lane A–B would cut 24 cars off from every exit."
+  expect tab.is_visible(notice) and tab.count(css(".toast[data-kind=warning]")) == 1
+  expect tab.attribute(css(".lane.reversed"), "data-lane") == "aisle_b"
+  play_until(tab, "10:35")
+  expect not tab.is_visible(notice)
+}
+
+test "the chart marks the end of the service where the plan will put it" {
+  tab = open_plan([step_at(33, :run_sermon_over(5))])
+  expect tab.texts(css(".sermon > span")) == ["Sermon ends 10:35"]
+  expect tab.attribute(css(".line-chart .dashed"), "d") == "M 120 0 v 72"
+}
+
+test "a tab that only looks at a Sunday doesn't replace the plan that another made for it" {
+  (first, second) = (open_console(), open_console())
+  choose(first, :easter)
+  first.click(css(".lane[data-lane=aisle_b]"))
+  first.close()
+  second.click(css(".lane[data-lane=aisle_h]"))
+  choose(second, :easter)
+  second.reload()
+  expect second.count(css(".lane.reversed")) == 0
+
+  third = open_console()
+  expect third.is_visible("Easter")
+  expect third.attribute(css(".lane.reversed"), "data-lane") == "aisle_b"
+  choose(third, :ordinary)
+  expect third.attribute(css(".lane.reversed"), "data-lane") == "aisle_h"
 }

@@ -1,11 +1,24 @@
 // What the page's tests share.
+import json
 import test_tabs { BrowserTab, becomes_true, css, open_tab, role }
+import ./sim/rehearsal { Step }
 
 pub fn open_console() -> BrowserTab {
   tab = open_tab("/")
   tab.set_frame_rate(4)
   tab
 }
+
+// Opens the ordinary Sunday at 10:30, with a plan that was saved earlier.
+pub fn open_plan(steps: List<Step>) -> BrowserTab {
+  earlier = open_console()
+  earlier.store(:local, "plans", `{"plans":{"ordinary":` + json.encode(steps) + `}}`)
+  earlier.close()
+  open_console()
+}
+
+// Road blocked, families late, and the average time to get out.
+pub fn figures(tab: BrowserTab) -> Text { tab.texts(css(".forecast .goals strong")).join(" / ") }
 
 // Runs the clock until it shows this time, and pauses it there.
 pub fn play_until(tab: BrowserTab, time: Str) {

@@ -69,6 +69,14 @@ view ClockControls() {
         if console.morning.now == 0 { "Start" } else { "Resume" }
       }
     </button>
+    <button
+      class="icon"
+      aria-label="Start over"
+      data-tip="Start over"
+      on.click={console.start_over()}
+    >
+      <Icon name={icons.rotate_ccw}/>
+    </button>
     <div class="segmented" role="group" aria-label="Speed">
       for speed in Speed.all {
         <button aria-pressed={console.speed == speed} on.click={console.set_speed(speed)}>

@@ -33,10 +33,10 @@ pub view Report() {
     }
     <footer>
       <button on.click={console.open_dialog(:sundays)}>"Another Sunday"</button>
-      <button class="primary" autofocus on.click={console.try_again()}>"Try again"</button>
+      <button class="primary" autofocus on.click={console.start_over()}>"Try again"</button>
     </footer>
     <p class="muted">
-      <small>"Trying again keeps what you set up before you pressed Start."</small>
+      <small>"Trying again keeps the whole plan, with the orders that you gave on the way."</small>
     </p>
   </dialog.Dialog>
 }

@@ -12,7 +12,7 @@ fn set_up_a_good_plan(tab: BrowserTab) {
   }
 }
 
-test "a morning ends as it was forecast, its stars are kept, and trying again keeps the setup" {
+test "a morning ends as it was forecast, its stars are kept, and trying again keeps the plan" {
   set_time_limit(240s)
   tab = open_console()
   set_up_a_good_plan(tab)
@@ -73,7 +73,7 @@ test "each Sunday has its own stars and its own setup, which lasts for any numbe
     == `{"stars":{"easter":` + "{forecast(morning).stars(:easter)}" + `}}`
 }
 
-test "choosing a Sunday stops the clock and starts afresh, and Cancel leaves things as they were" {
+test "choosing a Sunday stops the clock and starts that one at 10:30, and Cancel changes nothing" {
   tab = open_console()
   set_up_a_good_plan(tab)
   play_until(tab, "10:31")

@@ -8,7 +8,7 @@ import ./stars { Stars }
 pub view SundayPicker() {
   <dialog.Dialog aria-label="Choose a Sunday" on.close={console.close_dialog()}>
     <h2>"Choose a Sunday"</h2>
-    <p class="muted">"It starts at 10:30, with the lanes as they're painted."</p>
+    <p class="muted">"It starts at 10:30, with the plan that you last had for it."</p>
     <div class="sundays">
       for sunday in Sunday.all {
         <button class="plain" aria-label="Play {sunday.title}" on.click={console.begin(sunday)}>

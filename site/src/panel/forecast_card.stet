@@ -20,7 +20,7 @@ pub view ForecastCard() {
     <LineChart
       lines={console.outcome.lines}
       now={console.morning.now}
-      dismissal={console.morning.dismissal}
+      dismissal={console.ending.morning.dismissal}
     />
     <h2>
       if console.morning.is_over() { "How it went" } else { "If you change nothing more" }

@@ -1,7 +1,8 @@
-// The same orders always lead to the same morning, so they're all that's needed to play it again.
+// A morning as the page saved it before there were plans: the orders that had been given by hand.
 import json { Json }
 import ../rules/grounds { Gap, Lane }
 import ./morning { Morning, Order, Overrun, Post }
+import ./rehearsal { Rehearsal }
 import ./sundays { Sunday }
 
 // Here a reversal doesn't name its direction, which depends on the morning so far.
@@ -13,16 +14,6 @@ pub type SavedOrder =
   | run_sermon_over(minutes: Overrun)
 
 SavedOrder is Json
-
-pub fn SavedOrder.of(order: Order) -> SavedOrder {
-  match order {
-    :move_cone(from, to) => :move_cone(from, to)
-    :move_volunteer(from, to) => :move_volunteer(from, to)
-    :reverse(lane, _) => :reverse(lane)
-    :call_off(lane) => :call_off(lane)
-    :run_sermon_over(minutes) => :run_sermon_over(minutes)
-  }
-}
 
 fn SavedOrder.meaning_in(self, morning: Morning) -> Order {
   match self {
@@ -40,19 +31,15 @@ Entry is Json
 pub data Journal { sunday: Sunday, entries: List<Entry> = [], now: Int = 0 }
 Journal is Json
 
-// A journal that another version of the page saved may have an order that's now refused. The rest
-// of the plan is still worth having.
-pub fn Journal.replay(self) -> Morning {
-  var morning = Morning(@sunday)
+// Each order becomes a step. A journal from another version of the page may have one that's now
+// refused, and the rest of the plan is still worth having.
+pub fn Journal.replay(self) -> Rehearsal {
+  var rehearsal = Rehearsal(@sunday)
   for entry in @entries {
-    play_until(edit morning, entry.at)
-    morning.obey(entry.order.meaning_in(morning)) catch _ { continue }
+    rehearsal.play_until(entry.at)
+    rehearsal.give(entry.order.meaning_in(rehearsal.morning)) catch _ { continue }
   }
 
-  play_until(edit morning, @now)
-  morning
-}
-
-fn play_until(edit morning: Morning, tick: Int) {
-  while morning.now < tick and not morning.is_over() { morning.tick() }
+  rehearsal.play_until(@now)
+  rehearsal
 }
