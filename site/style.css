@@ -2,6 +2,7 @@
 @import "./styles/map.css";
 @import "./styles/panel.css";
 @import "./styles/dialogs.css";
+@import "./styles/plan.css";
 
 @palette { color: #c2500a; gray: warm }
 

@@ -11,6 +11,7 @@ import ./keys
 import ./map/hand
 import ./map/lot_map { LotMap }
 import ./panel/panel { Panel }
+import ./plan/retime { Retime }
 import ./top_bar { TopBar }
 
 view Page() {
@@ -28,6 +29,7 @@ view Page() {
       some(:sundays) => <SundayPicker/>
       some(:report) => <Report/>
       some(:help) => <Help/>
+      some(:retime(index)) => <Retime index={index}/>
       none => {}
     }
     <toasts.ToastList/>

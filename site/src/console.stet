@@ -6,9 +6,9 @@ import ./rules/grounds { Lane }
 import ./rules/lot { CarId }
 import ./sim/forecast { forecast }
 import ./sim/morning as simulation { Order, Post }
-import ./sim/rehearsal { Rehearsal }
+import ./sim/rehearsal { Minute, Rehearsal, every_minute }
 import ./sim/sundays { Sunday }
-import ./sim/ticks { exact_clock, seconds_per_tick }
+import ./sim/ticks { seconds_per_tick }
 import ./words
 
 pub table Speed | times: Int {
@@ -42,7 +42,7 @@ task keep_time {
   bookmark.save(@rehearsal)
 }
 
-pub type Dialog = sundays | report | help
+pub type Dialog = sundays | report | help | retime(index: Size)
 pub var dialog: Dialog? = none
 
 pub fn open_dialog(chosen: Dialog) {
@@ -77,6 +77,26 @@ pub fn give(order: Order) {
   follow_steps(from: past)
 }
 
+pub live first_open_minute = every_minute.first_where(time => @rehearsal.is_open(time))
+
+pub fn retime_step(index: Size, time: Minute) {
+  claim after Rehearsal.retime(_, _, _) returned _ { Rehearsal.ending called }
+
+  past = min(index, @rehearsal.fates.size)
+  @rehearsal.retime(index, time) catch _ { return refuse_the_past() }
+  follow_steps(from: past)
+  close_dialog()
+}
+
+pub fn delete_step(index: Size) {
+  claim after Rehearsal.delete(_, _) returned _ { Rehearsal.ending called }
+
+  @rehearsal.delete(index) catch _ { return refuse_the_past() }
+  follow_steps(from: index)
+}
+
+fn refuse_the_past() { toasts.show("That time has passed.", kind: :warning) }
+
 // This comes after every change to the steps. Those before `from` are as they were.
 fn follow_steps(from: Size) {
   @ending = @rehearsal.ending()
@@ -89,8 +109,8 @@ fn announce_skipped(from: Size) {
   for i in from..@rehearsal.fates.size {
     :skipped(problem) = @rehearsal.fates[i] else continue
     step = @rehearsal.steps[i]
-    name = "{exact_clock(step.at)}, {words.order_name(step.order)}"
-    toasts.show("Skipped: {name}. {words.refusal(step.order, problem)}", kind: :warning)
+    reason = words.refusal(step.order, problem)
+    toasts.show("Skipped: {words.step_name(step)}. {reason}", kind: :warning)
   }
 }
 

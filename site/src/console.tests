@@ -24,7 +24,7 @@ fn all_that_shows(tab: BrowserTab) -> List<Text> {
   var shown: List<Text> = [
     tab.attribute(css(".line-chart .now"), "d") else panic("there's no chart"),
   ]
-  for topic in ["Sections", "Lanes", "Volunteers"] {
+  for topic in ["Sections", "Lanes", "Volunteers", "Plan"] {
     tab.click(topic)
     shown += tab.texts(css(".top-bar > .ghost, .sermon, .map, .census, .panel"))
     shown += tab.texts(css("li:has([aria-pressed=true]) > span"))

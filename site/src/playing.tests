@@ -20,6 +20,14 @@ pub fn open_plan(steps: List<Step>) -> BrowserTab {
 // Road blocked, families late, and the average time to get out.
 pub fn figures(tab: BrowserTab) -> Text { tab.texts(css(".forecast .goals strong")).join(" / ") }
 
+// Each step in the Plan tab, as its time, its order and what it says of itself.
+pub fn listed_steps(tab: BrowserTab) -> List<Text> {
+  tab.click("Plan")
+  (orders, fates) = (tab.texts(css(".steps .order")), tab.texts(css(".steps small")))
+  times = tab.texts(css(".steps time"))
+  List.filled_by(times.size, i => "{times[i]} {orders[i]} | {fates[i]}")
+}
+
 // Runs the clock until it shows this time, and pauses it there.
 pub fn play_until(tab: BrowserTab, time: Str) {
   tab.click("30×")

@@ -3,7 +3,7 @@ import ./rules/grounds { Gap, Gate, Lane, crosswalks_at, gaps }
 import ./rules/layout { Way }
 import ./sim/morning { Event, Order, Post, Problem }
 import ./sim/rehearsal { Fate, Step }
-import ./sim/ticks { clock, clock_with_seconds, minute, planned_dismissal }
+import ./sim/ticks { clock, clock_with_seconds, exact_clock, minute, planned_dismissal }
 
 pub fn refusal(order: Order, problem: Problem) -> Text {
   match problem {
@@ -131,6 +131,8 @@ pub fn order_name(order: Order) -> Text {
     :run_sermon_over(minutes) => "Set the sermon to end at {sermon_end(minutes)}"
   }
 }
+
+pub fn step_name(step: Step) -> Text { "{exact_clock(step.at)}, {order_name(step.order)}" }
 
 // What will have become of a step by 11:00, as it's told at the tick `now`.
 pub fn fate(step: Step, ending: Fate, now: Int) -> Text {

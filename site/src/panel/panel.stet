@@ -1,5 +1,6 @@
 // The column beside the map.
 import widgets/tabs
+import ../plan/step_list { StepList }
 import ./section_table { SectionTable }
 import ./forecast_card { ForecastCard }
 import ./lane_list { LaneList }
@@ -9,6 +10,7 @@ table Topic  | title: Str {
   sections   | "Sections"
   lanes      | "Lanes"
   volunteers | "Volunteers"
+  plan       | "Plan"
 }
 
 pub view Panel() {
@@ -30,6 +32,7 @@ pub view Panel() {
         :sections => <SectionTable/>
         :lanes => <LaneList/>
         :volunteers => <PostList/>
+        :plan => <StepList/>
       }
     </tabs.Panel>
   </aside>

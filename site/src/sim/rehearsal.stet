@@ -9,6 +9,8 @@ import ./ticks { half_hour, minute }
 pub type Time = Int where 0 <= it < half_hour
 pub type Minute = Int where 0 <= it < 30
 
+pub const every_minute: List<Minute> = List.filled_by(30, time => Minute(time))
+
 pub data Step { at: Time, order: Order }
 Step is Json
 

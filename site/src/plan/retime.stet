@@ -1,0 +1,25 @@
+// Moving a step to another time.
+import widgets/dialog
+import ../console
+import ../sim/rehearsal { Minute }
+import ../sim/ticks { minute }
+import ../words
+import ./time_field { TimeField, nearest_open }
+
+pub view Retime(index: Size) {
+  live step = console.ending.steps[index]
+  var time = nearest_open(@step.at / minute)
+
+  <dialog.Dialog class="step-form" aria-label="Retime a step" on.close={console.close_dialog()}>
+    <h2>"Retime a step"</h2>
+    <p>{words.step_name(@step)}</p>
+    <form on.submit={console.retime_step(index, @time)}>
+      <TimeField time={edit @time}/>
+      <p class="hint">"It will go after any other steps at that time."</p>
+      <footer>
+        <button type="button" on.click={console.close_dialog()}>"Cancel"</button>
+        <button class="primary">"Retime"</button>
+      </footer>
+    </form>
+  </dialog.Dialog>
+}

@@ -1,0 +1,52 @@
+// The Plan tab: every step by time, and what will become of it.
+import icons { Icon }
+import ../console
+import ../sim/rehearsal { Fate, Step }
+import ../sim/ticks { exact_clock }
+import ../words
+
+pub view StepList() {
+  <div class="plan" tabindex="-1">
+    if console.ending.steps.is_empty() {
+      <p class="hint">"There are no steps yet. Add one, or give an order on the map."</p>
+    }
+    <ol class="controls steps" aria-label="Steps">
+      for index, step in console.ending.steps key index {
+        <StepRow index={index} step={step} fate={console.ending.fates[index]}/>
+      }
+    </ol>
+  </div>
+}
+
+view StepRow(index: Size, step: Step, fate: Fate) {
+  live name = words.step_name(step)
+  live can_change = console.rehearsal.can_change(index)
+  live goes_wrong = fate is :skipped(_) | :dropped(_) | :emptying
+
+  <li class.past={not @can_change} class.skipped={fate is :skipped(_)}>
+    <time>{exact_clock(step.at)}</time>
+    <span>
+      <span class="order">{words.order_name(step.order)}</span>
+      <small class.warning={@goes_wrong}>{words.fate(step, fate, console.morning.now)}</small>
+    </span>
+    if @can_change {
+      <button
+        class="ghost icon small retime"
+        aria-label="Retime {@name}"
+        data-tip="Retime"
+        disabled={console.first_open_minute is none}
+        on.click={console.open_dialog(:retime(index))}
+      >
+        <Icon name={icons.clock}/>
+      </button>
+      <button
+        class="ghost icon small delete"
+        aria-label="Delete {@name}"
+        data-tip="Delete"
+        on.click={console.delete_step(index)}
+      >
+        <Icon name={icons.trash_2}/>
+      </button>
+    }
+  </li>
+}

@@ -1,0 +1,7 @@
+.plan { outline: none }
+.controls.steps li { align-items: start; gap: 2px; padding-block: 6px }
+.controls.steps time { flex: 0 0 4.6em; font-weight: 600; font-variant-numeric: tabular-nums }
+.controls.steps li > span { flex: 1 }
+.controls.steps button { min-width: 0; flex: none }
+.steps .past :is(time, .order) { color: var(--muted-foreground) }
+.steps .skipped .order { text-decoration: line-through }
