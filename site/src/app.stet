@@ -11,6 +11,7 @@ import ./keys
 import ./map/hand
 import ./map/lot_map { LotMap }
 import ./panel/panel { Panel }
+import ./plan/new_step { NewStep }
 import ./plan/retime { Retime }
 import ./top_bar { TopBar }
 
@@ -29,6 +30,7 @@ view Page() {
       some(:sundays) => <SundayPicker/>
       some(:report) => <Report/>
       some(:help) => <Help/>
+      some(:new_step) => <NewStep/>
       some(:retime(index)) => <Retime index={index}/>
       none => {}
     }

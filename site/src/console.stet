@@ -42,7 +42,7 @@ task keep_time {
   bookmark.save(@rehearsal)
 }
 
-pub type Dialog = sundays | report | help | retime(index: Size)
+pub type Dialog = sundays | report | help | new_step | retime(index: Size)
 pub var dialog: Dialog? = none
 
 pub fn open_dialog(chosen: Dialog) {
@@ -78,6 +78,15 @@ pub fn give(order: Order) {
 }
 
 pub live first_open_minute = every_minute.first_where(time => @rehearsal.is_open(time))
+
+pub fn add_step(time: Minute, order: Order) {
+  claim after Rehearsal.add(_, _, _) returned _ { Rehearsal.ending called }
+
+  past = @rehearsal.fates.size
+  @rehearsal.add(time, order) catch _ { return refuse_the_past() }
+  follow_steps(from: past)
+  close_dialog()
+}
 
 pub fn retime_step(index: Size, time: Minute) {
   claim after Rehearsal.retime(_, _, _) returned _ { Rehearsal.ending called }

@@ -5,3 +5,6 @@
 .controls.steps button { min-width: 0; flex: none }
 .steps .past :is(time, .order) { color: var(--muted-foreground) }
 .steps .skipped .order { text-decoration: line-through }
+
+.plan-tools { --gap: 4px; margin-bottom: 6px }
+.field-pair { display: grid; grid-template-columns: minmax(0, 2fr) minmax(0, 3fr); gap: 12px }

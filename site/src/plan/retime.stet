@@ -10,7 +10,7 @@ pub view Retime(index: Size) {
   live step = console.ending.steps[index]
   var time = nearest_open(@step.at / minute)
 
-  <dialog.Dialog class="step-form" aria-label="Retime a step" on.close={console.close_dialog()}>
+  <dialog.Dialog aria-label="Retime a step" on.close={console.close_dialog()}>
     <h2>"Retime a step"</h2>
     <p>{words.step_name(@step)}</p>
     <form on.submit={console.retime_step(index, @time)}>

@@ -7,6 +7,7 @@ import ../words
 
 pub view StepList() {
   <div class="plan" tabindex="-1">
+    <Tools/>
     if console.ending.steps.is_empty() {
       <p class="hint">"There are no steps yet. Add one, or give an order on the map."</p>
     }
@@ -15,6 +16,19 @@ pub view StepList() {
         <StepRow index={index} step={step} fate={console.ending.fates[index]}/>
       }
     </ol>
+  </div>
+}
+
+view Tools() {
+  <div class="row plan-tools">
+    <button
+      class="small"
+      disabled={console.first_open_minute is none}
+      on.click={console.open_dialog(:new_step)}
+    >
+      <Icon name={icons.plus}/>
+      "Add a step"
+    </button>
   </div>
 }
 
