@@ -1,5 +1,6 @@
 // A console for the half hour in which a church's parking lot turns over.
 import extra/zoomable { Zoomable }
+import widgets/dialog
 import widgets/toasts
 import widgets/tooltips
 import ./census { Census }
@@ -34,6 +35,7 @@ view Page() {
       some(:retime(index)) => <Retime index={index}/>
       none => {}
     }
+    <dialog.ConfirmDialog/>
     <toasts.ToastList/>
     <tooltips.Tooltips/>
   </div>

@@ -48,6 +48,11 @@ pub fn save(rehearsal: Rehearsal) {
   write()
 }
 
+pub fn replace_plan(sunday: Sunday, steps: [Step]) {
+  @own.plans[sunday.name] = steps
+  write()
+}
+
 // A tab shares only the plans that it has changed or is playing. Its copy of any other may be older
 // than one that another tab has saved.
 fn write() {

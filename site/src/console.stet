@@ -1,4 +1,5 @@
 // The morning that's being played, its plan and its clock.
+import widgets/dialog as dialogs
 import widgets/toasts
 import ./best
 import ./bookmark
@@ -61,6 +62,41 @@ pub fn begin(sunday: Sunday) {
 }
 
 pub fn start_over() { begin(@morning.sunday) }
+
+pub action clear_plan() {
+  skip if running
+  claim before bookmark.replace_plan(_, _) { dialogs.confirm returned true }
+
+  @is_running = false
+  is_sure = await dialogs.confirm(
+    "Clear the plan?",
+    detail: "This Sunday's steps will be deleted, and the clock will go back to 10:30.",
+    accept: "Clear",
+    is_destructive: true,
+  )
+  if not is_sure { return }
+  bookmark.replace_plan(@morning.sunday, [])
+  start_over()
+}
+
+pub action copy_plan(to: Sunday) {
+  skip if running
+
+  replaced = bookmark.plan_for(to).size
+  if replaced > 0 {
+    @is_running = false
+    is_sure = await dialogs.confirm(
+      "Replace that Sunday's plan?",
+      detail: "{to.title} has {replaced.with_noun("step", "steps")} already.",
+      accept: "Replace",
+      is_destructive: true,
+    )
+    if not is_sure { return }
+  }
+
+  bookmark.replace_plan(to, @rehearsal.steps)
+  toasts.show("{to.title} now has this plan.", kind: :success)
+}
 
 // Carries out an order and makes it a step, or says why it can't be.
 pub fn give(order: Order) {

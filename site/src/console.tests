@@ -1,7 +1,7 @@
 import random
 import test_tabs { BrowserTab, css, role, wait }
 import ./map/targets { every_post }
-import ./playing { figures, open_console, open_plan, play_until }
+import ./playing { choose, figures, open_console, open_plan, play_until }
 import ./sim/plans { outward_plan, step_at, turn }
 
 with test_tabs
@@ -57,8 +57,7 @@ test "whatever the leader has done, the page comes back as it was left" {
         if not tab.is_disabled(longer) { tab.click(longer) }
       }
       8 => {
-        tab.click(css(".top-bar > .ghost:not(.icon)"))
-        tab.click("Play {Sunday.all[rng.below(Sunday.all.size)].title}")
+        choose(tab, Sunday.all[rng.below(Sunday.all.size)])
       }
       else => {
         tab.press("3")
@@ -131,11 +130,6 @@ test "if the morning can't be saved, the page says so once, and plays on" {
   play_until(tab, "10:31")
   expect tab.count(css(".toast")) == 1
   expect tab.is_visible("This morning couldn't be saved on this device.")
-}
-
-fn choose(tab: BrowserTab, sunday: Sunday) {
-  tab.click(css(".top-bar > .ghost:not(.icon)"))
-  tab.click("Play {sunday.title}")
 }
 
 test "a plan that can't be saved still lasts while the page is open" {

@@ -2,6 +2,7 @@
 import json
 import test_tabs { BrowserTab, becomes_true, css, open_tab, role }
 import ./sim/rehearsal { Step }
+import ./sim/sundays { Sunday }
 
 pub fn open_console() -> BrowserTab {
   tab = open_tab("/")
@@ -15,6 +16,11 @@ pub fn open_plan(steps: List<Step>) -> BrowserTab {
   earlier.store(:local, "plans", `{"plans":{"ordinary":` + json.encode(steps) + `}}`)
   earlier.close()
   open_console()
+}
+
+pub fn choose(tab: BrowserTab, sunday: Sunday) {
+  tab.click(css(".top-bar > .ghost:not(.icon)"))
+  tab.click("Play {sunday.title}")
 }
 
 // Road blocked, families late, and the average time to get out.

@@ -1,7 +1,9 @@
 // The Plan tab: every step by time, and what will become of it.
 import icons { Icon }
+import widgets/menus
 import ../console
 import ../sim/rehearsal { Fate, Step }
+import ../sim/sundays { Sunday }
 import ../sim/ticks { exact_clock }
 import ../words
 
@@ -29,6 +31,13 @@ view Tools() {
       <Icon name={icons.plus}/>
       "Add a step"
     </button>
+    <menus.Menu class="ghost small end" disabled={console.ending.steps.is_empty()}>
+      view label() { "Copy to…" }
+      for sunday in Sunday.all.filter(other => other != console.morning.sunday) {
+        <menus.MenuItem on.click={console.copy_plan(sunday)}>{sunday.title}</menus.MenuItem>
+      }
+    </menus.Menu>
+    <button class="ghost small" on.click={console.clear_plan()}>"Clear plan"</button>
   </div>
 }
 
