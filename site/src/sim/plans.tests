@@ -19,6 +19,18 @@ pub fn outward_plan() -> List<Step> {
     + aisles.map(lane => step_at(40, turn(lane)))
 }
 
+// The volunteers move about. There's nobody to post at 10:38, and so nobody to move at 10:46.
+pub fn relief_plan() -> List<Step> {
+  Gate.all.map(gate => step_at(30, :move_volunteer(none, :gate(gate)))) + [
+    step_at(30, :move_volunteer(none, :crosswalk(:a))),
+    step_at(38, :move_volunteer(none, :crosswalk(:b))),
+    step_at(40, :move_volunteer(:gate(:north), none)),
+    step_at(42, :move_volunteer(:crosswalk(:a), :crosswalk(:c))),
+    step_at(44, :move_volunteer(none, :crosswalk(:g))),
+    step_at(46, :move_volunteer(:crosswalk(:b), :crosswalk(:d))),
+  ]
+}
+
 // These keep to a few places, so that one step often undoes or spoils another.
 pub fn draw_order(edit rng: Rng) -> Order {
   lanes: List<Lane> = [:main_drive, :north_drive, :aisle_b, :aisle_c, :north_bc]
