@@ -3,6 +3,7 @@
 @import "./styles/panel.css";
 @import "./styles/dialogs.css";
 @import "./styles/plan.css";
+@import "./styles/sheet.css";
 
 @palette { color: #c2500a; gray: warm }
 
@@ -111,7 +112,8 @@
   .help-button { order: -1 }
   .top-bar > .ghost:not(.icon) { padding-inline: 0; font-size: 0.9rem }
   .sermon { font-size: 0.9rem }
-  .clock-controls { flex: 1 0 100%; justify-content: space-between }
+  .clock-controls { --gap: 4px; flex: 1 0 100%; justify-content: space-between }
+  .clock-controls button { padding-inline: 8px }
   .census { grid-template-columns: 1fr }
 
   /* The warning matters more than the census, so it comes right after the map. */

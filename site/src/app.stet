@@ -14,6 +14,7 @@ import ./map/lot_map { LotMap }
 import ./panel/panel { Panel }
 import ./plan/new_step { NewStep }
 import ./plan/retime { Retime }
+import ./sheet/sheet { Sheet }
 import ./top_bar { TopBar }
 
 view Page() {
@@ -33,6 +34,7 @@ view Page() {
       some(:help) => <Help/>
       some(:new_step) => <NewStep/>
       some(:retime(index)) => <Retime index={index}/>
+      some(:sheet) => <Sheet/>
       none => {}
     }
     <dialog.ConfirmDialog/>

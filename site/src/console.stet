@@ -43,7 +43,7 @@ task keep_time {
   bookmark.save(@rehearsal)
 }
 
-pub type Dialog = sundays | report | help | new_step | retime(index: Size)
+pub type Dialog = sundays | report | help | new_step | retime(index: Size) | sheet
 pub var dialog: Dialog? = none
 
 pub fn open_dialog(chosen: Dialog) {
@@ -65,6 +65,7 @@ pub fn start_over() { begin(@morning.sunday) }
 
 pub action clear_plan() {
   skip if running
+
   claim before bookmark.replace_plan(_, _) { dialogs.confirm returned true }
 
   @is_running = false

@@ -56,9 +56,7 @@ test "whatever the leader has done, the page comes back as it was left" {
         longer = "Let the sermon run a minute longer"
         if not tab.is_disabled(longer) { tab.click(longer) }
       }
-      8 => {
-        choose(tab, Sunday.all[rng.below(Sunday.all.size)])
-      }
+      8 => { choose(tab, Sunday.all[rng.below(Sunday.all.size)]) }
       else => {
         tab.press("3")
         tab.press("p")

@@ -7,4 +7,5 @@
 .steps .skipped .order { text-decoration: line-through }
 
 .plan-tools { --gap: 4px; margin-bottom: 6px }
+.plan-tools > button { padding-inline: 7px }
 .field-pair { display: grid; grid-template-columns: minmax(0, 2fr) minmax(0, 3fr); gap: 12px }

@@ -83,7 +83,7 @@ pub view Goals(outcome: Forecast, sunday: Sunday) {
   </ul>
 }
 
-table goal_name(goal: Goal) -> Str {
+pub table goal_name(goal: Goal) -> Str {
   :clear_road => "Road blocked"
   :all_seated => "Families late"
   :quick_exit => "Average time to get out"

@@ -31,6 +31,10 @@ view Tools() {
       <Icon name={icons.plus}/>
       "Add a step"
     </button>
+    <button class="small" on.click={console.open_dialog(:sheet)}>
+      <Icon name={icons.printer}/>
+      "Sheet"
+    </button>
     <menus.Menu class="ghost small end" disabled={console.ending.steps.is_empty()}>
       view label() { "Copy to…" }
       for sunday in Sunday.all.filter(other => other != console.morning.sunday) {

@@ -15,6 +15,6 @@ pub view TimeField(edit time: Minute) {
   </label>
 }
 
-// The minute that's wanted, or else the first that hasn't passed. If they all have, the console will
-// refuse it.
+// The minute that's wanted, or else the first that hasn't passed. If they all have, the console
+// will refuse it.
 pub fn nearest_open(wanted: Minute) -> Minute { max(wanted, console.first_open_minute else wanted) }

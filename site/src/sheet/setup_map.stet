@@ -1,0 +1,102 @@
+// The lot as it's set up at 10:30, in black lines that any printer can manage.
+import ../map/geometry { Point, Pose, cell_size, center, gap_pose, gate_y, post_point }
+import ../rules/grounds { Gate, Lane, Section }
+import ../rules/layout { Plan }
+import ../words
+import ./duties { Duty, every_volunteer, post_at }
+
+pub view SetupMap(plan: Plan, duties: List<Duty>) {
+  <figure class="setup">
+    <svg viewBox="40 -16 1030 752" role="img" aria-label="The lot at 10:30">
+      <Landmarks/>
+      for lane in Lane.all { <path class="edges" d={line_of(lane)}/> }
+      for lane in Lane.all { <path class="surface" d={line_of(lane)}/> }
+      for lane in Lane.all {
+        <Arrows lane={lane} is_reversed={plan.reversed.has(lane)}/>
+      }
+      <Names/>
+      for gap in plan.cones {
+        <g class="cone-mark" data-place={words.gap_name(gap)} transform={gap_pose(gap).transform()}>
+          <rect x="-13" y="-31" width="26" height="62" rx="4"/>
+          for across in [-19, 0, 19] {
+            <path
+              transform="translate(0 {across}) rotate({-gap_pose(gap).angle})"
+              d="M 0 -8 l 8 16 h -16 z"
+            />
+          }
+        </g>
+      }
+      for number in every_volunteer {
+        post = post_at(duties, number, 0) else continue
+        at = post_point(post)
+        <g class="number" data-place={words.post_name(post)} transform="translate({at.x} {at.y})">
+          <circle r="17"/>
+          <text y="8">{number}</text>
+        </g>
+      }
+    </svg>
+    <figcaption>
+      "A black lane runs against its painted arrows. Triangles are cones, and a numbered circle is a volunteer. Stripes are crosswalks, which have their aisles' letters."
+    </figcaption>
+  </figure>
+}
+
+fn point_of(end: (Int, Int)) -> Point {
+  Point { x: F64(end.0) * cell_size, y: F64(end.1) * cell_size }
+}
+
+fn line_of(lane: Lane) -> Text {
+  (from, to) = (point_of(lane.start), point_of(lane.end))
+  "M {from.x} {from.y} L {to.x} {to.y}"
+}
+
+view Arrows(lane: Lane, is_reversed: Bool) {
+  live poses = lane.gaps().map(gap => gap_pose(gap))
+  live first = @poses[0].at
+  live last = @poses[@poses.size - 1].at
+
+  <g class="way" class.turned={is_reversed} data-way={lane.name}>
+    if is_reversed {
+      <path class="band" d="M {@first.x} {@first.y} L {@last.x} {@last.y}"/>
+    }
+    for i, pose in @poses key i {
+      facing = Pose { at: pose.at, angle: pose.angle + if is_reversed { 180.0 } else { 0.0 } }
+      <path class="chevron" transform={facing.transform()} d="M -4 -8 l 8 8 l -8 8"/>
+    }
+  </g>
+}
+
+view Landmarks() {
+  <rect class="outline" x="44" y="150" width="56" height="420"/>
+  <text transform="translate(80 360) rotate(-90)">"Church"</text>
+  <rect class="outline" x="1016" y="-14" width="50" height="748"/>
+  <text transform="translate(1049 360) rotate(-90)">"County Road"</text>
+  <path class="outline" d="M 820 220 v -70 m -10 16 l 10 -16 l 10 16"/>
+  <text x="820" y="246">"North"</text>
+}
+
+view Names() {
+  for section in Section.all {
+    at = center(section.crosswalk())
+    <path class="crossing" d="M {at.x - 14.0} {at.y} h 29"/>
+    <text transform="translate({at.x - 28.0} {at.y}) rotate(-90)">{section.aisle.title}</text>
+  }
+  for gate in Gate.all {
+    y = gate_y(gate) + if gate == :north { 44.0 } else { -28.0 }
+    <text class="before" x="678" y={y}>{gate.drive.title}</text>
+    <text class="after" x="936" y={y}>{words.post_name(:gate(gate))}</text>
+  }
+  <text x="820" y="404">"Emergency lane"</text>
+  for (name, y) in [("North lane", 48), ("Center lane", 368), ("South lane", 688)] key y {
+    <text class="after" x="254" y={y}>{name}</text>
+  }
+
+  // A lane between two aisles is marked with the letters that end its name.
+  for lane in Lane.all {
+    (_, some(letters)) = lane.title.cut_text(" lane ") else continue
+    at = (point_of(lane.start) + point_of(lane.end)) * 0.5
+    <text x={at.x} y={at.y + if lane.start.1 > grounds.center_row { 42.0 } else { -26.0 }}>
+      {letters}
+    </text>
+  }
+}
