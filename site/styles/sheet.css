@@ -36,5 +36,5 @@
   :root:has(.handout), body:has(.handout) { background: white; color-scheme: light }
   .console:has(.handout) { display: block; height: auto; padding: 0 }
   .console:has(.handout) > :not(.handout), .handout button { display: none }
-  .handout { position: static; width: auto; padding: 0; font-size: 11pt }
+  .handout { position: static; width: auto; padding: 0; font-size: 11pt; animation: none; transition: none }
 }
