@@ -7,7 +7,7 @@ import ./rules/grounds { Lane }
 import ./rules/lot { CarId }
 import ./sim/forecast { forecast }
 import ./sim/morning as simulation { Order, Post }
-import ./sim/rehearsal { Minute, Rehearsal, every_minute }
+import ./sim/rehearsal { Minute, Rehearsal, Step, every_minute }
 import ./sim/sundays { Sunday }
 import ./sim/ticks { seconds_per_tick }
 import ./words
@@ -37,8 +37,8 @@ pub live plan = @morning.lot.layout.plan
 // The cars that the last refused order would have cut off.
 pub var cut_off: List<CarId> = []
 
-task keep_time {
-  restart on @morning.now
+task keep_place {
+  restart on @morning.sunday, @morning.now, @rehearsal.steps
 
   bookmark.save(@rehearsal)
 }
@@ -53,20 +53,20 @@ pub fn open_dialog(chosen: Dialog) {
 
 pub fn close_dialog() { @dialog = none }
 
-// Goes to 10:30 on a Sunday, with its own plan.
-pub fn begin(sunday: Sunday) {
-  @rehearsal = Rehearsal(sunday, bookmark.plan_for(sunday))
+// Goes to 10:30 on a Sunday, paused.
+fn begin(sunday: Sunday, steps: List<Step>) {
+  @rehearsal = Rehearsal(sunday, steps)
   (@is_running, @fraction) = (false, 0.0)
   follow_steps(from: 0)
   close_dialog()
 }
 
-pub fn start_over() { begin(@morning.sunday) }
+pub fn choose_sunday(sunday: Sunday) { begin(sunday, bookmark.plan_for(sunday)) }
+
+pub fn start_over() { begin(@morning.sunday, copy @rehearsal.steps) }
 
 pub action clear_plan() {
   skip if running
-
-  claim before bookmark.replace_plan(_, _) { dialogs.confirm returned true }
 
   @is_running = false
   is_sure = await dialogs.confirm(
@@ -75,9 +75,7 @@ pub action clear_plan() {
     accept: "Clear",
     is_destructive: true,
   )
-  if not is_sure { return }
-  bookmark.replace_plan(@morning.sunday, [])
-  start_over()
+  if is_sure { begin(@morning.sunday, []) }
 }
 
 pub action copy_plan(to: Sunday) {
@@ -146,7 +144,6 @@ fn refuse_the_past() { toasts.show("That time has passed.", kind: :warning) }
 // This comes after every change to the steps. Those before `from` are as they were.
 fn follow_steps(from: Size) {
   @ending = @rehearsal.ending()
-  bookmark.save(@rehearsal)
   point_out([])
   announce_skipped(from)
 }

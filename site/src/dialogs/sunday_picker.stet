@@ -11,7 +11,11 @@ pub view SundayPicker() {
     <p class="muted">"It starts at 10:30, with the plan that you last had for it."</p>
     <div class="sundays">
       for sunday in Sunday.all {
-        <button class="plain" aria-label="Play {sunday.title}" on.click={console.begin(sunday)}>
+        <button
+          class="plain"
+          aria-label="Play {sunday.title}"
+          on.click={console.choose_sunday(sunday)}
+        >
           <span>
             <strong>{sunday.title}</strong>
             <span>{sunday.blurb}</span>

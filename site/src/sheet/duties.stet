@@ -27,6 +27,9 @@ fn Roster.move(edit self, from: Post?, to: Post?) -> Volunteer {
 
 // The steps of a morning that has been played, without those that were skipped.
 pub fn duties(ending: Rehearsal) -> List<Duty> {
+  claim result.size == ending.fates.count(fate => fate is not :skipped(_))
+  claim every duty in result { duty.fate is not :skipped(_) }
+
   var (found, roster) = (List<Duty>(), Roster {})
   for i, fate in ending.fates {
     if fate is :skipped(_) { continue }

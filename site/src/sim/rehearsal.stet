@@ -5,6 +5,8 @@ import ./morning { Morning, Order, Problem }
 import ./sundays { Sunday }
 import ./ticks { half_hour, minute }
 
+part rehearsal_specs
+
 // The ticks at which an order can be given, and the whole minutes after 10:30 among them.
 pub type Time = Int where 0 <= it < half_hour
 pub type Minute = Int where 0 <= it < 30
@@ -32,15 +34,26 @@ pub type Rehearsal {
   // One for each step whose time has come.
   pub readonly fates: List<Fate> = [],
 }
+  // The steps are in order, and just those whose time has come have been tried.
+  claim is_in_order(@steps) and 0 <= @morning.now <= half_hour and @fates.size <= @steps.size
+  claim every i, step in @steps { (i < @fates.size) == (step.at <= @morning.now) }
+  // A plan gives just the morning that its orders would by hand.
+  claim is_as_by_hand(@morning, @steps, @fates)
 
 // The morning at 10:30, with that time's steps carried out.
 pub fn Rehearsal.new(sunday: Sunday, steps: [Step] = []) -> Rehearsal {
+  claim result.morning.sunday == sunday and result.morning.now == 0
+  claim if is_in_order(steps) { result.steps == steps }
+
   var rehearsal = Rehearsal { morning: Morning(sunday) }
   for step in steps { rehearsal.insert(step) }
   rehearsal
 }
 
 pub fn Rehearsal.tick(edit self) {
+  claim @steps == old @steps and @morning.sunday == old @morning.sunday
+  claim @morning.now == min(old @morning.now + 1, half_hour)
+
   @morning.tick()
   note_lanes(edit @fates, @steps, @morning, is_calling_off: false)
   catch_up(edit @morning, edit @fates, @steps)
@@ -52,6 +65,9 @@ pub fn Rehearsal.play_until(edit self, tick: Int) {
 
 // How things will stand at 11:00, if the plan isn't changed.
 pub fn Rehearsal.ending(self) -> Rehearsal {
+  claim result.steps == @steps and result.fates.size == @steps.size
+  claim result.morning.sunday == @morning.sunday and result.morning.now == half_hour
+
   var future = copy self
   future.play_until(half_hour)
   future
@@ -59,6 +75,16 @@ pub fn Rehearsal.ending(self) -> Rehearsal {
 
 // An order by hand becomes a step, unless it's refused.
 pub fn Rehearsal.give(edit self, order: Order) fails Problem {
+  claim succeeds == (old @morning.problem_with(order) is none)
+  claim if succeeds {
+    is_added(old @steps, @steps, Step { at: @morning.now, order })
+      and identical(some(@morning), after_order(old @morning, order))
+  } else {
+    identical(self, old self)
+  }
+
+  claim keeps_the_past(old self, self)
+
   if @morning.problem_with(order) is some(problem) { fail problem }
   @insert(Step { at: @morning.now, order })
 }
@@ -66,6 +92,15 @@ pub fn Rehearsal.give(edit self, order: Order) fails Problem {
 pub fn Rehearsal.is_open(self, time: Minute) -> Bool { time * minute >= @morning.now }
 
 pub fn Rehearsal.add(edit self, time: Minute, order: Order) fails InThePast {
+  claim fails == (time * minute < old @morning.now)
+  claim if fails {
+    identical(self, old self)
+  } else {
+    is_added(old @steps, @steps, Step { at: time * minute, order })
+  }
+
+  claim keeps_the_past(old self, self)
+
   if not @is_open(time) { fail InThePast {} }
   @insert(Step { at: time * minute, order })
 }
@@ -75,6 +110,9 @@ pub fn Rehearsal.can_change(self, index: Size) -> Bool { index >= @fates.size or
 
 pub fn Rehearsal.delete(edit self, index: Size) fails InThePast {
   require index < @steps.size
+  claim fails == (old @morning.now > 0 and old @steps[index].at <= old @morning.now)
+  claim if fails { identical(self, old self) } else { @steps == without(old @steps, index) }
+  claim keeps_the_past(old self, self)
 
   if not @can_change(index) { fail InThePast {} }
   if index >= @fates.size {
@@ -86,6 +124,18 @@ pub fn Rehearsal.delete(edit self, index: Size) fails InThePast {
 
 pub fn Rehearsal.retime(edit self, index: Size, time: Minute) fails InThePast {
   require index < @steps.size
+  spec now = old @morning.now
+  claim fails == (time * minute < now or (now > 0 and old @steps[index].at <= now))
+  claim if fails {
+    identical(self, old self)
+  } else {
+    is_added(without(old @steps, index), @steps, Step {
+      at: time * minute,
+      order: old @steps[index].order,
+    })
+  }
+
+  claim keeps_the_past(old self, self)
 
   if not @is_open(time) { fail InThePast {} }
   step = Step { at: time * minute, order: @steps[index].order }
@@ -95,6 +145,9 @@ pub fn Rehearsal.retime(edit self, index: Size, time: Minute) fails InThePast {
 
 // A step goes after the others of its time, and is carried out at once if that time is now.
 fn Rehearsal.insert(edit self, step: Step) {
+  proved require step.at >= @morning.now
+  claim is_added(old @steps, @steps, step) and keeps_the_past(old self, self)
+
   var index = @steps.size
   while index > 0 and @steps[index - 1].at > step.at { index -= 1 }
   @steps.insert(index, step)
@@ -103,20 +156,37 @@ fn Rehearsal.insert(edit self, step: Step) {
 
 // Carries out the steps that are due.
 fn catch_up(edit morning: Morning, edit fates: List<Fate>, steps: [Step]) {
+  proved require is_in_order(steps) and is_as_by_hand(morning, steps, fates)
+  proved require every i in fates.size..steps.size { steps[i].at >= morning.now }
+  claim morning.sunday == old morning.sunday and morning.now == old morning.now
+  claim is_as_by_hand(morning, steps, fates) and fates.size >= old fates.size
+  claim every i in old fates.size..steps.size { (i < fates.size) == (steps[i].at == morning.now) }
+  claim has_same_traffic(old morning, morning)
+  claim if fates.size == old fates.size { identical(morning, old morning) }
+
   while fates.size < steps.size and steps[fates.size].at <= morning.now {
     order = steps[fates.size].order
+
+    // So `by_hand` takes this order next, after those that have been tried.
+    prove steps[..fates.size + 1][..fates.size] == steps[..fates.size]
     fates.push(carry_out(edit morning, order))
     note_lanes(edit fates, steps, morning, is_calling_off: order is :call_off(_))
   }
 }
 
 fn carry_out(edit morning: Morning, order: Order) -> Fate {
+  claim identical(some(morning), after_order(old morning, order))
+  claim reason_for(result) == old morning.problem_with(order)
+
   morning.obey(order) catch problem { return :skipped(problem) }
   if order is :reverse(_, _) { :emptying } else { :done }
 }
 
 // This follows every tick and every order, since a lane that opens can be closed again at once.
 fn note_lanes(edit fates: List<Fate>, steps: [Step], morning: Morning, is_calling_off: Bool) {
+  claim fates.size == old fates.size
+  claim every i, fate in old fates { reason_for(fates[i]) == reason_for(fate) }
+
   plan = morning.lot.layout.plan
   for i in 0..fates.size {
     if fates[i] != :emptying { continue }
