@@ -58,3 +58,16 @@ task cancel_for_dialog {
 
   cancel()
 }
+
+// A step can take away the very piece that's held, and the pointer goes with it.
+live is_piece_gone = match @grip?.piece {
+  some(:cones(some(gap))) => not console.plan.cones.has(gap)
+  some(:volunteer(some(post))) => not console.morning.is_staffed(post)
+  else => false
+}
+
+task cancel_for_step {
+  run while @is_piece_gone
+
+  cancel()
+}

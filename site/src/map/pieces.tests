@@ -1,5 +1,6 @@
 import test_tabs { BrowserTab, css }
-import ../playing { drag, open_console, start_dragging }
+import ../playing { drag, open_console, open_plan, start_dragging }
+import ../sim/plans { step_at }
 
 with test_tabs
 
@@ -113,4 +114,15 @@ test "a click on the store says to drag from it" {
   tab = open_console()
   tab.click(css("#cone-store"))
   expect tab.is_visible("Drag the cones onto a lane.") and tab.count(css(".cones")) == 0
+}
+
+test "a drag is abandoned if a step takes that piece away" {
+  tab = open_plan([step_at(30, :move_cone(none, 51)), step_at(31, :move_cone(51, none))])
+  tab.click("Start")
+  start_dragging(tab, way_into_d, way_into_b)
+  expect tab.count(css(".preview")) == 1
+  test_tabs.wait(7s)
+  expect tab.count(css(".preview")) == 0
+  tab.pointer_up()
+  expect tab.count(css(".cones")) == 0 and tab.count(css(".lane.reversed")) == 0
 }
