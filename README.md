@@ -74,7 +74,7 @@ nothing outside its own module can change.
 - **The lot lets a car move whenever it safely can.** A car may drive on just when the arrows, cones
   and closed lanes allow it, the next place is free, and there's a way out from there. It may back out
   just when nobody is behind it and its aisle isn't emptying.
-- **A change to the cones or to one lane leaves the rest of the plan as it was.**
+- **A change to the cones or to one lane leaves the rest of the layout as it was.**
 
 ### Proved of the morning
 
@@ -84,7 +84,8 @@ These are claims in site/src/sim, and hold whatever is ordered, on any Sunday.
 - **A family's car needs an accessible space just when the family does.**
 - **An order that's refused changes nothing,** and one that isn't is carried out. It's refused just
   when it's too late, it's unsafe by the rules above, the place is taken, or there's nothing to move,
-  in the lot or in the store.
+  in the lot or in the store. A reversal is also refused if the lane already runs that way or is still
+  emptying, and so is calling off a lane that isn't emptying.
 - **At most six sets of cones and four volunteers are out,** no two in one place, and only an order
   moves one. The sermon runs at most ten minutes long, and can't be changed once it has ended.
 - **No order moves a car in the lot.** Those on the road keep their gates and their places, unless an
@@ -101,6 +102,22 @@ These are claims in site/src/sim, and hold whatever is ordered, on any Sunday.
   gives the all clear only if there's none. If the line is on the road now, it names the first moment
   at which it's gone, or says that it lasts past 11:00.
 
+### Proved of the plan
+
+These are claims in site/src/sim/rehearsal.stet and site/src/sheet, and hold for any steps.
+
+- **A plan gives just the morning that its orders would give by hand at those times.** A step is skipped
+  just when the hand would have been refused then, and for the same reason.
+- **An order by hand becomes a step at that second, unless it's refused.** A step that's added or retimed
+  goes after the others of its time, and no other step changes.
+- **Changing the plan never changes what has happened.** Once the clock has moved, the past steps, the
+  cars and the record of the line stay as they were. A change is refused just when it would put a step
+  in the past, or alter a past one after the clock has moved, and then it changes nothing.
+- **With no further change, the forecast comes true:** each step is skipped or not as it said, and the
+  morning at 11:00 is the one that it played. The seconds that it gives for lanes are only tested.
+- **Given the order to post a volunteer,** the one who goes is the free one with the lowest number, and no
+  move changes anybody else's post. The sheet's list has no skipped step, and as many as weren't skipped.
+
 ### Where the proofs stop
 
 They take the map as it's written: which places touch, which lane each is in, which spaces are
@@ -109,8 +126,8 @@ map is the lot that's described and drawn is only tested.
 
 They're about calls that return, and don't show that every call does. Indexes and sums that aren't
 proved safe are checked as the page runs. So are a few things that the code takes for granted: that
-each Sunday's crowd fits in the lot, that a walking family's car is parked, and that a hunting car has
-come in.
+each Sunday's crowd fits in the lot, that a walking family's car is parked, that a hunting car has come
+in, and that the sheet has a volunteer for each move that was obeyed.
 
 ### Only tested
 
@@ -121,13 +138,16 @@ come in.
 - Counting each section's room, finding which sections can be reached, and that routes are the shortest.
 - Finding which gates are open entrances, and noting each car's last move. The rules about the line's
   gates, and about a car that's still pulling in, rely on those.
-- That the forecast comes true, and that the page shows the latest one. It's proved only that a
-  forecast begins with what has happened, and that a new one is made when the leader's order is obeyed.
+- When a step's lane turns, or why it doesn't, and the words for each step and place.
+- That the page shows the latest forecast. It's proved only that a new one is made when a step is
+  given, added, retimed or deleted.
+- That the page's clock plays the same morning at every speed, and that the sheet's steps and
+  volunteers, followed to the letter, give the morning that's forecast.
 - The goals, and that every Sunday can earn three stars.
-- That a morning comes back as it was left, and that Try again keeps the setup.
+- That a morning and each Sunday's plan come back as they were left, and that Start over keeps the plan.
 - Everything that the page draws, and all its controls.
 
-Several of the tests play whole mornings under random orders, and check each tick.
+Several of the tests play whole mornings under random orders and plans, and check each tick.
 
 To check it all, run `stet prove --thorough` and `stet test --thorough --scripts`.
 
@@ -150,22 +170,29 @@ To check it all, run `stet prove --thorough` and `stet test --thorough --scripts
 - When an entrance opens or closes, every car on the road chooses the shortest line again.
 - Each tab keeps its own morning and its own plans. A new tab takes up the morning that was saved last,
   and for each Sunday the plan that was last changed or played.
-- A morning that was saved before there were plans opens with its orders as steps.
+- A morning that was saved before there were plans opens with its orders as steps. If the page would
+  now refuse one of them, that one is left out.
 - Choosing a Sunday starts it at 10:30, with its plan.
 - A step is past from the second that it's due. So one that's added for this very second is carried out
   at once, and at 10:46:02 the first minute on offer is 10:47.
 - A copied plan replaces the other Sunday's.
+- The clock pauses for the step form, the sheet and any question, as it does for the other dialogs.
+- Cones are placed by their distance from the nearer end of the lane, or beside its crosswalk.
+- A lane step that's obeyed, but whose lane won't turn, stays on the sheet, which says not to turn it.
 
 ## The code
 
 | In site/src | |
 |-|-|
 | rules/ | The grounds, routes, and the lot with its claims |
-| sim/ | Families, drivers, the leader's orders and the forecast, with no page in them |
-| console.stet | The morning that's being played, and its clock |
+| sim/ | Families, drivers, the leader's orders, the plan and the forecast, with no page in them |
+| console.stet | The morning that's being played, its plan and its clock |
 | best.stet, bookmark.stet | What's kept in the browser |
-| map/, panel/, dialogs/ | The views |
+| map/, panel/, plan/, dialogs/ | The views |
+| sheet/ | The volunteers' numbers and instructions, and the sheet that's printed |
 
-The page uses Stet's look, icons, data table, zoomable frame, tabs, dialogs, toasts, tooltips and
+The page uses Stet's look, icons, data table, zoomable frame, tabs, dialogs, menus, toasts, tooltips and
 shortcuts. It leaves extra/sortable, which puts lists in order, since pieces here are dropped at
-points on a map.
+points on a map and steps are ordered by their times. The steps are plain lists and not data tables,
+since each is a sentence, with nothing to sort or filter. Their form uses the browser's own selects and
+not the combobox, since the choices are few and need no typing on a phone.

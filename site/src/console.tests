@@ -1,7 +1,7 @@
 import random
 import test_tabs { BrowserTab, css, role, wait }
 import ./map/targets { every_post }
-import ./playing { choose, figures, open_console, open_plan, play_until }
+import ./playing { choose, figures, listed_steps, open_console, open_plan, play_until }
 import ./sim/plans { outward_plan, step_at, turn }
 
 with test_tabs
@@ -152,6 +152,8 @@ test "a plan plays to the figures that were forecast, at any speed" {
   expect tab.texts(css(".report .goals strong")) == ["18 s", "0", "1 min 2 s"]
   expect tab.count(css(".lane.reversed")) == 4 and tab.texts(css(".census li")).has("140 seated")
   expect tab.texts(css(".road-warning[data-state=clear]")) == ["County Road was blocked for 18 s."]
+  tab.click("Try again")
+  expect listed_steps(tab).size == 7 and figures(tab) == "18 s / 0 / 1 min 2 s"
 }
 
 test "a refused step is skipped with one notice, and later steps go on" {

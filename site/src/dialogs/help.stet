@@ -23,6 +23,10 @@ pub view Help() {
       <dd>"Drag one to a gate or a crosswalk, where cars then needn't stop to look."</dd>
       <dt>"Sermon"</dt>
       <dd>"Let it run up to ten minutes long. The lot empties later, but people linger less."</dd>
+      <dt>"Plan"</dt>
+      <dd>
+        "Each order becomes a timed step in the Plan tab, where you can add more, retime them, and print a sheet for the volunteers. Start over plays them again from 10:30."
+      </dd>
       <dt>"Cars"</dt>
       <dd>
         "Purple ones came for the first service, gold for the second, and gray for both. A letter shows where one was sent, and a blue dot that it needs an accessible space."
