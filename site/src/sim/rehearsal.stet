@@ -165,11 +165,16 @@ fn catch_up(edit morning: Morning, edit fates: List<Fate>, steps: [Step]) {
   claim if fates.size == old fates.size { identical(morning, old morning) }
 
   while fates.size < steps.size and steps[fates.size].at <= morning.now {
+    invariant is_as_by_hand(morning, steps, fates)
+
     order = steps[fates.size].order
 
-    // So `by_hand` takes this order next, after those that have been tried.
+    // So `by_hand` takes this order next. Without these steps, the proof needs the longer search.
     prove steps[..fates.size + 1][..fates.size] == steps[..fates.size]
+    prove steps[fates.size].at == morning.now
     fates.push(carry_out(edit morning, order))
+    prove identical(some(morning), by_hand(morning.sunday, steps[..fates.size], morning.now))
+    prove is_as_by_hand(morning, steps, fates)
     note_lanes(edit fates, steps, morning, is_calling_off: order is :call_off(_))
   }
 }
