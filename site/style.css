@@ -98,6 +98,10 @@
 .census strong { display: block; color: var(--foreground); font-size: 1.3rem; font-variant-numeric: tabular-nums }
 .census .nobody strong { color: var(--muted-foreground); font-weight: 400 }
 
+@media (width < 1200px) {
+  .top-bar { column-gap: 4px }
+}
+
 /* In a narrow or a short window, everything is in one column, and the page scrolls. */
 @media (width < 1000px), (height < 560px) {
   .console { display: flex; flex-direction: column; height: auto; padding: 10px }
