@@ -31,6 +31,11 @@ The Plan tab lists steps by time. A step is a time and one order.
 
 - **An order that's given by hand and obeyed** becomes a step at that second. **Add a step** makes one
   for any whole minute from now to 10:59, at any place that's open to the hand.
+- **Until the clock has moved, an order by hand replaces the 10:30 steps for that same thing,** however
+  they were made. A set of cones or a volunteer has one step, for its latest place, or none once it's put
+  away or released. A volunteer who's moved keeps their number, and after a release the rest are numbered
+  from 1. A lane has one step if it's left reversed, and the sermon has one unless it ends at 10:35. Later
+  steps stay as they are, Add a step replaces nothing, and a saved plan opens as it was saved.
 - **A step is carried out when its time comes,** by the same rules as an order by hand. Steps at one
   time go in the order that they were added, and a retimed one goes last. One that's refused is skipped
   with a notice, changes nothing, isn't tried again, and stays listed with its reason.
@@ -51,6 +56,9 @@ The Plan tab lists steps by time. A step is a time and one order.
 the Sunday, a map of the 10:30 setup, the forecast's three figures, the steps in order, and each
 volunteer's own times and posts. Skipped steps are left off, and it says how many. A volunteer who's
 newly posted takes the lowest free number from 1 to 4, and keeps it until released.
+
+Its map marks the Main drive and the whole Center lane as the emergency lane. There and on the console's
+map, cones at an aisle's end are drawn clear of the lane that crosses it.
 
 ## The rules
 
