@@ -1,6 +1,6 @@
 // Where things are on the map. Angles are in degrees, clockwise from east.
 import math { pi }
-import ../rules/grounds { Cell, Gap, Gate, Space, cells, gaps, spaces }
+import ../rules/grounds { Cell, Gap, Gate, Section, Space, cells, gaps, lanes, spaces }
 import ../sim/morning { Post }
 
 pub const cell_size = 40.0
@@ -36,6 +36,18 @@ pub fn center(cell: Cell) -> Point {
 pub fn gap_pose(gap: Gap) -> Pose {
   (from, to) = (center(gaps[gap].from_cell), center(gaps[gap].to_cell))
   Pose { at: (from + to) * 0.5, angle: from.angle_to(to) }
+}
+
+const cone_setback = 14.0
+
+// Where a gap's cones are drawn. An aisle's last gap is the very edge of the lane that crosses it,
+// so cones there are set back into the aisle.
+pub fn cone_pose(gap: Gap) -> Pose {
+  (facts, pose) = (gaps[gap], gap_pose(gap))
+  section = Section.all.first_where(it => it.aisle == facts.lane) else return pose
+  if lanes[facts.from] == lanes[facts.to] { return pose }
+  inward = center(section.crosswalk()) - pose.at
+  Pose { ..pose, at: pose.at + Point { x: 0.0, y: cone_setback.copysign(inward.y) } }
 }
 
 // Cars park nose in.

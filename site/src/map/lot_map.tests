@@ -13,7 +13,7 @@ test "on a phone the page fits, and a finger drags cones and taps lanes" {
   tab.finger_move(css(".map"), 600.0, 200.0)
   tab.finger_move(css(".map"), 400.0, 60.0)
   tab.finger_up()
-  expect tab.count(css(".cones[transform^='translate(400.0 60.0)']")) == 1
+  expect tab.count(css(".cones[transform^='translate(400.0 74.0)']")) == 1
   tab.tap(css(".lane[data-lane=aisle_f]"))
   expect tab.count(css(".lane.reversed")) == 1
 }
@@ -27,8 +27,8 @@ test "when the map is zoomed in, a drag on a lane only pans it, and cones land u
   drag(tab, (400.0, 260.0), (400.0, 460.0))
   test_tabs.wait(1s)
   expect tab.count(css(".lane.reversed")) == 0
-  drag(tab, (640.0, 60.0), (400.0, 60.0))
-  expect tab.count(css(".cones[transform^='translate(400.0 60.0)']")) == 1
+  drag(tab, (640.0, 74.0), (400.0, 60.0))
+  expect tab.count(css(".cones[transform^='translate(400.0 74.0)']")) == 1
 }
 
 test "it only rains on the rainy Sunday" {

@@ -2,7 +2,7 @@
 import ../console
 import ../sim/morning { cone_supply, volunteer_count }
 import ../words
-import ./geometry { Point, Pose, gap_pose, map_width, post_point }
+import ./geometry { Point, Pose, cone_pose, map_width, post_point }
 import ./hand
 import ./targets { Piece, every_post }
 
@@ -26,7 +26,7 @@ pub view Cones() {
       data-cones={gap}
       data-tip="Drag these, or drop them on the grass"
     >
-      <ConeLine pose={gap_pose(gap)}/>
+      <ConeLine pose={cone_pose(gap)}/>
     </Draggable>
   }
 }
@@ -117,7 +117,7 @@ pub view Preview() {
 
   <g class="preview" class.refused={hand.problem is not none}>
     match order {
-      :move_cone(_, some(gap)) => <ConeLine pose={gap_pose(gap)}/>
+      :move_cone(_, some(gap)) => <ConeLine pose={cone_pose(gap)}/>
       :move_volunteer(_, to) => <Volunteer at={to.map(post => post_point(post)) else hand.at}/>
       else => <ConeLine pose={Pose { at: hand.at }}/>
     }

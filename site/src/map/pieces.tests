@@ -1,13 +1,13 @@
 import test_tabs { BrowserTab, css }
-import ../playing { drag, open_console, open_plan, start_dragging }
+import ../playing { drag, listed_steps, open_console, open_plan, start_dragging }
 import ../sim/plans { step_at }
 
 with test_tabs
 
 const cone_store = (840.0, 480.0)
-const way_into_b = (400.0, 60.0)
-const way_into_d = (640.0, 60.0)
-const way_out_of_b = (400.0, 340.0)
+const way_into_b = (400.0, 74.0)
+const way_into_d = (640.0, 74.0)
+const way_out_of_b = (400.0, 326.0)
 const lawn = (840.0, 290.0)
 
 fn cones_at(tab: BrowserTab, place: (F64, F64)) -> Int {
@@ -125,4 +125,24 @@ test "a drag is abandoned if a step takes that piece away" {
   expect tab.count(css(".preview")) == 0
   tab.pointer_up()
   expect tab.count(css(".cones")) == 0 and tab.count(css(".lane.reversed")) == 0
+}
+
+test "cones at an aisle's end stand clear of the Center lane, and can be dragged by any part" {
+  tab = open_console()
+  drag(tab, cone_store, (520.0, 340.0))
+  drag(tab, cone_store, (520.0, 380.0))
+  expect listed_steps(tab) == [
+    "10:30 Put out cones on Aisle C (south end) | Done.",
+    "10:30 Put out cones on Aisle G (north end) | Done.",
+  ]
+  lane = tab.bounding_box(css(".fire-lane"))
+  [on_c, on_g] = tab.bounding_boxes(css(".piece .cones")) else panic("two sets are out")
+  expect on_c.y + on_c.height < lane.y and lane.y + lane.height < on_g.y
+
+  // A slip of the hand, at the tips of the cones, doesn't move them.
+  drag(tab, (520.0, 318.0), (521.0, 316.0))
+  expect cones_at(tab, (520.0, 326.0)) == 1
+  drag(tab, (520.0, 318.0), way_into_b)
+  drag(tab, (520.0, 402.0), way_into_d)
+  expect cones_at(tab, way_into_b) == 1 and cones_at(tab, way_into_d) == 1
 }

@@ -1,7 +1,7 @@
 // What dropping a piece at some point on the map would mean.
 import ../rules/grounds { Gap, Gate, Section, every_gap }
 import ../sim/morning { Order, Post }
-import ./geometry { Point, gap_pose, post_point }
+import ./geometry { Point, cone_pose, post_point }
 
 // `from` is where the piece stands, and is none for one that's in the store.
 pub type Piece = cones(from: Gap?) | volunteer(from: Post?)
@@ -16,7 +16,7 @@ const volunteer_reach = 52.0
 pub fn order_for(piece: Piece, at: Point) -> Order {
   match piece {
     :cones(from) =>
-      :move_cone(from, nearest(every_gap, gap => gap_pose(gap).at.distance_to(at), cone_reach))
+      :move_cone(from, nearest(every_gap, gap => cone_pose(gap).at.distance_to(at), cone_reach))
     :volunteer(from) => :move_volunteer(
       from,
       nearest(every_post, post => post_point(post).distance_to(at), volunteer_reach),

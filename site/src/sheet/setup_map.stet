@@ -1,5 +1,5 @@
 // The lot as it's set up at 10:30, in black lines that any printer can manage.
-import ../map/geometry { Point, Pose, cell_size, center, gap_pose, gate_y, post_point }
+import ../map/geometry { Point, Pose, cell_size, center, cone_pose, gap_pose, gate_y, post_point }
 import ../rules/grounds { Gate, Lane, Section }
 import ../rules/layout { Plan }
 import ../words
@@ -16,11 +16,12 @@ pub view SetupMap(plan: Plan, duties: List<Duty>) {
       }
       <Names/>
       for gap in plan.cones {
-        <g class="cone-mark" data-place={words.gap_name(gap)} transform={gap_pose(gap).transform()}>
-          <rect x="-13" y="-31" width="26" height="62" rx="4"/>
+        pose = cone_pose(gap)
+        <g class="cone-mark" data-place={words.gap_name(gap)} transform={pose.transform()}>
+          <rect x="-11" y="-31" width="22" height="62" rx="4"/>
           for across in [-19, 0, 19] {
             <path
-              transform="translate(0 {across}) rotate({-gap_pose(gap).angle})"
+              transform="translate(0 {across}) rotate({-pose.angle})"
               d="M 0 -8 l 8 16 h -16 z"
             />
           }

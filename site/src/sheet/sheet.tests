@@ -1,5 +1,6 @@
 import test_tabs { BrowserTab, css }
 import ../playing { choose, figures, open_console, open_plan, play_until }
+import ../rules/grounds { Lane }
 import ../sim/plans { outward_plan, relief_plan, step_at, turn }
 
 with test_tabs
@@ -84,4 +85,18 @@ test "on paper there's the whole sheet, and nothing of the console" {
   // It's longer than the window, and doesn't scroll inside a box.
   inside = tab.bounding_boxes(css(".handout > *")).sum(box => box.height)
   expect 1000.0 < inside <= tab.bounding_box(css(".handout")).height
+}
+
+test "cones at the south end of Aisle C and the north end of Aisle G are clear of the Center lane" {
+  aisles: List<Lane> = [:aisle_c, :aisle_g]
+  tab = open_plan(aisles.map(lane => step_at(30, :move_cone(none, lane.gaps().first()))))
+  open_sheet(tab)
+  test_tabs.wait(1s)
+
+  // A box leaves out the width of a line, so this finds the lane's edges from the map's own units.
+  map = tab.bounding_box(css(".setup svg"))
+  [top, bottom] = [340.0, 380.0].map(y => map.y + (y + 16.0) * map.height / 752.0) else panic("two")
+  on_c = tab.bounding_box(css(".cone-mark[data-place='Aisle C (south end)']"))
+  on_g = tab.bounding_box(css(".cone-mark[data-place='Aisle G (north end)']"))
+  expect on_c.y + on_c.height < top and bottom < on_g.y
 }
