@@ -28,6 +28,10 @@
 .setup .band { stroke: black; stroke-width: 32; stroke-linecap: round }
 .setup .chevron { fill: none; stroke: black; stroke-width: 2.5 }
 .setup .turned .chevron { stroke: white; stroke-width: 4 }
+.setup .emergency-lane path { fill: none; stroke-width: 5 }
+.setup .emergency-lane .blank { stroke: white }
+.setup .emergency-lane .dashes { stroke: black; stroke-dasharray: 14 7 }
+.setup .emergency-lane text { font-weight: 700 }
 .setup .crossing { stroke: black; stroke-width: 16; stroke-dasharray: 3 3.5 }
 .setup :is(.cone-mark rect, .number circle) { fill: white; stroke: black; stroke-width: 2.5 }
 .setup .number text { font-size: 24px; font-weight: 700 }

@@ -14,6 +14,7 @@ pub view SetupMap(plan: Plan, duties: List<Duty>) {
       for lane in Lane.all {
         <Arrows lane={lane} is_reversed={plan.reversed.has(lane)}/>
       }
+      <EmergencyLane/>
       <Names/>
       for gap in plan.cones {
         pose = cone_pose(gap)
@@ -37,7 +38,7 @@ pub view SetupMap(plan: Plan, duties: List<Duty>) {
       }
     </svg>
     <figcaption>
-      "A black lane runs against its painted arrows. Triangles are cones, and a numbered circle is a volunteer. Stripes are crosswalks, which have their aisles' letters."
+      "Heavy dashes enclose the emergency lane, which is the Main drive and the whole Center lane. A black lane runs against its painted arrows. Triangles are cones, and a numbered circle is a volunteer. Stripes are crosswalks, which have their aisles' letters."
     </figcaption>
   </figure>
 }
@@ -67,6 +68,21 @@ view Arrows(lane: Lane, is_reversed: Bool) {
   </g>
 }
 
+// It's drawn over the arrows, so that it shows round a black lane too.
+view EmergencyLane() {
+  live west = point_of(Lane.center_ab.end)
+  live east = point_of(Lane.main_drive.start)
+  live border = "M {@east.x + 15.0} {@east.y - 16.0} H {@west.x - 16.0} v 32 H {@east.x + 15.0}"
+
+  <g class="emergency-lane">
+    <path class="blank" d={@border}/>
+    <path class="dashes" d={@border}/>
+    <text x="830" y="406">"Emergency lane"</text>
+    <text class="after" x="254" y="394">"Emergency"</text>
+    <text class="after" x="254" y="418">"lane"</text>
+  </g>
+}
+
 view Landmarks() {
   <rect class="outline" x="44" y="150" width="56" height="420"/>
   <text transform="translate(80 360) rotate(-90)">"Church"</text>
@@ -87,7 +103,6 @@ view Names() {
     <text class="before" x="678" y={y}>{gate.drive.title}</text>
     <text class="after" x="936" y={y}>{words.post_name(:gate(gate))}</text>
   }
-  <text x="820" y="404">"Emergency lane"</text>
   for (name, y) in [("North lane", 48), ("Center lane", 368), ("South lane", 688)] key y {
     <text class="after" x="254" y={y}>{name}</text>
   }

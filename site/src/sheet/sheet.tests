@@ -95,8 +95,25 @@ test "cones at the south end of Aisle C and the north end of Aisle G are clear o
 
   // A box leaves out the width of a line, so this finds the lane's edges from the map's own units.
   map = tab.bounding_box(css(".setup svg"))
-  [top, bottom] = [340.0, 380.0].map(y => map.y + (y + 16.0) * map.height / 752.0) else panic("two")
+  (top, bottom) = (map.y + 356.0 * map.height / 752.0, map.y + 396.0 * map.height / 752.0)
   on_c = tab.bounding_box(css(".cone-mark[data-place='Aisle C (south end)']"))
   on_g = tab.bounding_box(css(".cone-mark[data-place='Aisle G (north end)']"))
   expect on_c.y + on_c.height < top and bottom < on_g.y
+}
+
+test "the emergency lane's border goes round the Main drive and the whole Center lane, and no other" {
+  tab = open_console()
+  open_sheet(tab)
+  test_tabs.wait(1s)
+  border = tab.bounding_box(css(".emergency-lane .dashes"))
+  enclosed = Lane.all.filter(lane => {
+    box = tab.bounding_box(css(".way[data-way={lane.name}]"))
+    border.x < box.x
+      and box.x + box.width < border.x + border.width
+      and border.y < box.y
+      and box.y + box.height < border.y + border.height
+  })
+
+  expect enclosed == [:main_drive, :center_ab, :center_bc, :center_cd]
+  expect tab.has_text(css(".setup figcaption"), "which is the Main drive and the whole Center lane")
 }
