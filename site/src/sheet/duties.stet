@@ -1,29 +1,10 @@
 // The steps that the volunteers will really carry out, and who stands where.
-import ../sim/morning { Post, volunteer_count }
+import ../sim/morning { Post }
 import ../sim/rehearsal { Fate, Rehearsal, Step }
-
-pub type Volunteer = Int where 1 <= it <= volunteer_count
-pub const every_volunteer: List<Volunteer> = List.filled_by(volunteer_count, i => Volunteer(i + 1))
+import ../sim/roster { Roster, Volunteer }
 
 // `volunteer` is the one whom the step posts, moves or releases.
 pub data Duty { step: Step, fate: Fate, volunteer: Volunteer? }
-
-// Where each volunteer stands. It's none for one who's free.
-type Roster { posts: [Post?; volunteer_count] = [none; volunteer_count] }
-
-fn Roster.move(edit self, from: Post?, to: Post?) -> Volunteer {
-  // It's whoever stood there, or for a new post the free one with the lowest number.
-  claim old @posts[result - 1] == from and every i in 0..result - 1 { old @posts[i] != from }
-
-  // Everybody else keeps their number and their post.
-  claim every i in 0..volunteer_count {
-    @posts[i] == if i == result - 1 { to } else { old @posts[i] }
-  }
-
-  index = @posts.find(from) else panic("the morning would have refused this move")
-  @posts[index] = to
-  index + 1
-}
 
 // The steps of a morning that has been played, without those that were skipped.
 pub fn duties(ending: Rehearsal) -> List<Duty> {

@@ -1,5 +1,6 @@
 import random
 import ../sim/plans { draw_plan, relief_plan }
+import ../sim/roster { every_volunteer }
 import ../sim/sundays { Sunday }
 import ./instructions { instruction }
 

@@ -2,8 +2,9 @@
 import ../map/geometry { Point, Pose, cell_size, center, cone_pose, gap_pose, gate_y, post_point }
 import ../rules/grounds { Gate, Lane, Section }
 import ../rules/layout { Plan }
+import ../sim/roster { every_volunteer }
 import ../words
-import ./duties { Duty, every_volunteer, post_at }
+import ./duties { Duty, post_at }
 
 pub view SetupMap(plan: Plan, duties: List<Duty>) {
   <figure class="setup">

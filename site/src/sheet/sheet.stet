@@ -5,9 +5,10 @@ import ../console
 import ../panel/forecast_card { goal_figure, goal_name }
 import ../sim/forecast { Goal }
 import ../sim/rehearsal { Rehearsal }
+import ../sim/roster { Volunteer, every_volunteer }
 import ../sim/ticks { exact_clock }
 import ../words
-import ./duties { Duty, Volunteer, duties, every_volunteer }
+import ./duties { Duty, duties }
 import ./instructions { instruction }
 import ./setup_map { SetupMap }
 
