@@ -102,14 +102,14 @@ pub fn give(order: Order) {
   // An order that's obeyed makes the last forecast stale.
   claim after Rehearsal.give(_, _) returned _ { Rehearsal.ending called }
 
-  past = @rehearsal.fates.size
   @rehearsal.give(order) catch problem {
     toasts.show(words.refusal(order, problem), kind: :warning)
     if problem is :unsafe(:cuts_off(cars)) { point_out(cars) }
     return
   }
 
-  follow_steps(from: past)
+  // It may have replaced steps, but it never has one skipped.
+  follow_steps(from: @rehearsal.fates.size)
 }
 
 pub live first_open_minute = every_minute.first_where(time => @rehearsal.is_open(time))
@@ -141,7 +141,7 @@ pub fn delete_step(index: Size) {
 
 fn refuse_the_past() { toasts.show("That time has passed.", kind: :warning) }
 
-// This comes after every change to the steps. Those before `from` are as they were.
+// This comes after every change to the steps. None before `from` is newly skipped.
 fn follow_steps(from: Size) {
   @ending = @rehearsal.ending()
   point_out([])

@@ -21,3 +21,8 @@ test "every kind of saved order becomes a step, and a reversal gets the directio
     (452, :reverse(:main_drive, :against_paint)),
   ]
 }
+
+test "orders that were tried at 10:30 all become steps" {
+  entries = [1, 2, 0].map(minutes => Entry { at: 0, order: :run_sermon_over(Overrun(minutes)) })
+  expect Journal { sunday: :ordinary, entries }.replay().steps.size == 3
+}

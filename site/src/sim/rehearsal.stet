@@ -4,6 +4,7 @@ import json { Json }
 import ./morning { Morning, Order, Problem }
 import ./sundays { Sunday }
 import ./ticks { half_hour, minute }
+import ./trials { settled }
 
 part rehearsal_specs
 
@@ -73,8 +74,18 @@ pub fn Rehearsal.ending(self) -> Rehearsal {
   future
 }
 
-// An order by hand becomes a step, unless it's refused.
+// An order by hand becomes a step, unless it's refused. Until the clock has moved, it replaces the
+// 10:30 steps for the same thing.
 pub fn Rehearsal.give(edit self, order: Order) fails Problem {
+  @record(order)
+  if @morning.now > 0 { return }
+  orders = settled(self) else return
+  self =
+    Rehearsal(@morning.sunday, orders.map(it => Step { at: 0, order: it }) + @steps[@fates.size..])
+}
+
+// An order becomes a step of its own, unless it's refused.
+pub fn Rehearsal.record(edit self, order: Order) fails Problem {
   claim succeeds == (old @morning.problem_with(order) is none)
   claim if succeeds {
     is_added(old @steps, @steps, Step { at: @morning.now, order })

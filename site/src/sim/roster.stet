@@ -20,3 +20,5 @@ pub fn Roster.move(edit self, from: Post?, to: Post?) -> Volunteer {
   @posts[index] = to
   index + 1
 }
+
+pub fn Roster.who_is_at(self, post: Post) -> Volunteer? { Volunteer((try @posts.find(post)) + 1) }

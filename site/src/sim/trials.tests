@@ -1,0 +1,126 @@
+import random { Rng }
+import ../rules/grounds { every_gap }
+import ../sheet/duties { duties, post_at }
+import ./forecast { forecast }
+import ./meddling { every_post }
+import ./morning { Overrun, Post }
+import ./plans { step_at, turn }
+import ./roster { every_volunteer }
+import ./sundays { Sunday }
+
+const north_of_b: Gap = Lane.aisle_b.gaps()[0]
+const north_of_d: Gap = Lane.aisle_d.gaps()[0]
+const south_of_f: Gap = Lane.aisle_f.gaps()[0]
+
+fn turn_back(lane: Lane) -> Order { :reverse(lane, :as_painted) }
+
+// The orders in a plan that began with these 10:30 steps, after some more by hand.
+fn after_giving(planned: List<Order>, by_hand: List<Order>) -> List<Order> {
+  var rehearsal = Rehearsal(:ordinary, planned.map(order => step_at(30, order)))
+  for order in by_hand { rehearsal.give(order) }
+  rehearsal.steps.map(step => step.order)
+}
+
+test "only the steps for the thing that's moved are replaced" {
+  others: List<Order> = [
+    :run_sermon_over(1),
+    :move_cone(none, south_of_f),
+    :run_sermon_over(2),
+    :move_cone(south_of_f, none),
+  ]
+  own: List<Order> = [:move_cone(none, north_of_b), :move_cone(north_of_b, north_of_d)]
+  expect after_giving(own + others, [:move_cone(north_of_d, south_of_f)])
+    == others + [Order.move_cone(none, south_of_f)]
+  expect after_giving(others + own, [:move_cone(north_of_d, none)]) == others
+}
+
+test "a lane that relied on one that's turned back waits for the lane that it relies on now" {
+  // Aisle D's cars can leave by the Main drive or by Aisle H, once the Center lane runs toward
+  // them.
+  tried = [turn(:main_drive), turn(:center_cd), turn(:aisle_h), turn_back(:main_drive)]
+  expect after_giving([], tried) == [turn(:aisle_h), turn(:center_cd)]
+}
+
+test "a thing's skipped steps are replaced with the rest" {
+  expect after_giving([turn(:aisle_b), turn(:aisle_b), :call_off(:aisle_b)], [turn_back(:aisle_b)])
+    == []
+
+  cones = Order.move_cone(none, north_of_b)
+  refused = Order.move_cone(north_of_b, Lane.main_drive.gaps().first())
+  expect after_giving([cones, cones, refused], [:move_cone(north_of_b, north_of_d)])
+    == [:move_cone(none, north_of_d)]
+
+  post = Order.move_volunteer(none, :gate(:main))
+  expect after_giving([post, post], [:move_volunteer(:gate(:main), none)]) == []
+}
+
+test "a volunteer who was released and posted again has one step, and the same number" {
+  planned: List<Order> = [
+    :move_volunteer(none, :gate(:main)),
+    :move_volunteer(none, :gate(:north)),
+    :move_volunteer(:gate(:main), none),
+    :move_volunteer(none, :gate(:south)),
+  ]
+  expect after_giving(planned, [:move_volunteer(:gate(:south), :crosswalk(:a))])
+    == [:move_volunteer(none, :crosswalk(:a)), :move_volunteer(none, :gate(:north))]
+}
+
+// Something that the page would let the hand try. Most are lanes, since they rely on each other.
+fn draw_try(morning: Morning, edit rng: Rng) -> Order {
+  cones = morning.lot.layout.plan.cones
+  match rng.below(12) {
+    0 => :move_cone(none, rng.choice(every_gap))
+    1 => :move_cone(rng.choice(cones), rng.choice(every_gap))
+    2 if not cones.is_empty() => :move_cone(rng.choice(cones), none)
+    3 => :move_volunteer(none, rng.choice(every_post))
+    4 => :move_volunteer(rng.choice(morning.posts), rng.choice(every_post))
+    5 if rng.chance(0.5) and not morning.posts.is_empty() =>
+      :move_volunteer(rng.choice(morning.posts), none)
+    6 => :run_sermon_over(Overrun(rng.below(3)))
+    else => morning.reversal_of(Lane.all[rng.below(Lane.all.size)])
+  }
+}
+
+// Each volunteer's post at 10:30, by the sheet's numbers.
+fn numbered_posts(rehearsal: Rehearsal) -> List<Post?> {
+  every_volunteer.map(number => post_at(duties(rehearsal), number, 0))
+}
+
+// The model is a morning with no plan, and the volunteers standing in a row.
+test "however much is tried by hand, the plan has one step for each thing that's left changed" (
+  sunday: Sunday,
+  seed: u16,
+) {
+  set_time_limit(120s)
+  var rng = random.new(seed)
+  later = [step_at(33, :move_cone(north_of_d, none)), step_at(40, turn(:aisle_b))]
+  var (rehearsal, morning, row) = (Rehearsal(sunday, later), Morning(sunday), List<Post>())
+  for _ in 0..rng.below(120) {
+    (order, before) = (draw_try(morning, edit rng), copy rehearsal)
+    morning.obey(order) catch _ {
+      expect rehearsal.give(order) fails _
+      expect rehearsal == before
+      continue
+    }
+
+    rehearsal.give(order)
+    match order {
+      :move_volunteer(none, some(to)) => row.push(to)
+      :move_volunteer(some(from), some(to)) => row = row.map(it => if it == from { to } else { it })
+      :move_volunteer(some(from), none) => row.retain(it => it != from)
+      else => {}
+    }
+
+    plan = morning.lot.layout.plan
+    wanted = plan.reversed.keys().map(lane => turn(lane))
+      + plan.cones.map(gap => Order.move_cone(none, gap))
+      + row.map(post => Order.move_volunteer(none, post))
+      + [Order.run_sermon_over(Overrun(morning.overrun()))].filter(it => it != :run_sermon_over(0))
+    on_the_sheet = duties(rehearsal).map(duty => duty.step.order)
+    expect on_the_sheet.size == wanted.size and wanted.all(it => on_the_sheet.has(it))
+    expect rehearsal.steps[wanted.size..] == later
+    expect numbered_posts(rehearsal) == every_volunteer.map(number => row.get(number - 1))
+  }
+
+  expect forecast(rehearsal.morning) == forecast(morning)
+}
