@@ -17,7 +17,36 @@ pub fn settled(rehearsal: Rehearsal) -> List<Order>? {
   all = identify(rehearsal)
   thing = try all.last()?.thing
   trials = all.filter(trial => not (trial.is_skipped and trial.thing == thing))
-  in_turn(Morning(rehearsal.morning.sunday), merged(trials, thing))
+  start = Morning(rehearsal.morning.sunday)
+  var proposed = merged(trials, thing)
+  if in_turn(start, proposed) is some(orders) { return orders }
+
+  // Another's steps may pass through the place where this thing now stands, or rely on a lane as it
+  // no longer runs, so those that could be in its way are merged too. The ones that would be left
+  // with no step come last, since dropping a volunteer renumbers the rest. The skipped steps move
+  // to the front, where nothing has been set up for them yet.
+  rivals = Set.of(trials.filter_map(trial => trial.thing).filter(other => are_rivals(thing, other)))
+  for may_drop in [false, true] {
+    for rival in rivals {
+      fewer = merged(proposed, rival)
+      if may_drop or fewer.any(trial => trial.moves(rival)) { proposed = fewer }
+    }
+
+    if in_turn(start, proposed.sorted_by(trial => not trial.is_skipped)) is some(orders) {
+      return orders
+    }
+  }
+
+  // A step was skipped because of where this thing stood, and an order mustn't set off another. So
+  // only what has been tried since then is replaced.
+  since = (try trials.find_last_where(trial => trial.is_skipped)) + 1
+  in_turn(start, trials[..since] + merged(trials[since..], thing))
+}
+
+table are_rivals(thing: Thing, other: Thing) -> Bool {
+  :volunteer(_)         | :volunteer(_)         => true
+  :cones(_) or :lane(_) | :cones(_) or :lane(_) => true
+  _                     | _                     => false
 }
 
 // Follows each set of cones and each volunteer through the steps whose time has come.

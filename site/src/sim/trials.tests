@@ -1,10 +1,10 @@
 import random { Rng }
 import ../rules/grounds { every_gap }
-import ../sheet/duties { duties, post_at }
+import ../sheet/duties { Duty, duties, post_at }
 import ./forecast { forecast }
 import ./meddling { every_post }
 import ./morning { Overrun, Post }
-import ./plans { step_at, turn }
+import ./plans { draw_order, step_at, turn }
 import ./roster { every_volunteer }
 import ./sundays { Sunday }
 
@@ -65,6 +65,59 @@ test "a volunteer who was released and posted again has one step, and the same n
     == [:move_volunteer(none, :crosswalk(:a)), :move_volunteer(none, :gate(:north))]
 }
 
+test "a volunteer who's moved to a post that another passed through keeps their number" {
+  planned: List<Order> = [
+    :run_sermon_over(1),
+    :run_sermon_over(2),
+    :move_volunteer(none, :gate(:main)),
+    :move_volunteer(none, :gate(:north)),
+    :move_volunteer(:gate(:north), :gate(:south)),
+  ]
+  expect after_giving(planned, [:move_volunteer(:gate(:main), :gate(:north))])
+    == planned[..2]
+      + [Order.move_volunteer(none, :gate(:north)), Order.move_volunteer(none, :gate(:south))]
+}
+
+test "a released volunteer keeps their steps and their number, unless they're in the way" {
+  planned: List<Order> = [
+    :move_volunteer(none, :crosswalk(:a)),
+    :move_volunteer(none, :gate(:main)),
+    :move_volunteer(none, :gate(:north)),
+    :move_volunteer(:gate(:north), :gate(:south)),
+    :move_volunteer(:crosswalk(:a), none),
+  ]
+  south = Order.move_volunteer(none, :gate(:south))
+  expect after_giving(planned, [:move_volunteer(:gate(:main), :gate(:north))])
+    == [planned[0], planned[2], south, planned[4]]
+  expect after_giving(planned, [:move_volunteer(:gate(:main), :crosswalk(:a))])
+    == [planned[0], south]
+}
+
+test "cones that passed through a place which is no longer safe stay where they ended up" {
+  planned: List<Order> = [
+    turn(:aisle_b),
+    :move_cone(none, Lane.aisle_b.gaps().last()),
+    :move_cone(Lane.aisle_b.gaps().last(), north_of_d),
+  ]
+  expect after_giving(planned, [turn_back(:aisle_b)]) == [:move_cone(none, north_of_d)]
+}
+
+test "a skipped step for something else stays skipped" {
+  release = Order.move_volunteer(:gate(:north), none)
+  expect after_giving(
+    [:move_volunteer(none, :gate(:main)), release],
+    [:move_volunteer(:gate(:main), :gate(:north))],
+  ) == [release, :move_volunteer(none, :gate(:north))]
+}
+
+test "a step stays if another would be carried out without it, and later tries are still replaced" {
+  planned: List<Order> = [:move_cone(none, north_of_b), turn(:aisle_b)]
+  tried: List<Order> = [:move_cone(north_of_b, north_of_d), :move_cone(north_of_d, south_of_f)]
+  expect after_giving(planned, tried) == planned + [Order.move_cone(north_of_b, south_of_f)]
+  expect after_giving(planned, tried + [Order.move_cone(south_of_f, north_of_b)])
+    == [planned[0], planned[1]]
+}
+
 // Something that the page would let the hand try. Most are lanes, since they rely on each other.
 fn draw_try(morning: Morning, edit rng: Rng) -> Order {
   cones = morning.lot.layout.plan.cones
@@ -123,4 +176,113 @@ test "however much is tried by hand, the plan has one step for each thing that's
   }
 
   expect forecast(rehearsal.morning) == forecast(morning)
+}
+
+// The 10:30 steps are as Add a step or an earlier page could have left them. Unless `has_skips`,
+// those that would be skipped are left out.
+fn draw_setup(sunday: Sunday, edit rng: Rng, has_skips: Bool) -> Rehearsal {
+  var rehearsal = Rehearsal(sunday)
+  for _ in 0..rng.below(40) {
+    order = if rng.chance(0.5) {
+      draw_order(edit rng)
+    } else {
+      draw_try(rehearsal.morning, edit rng)
+    }
+
+    if has_skips or rehearsal.morning.problem_with(order) is none { rehearsal.add(0, order) }
+  }
+
+  rehearsal
+}
+
+fn Rehearsal.skipped_orders(self) -> List<Order> {
+  List
+    .filled_by(@fates.size, i => i)
+    .filter(i => @fates[i] is :skipped(_))
+    .map(i => @steps[i].order)
+}
+
+test "however the steps were made, an order by hand changes just what it would on its own" (
+  sunday: Sunday,
+  seed: u16,
+) {
+  set_time_limit(120s)
+  var rng = random.new(seed)
+  var rehearsal = draw_setup(sunday, edit rng, has_skips: true)
+  var morning = copy rehearsal.morning
+  for _ in 0..20 {
+    (order, skipped) = (draw_try(morning, edit rng), rehearsal.skipped_orders())
+    morning.obey(order) catch _ { continue }
+    rehearsal.give(order)
+    expect setup_of(rehearsal.morning) == setup_of(morning)
+    expect rehearsal.skipped_orders().all(it => skipped.has(it))
+    expect skipped.all(it => rehearsal.skipped_orders().has(it) or is_same_kind(it, order))
+  }
+}
+
+fn setup_of(morning: Morning) -> (List<Bool>, Int) {
+  plan = morning.lot.layout.plan
+  marks = Lane.all.map(lane => plan.reversed.has(lane))
+    + every_gap.map(gap => plan.cones.has(gap))
+    + every_post.map(post => morning.is_staffed(post))
+  (marks, morning.dismissal)
+}
+
+fn is_same_kind(a: Order, b: Order) -> Bool {
+  match (a, b) {
+    (:move_cone(_, _), :move_cone(_, _)) | (:move_volunteer(_, _), :move_volunteer(_, _)) => true
+    (:reverse(lane, _) | :call_off(lane), :reverse(other, _)) => lane == other
+    else => false
+  }
+}
+
+// The orders on the sheet for the thing that's been given this one. It's none if that's in the
+// store.
+fn lines_for(order: Order, all: [Duty]) -> List<Order>? {
+  orders = all.map(duty => duty.step.order)
+  match order {
+    :reverse(lane, _) => orders.filter(it => it is :reverse(other, _) and other == lane)
+    :run_sermon_over(_) => orders.filter(it => it is :run_sermon_over(_))
+
+    // Other sets may have stood there earlier.
+    :move_cone(_, some(to)) => [
+      try orders.last_where(it => it is :move_cone(_, some(gap)) and gap == to),
+    ]
+    :move_volunteer(_, some(to)) => {
+      number = every_volunteer.first_where(it => post_at(all, it, 0) == to)
+      all.filter(duty => duty.volunteer == number).map(duty => duty.step.order)
+    }
+    else => none
+  }
+}
+
+table wanted_lines(order: Order) -> List<Order>? {
+  :reverse(_, :as_painted) or :run_sermon_over(0) => []
+  :move_cone(_, none) or :move_volunteer(_, none) => none
+  :move_cone(_, to)      => [:move_cone(none, to)]
+  :move_volunteer(_, to) => [:move_volunteer(none, to)]
+  else                   => [order]
+}
+
+test "if no step is skipped, the thing that's moved is left with one step or none" (
+  sunday: Sunday,
+  seed: u16,
+) {
+  set_time_limit(120s)
+  var rng = random.new(seed)
+  planned = draw_setup(sunday, edit rng, has_skips: false)
+  for _ in 0..20 {
+    order = draw_try(planned.morning, edit rng)
+    var rehearsal = copy planned
+    rehearsal.give(order) catch _ { continue }
+    expect rehearsal.skipped_orders() == []
+    expect lines_for(order, duties(rehearsal)) == wanted_lines(order)
+    if wanted_lines(order) is none { expect rehearsal.steps.size < planned.steps.size }
+
+    // Numbers only move up, into the place of a volunteer who was released and has been dropped.
+    :move_volunteer(some(from), some(to)) = order else continue
+    before = numbered_posts(planned).map(post => if post == from { some(to) } else { post })
+    after = numbered_posts(rehearsal)
+    expect after.filter_map(post => post) == before.filter_map(post => post)
+  }
 }
