@@ -25,7 +25,7 @@ pub view Help() {
       <dd>"Let it run up to ten minutes long. The lot empties later, but people linger less."</dd>
       <dt>"Plan"</dt>
       <dd>
-        "Each order becomes a timed step in the Plan tab, where you can add more, retime them, and print a sheet for the volunteers. Start over plays them again from 10:30."
+        "Each order becomes a timed step in the Plan tab, where you can add more, retime them, and print a sheet for the volunteers. Until the clock moves, only your last try with each thing is kept. Start over plays the steps again from 10:30."
       </dd>
       <dt>"Cars"</dt>
       <dd>

@@ -1,6 +1,7 @@
 import test_tabs { BrowserTab, css, role }
-import ../playing { choose, figures, listed_steps, open_console, open_plan, play_until }
+import ../playing { choose, drag, figures, listed_steps, open_console, open_plan, play_until }
 import ../rules/grounds { Lane }
+import ../sim/morning { Overrun }
 import ../sim/plans { outward_plan, step_at, turn }
 
 with test_tabs
@@ -169,4 +170,136 @@ test "Clear plan asks first, and then goes back to 10:30 with no steps on that S
   expect listed_steps(tab).is_empty() and figures(tab) == "10 min 8 s / 0 / 2 min 12 s"
   choose(tab, :easter)
   expect listed_steps(tab).size == 7
+}
+
+const longer = "Let the sermon run a minute longer"
+const sooner = "End the sermon a minute sooner"
+
+fn sheet_lines(tab: BrowserTab) -> List<Text> {
+  tab.click("Plan")
+  tab.click("Sheet")
+  lines = tab.texts(css(".instructions li"))
+  tab.click("Close")
+  lines
+}
+
+test "the sermon has one step for the ending that's settled on, and none for 10:35" {
+  tab = open_console()
+  for _ in 0..5 { tab.click(longer) }
+  for _ in 0..2 { tab.click(sooner) }
+  expect listed_steps(tab) == ["10:30 Set the sermon to end at 10:38 | Done."]
+  expect sheet_lines(tab) == ["10:30 Ask the pastor to end the sermon at 10:38."]
+  expect figures(tab) == "11 min 34 s / 0 / 2 min 28 s"
+  for _ in 0..3 { tab.click(sooner) }
+  expect listed_steps(tab) == [] and figures(tab) == "10 min 8 s / 0 / 2 min 12 s"
+  expect tab.count(css(".toast")) == 0
+}
+
+const cone_store = (840.0, 480.0)
+const north_of_b = (400.0, 74.0)
+const north_of_d = (640.0, 74.0)
+const south_of_f = (400.0, 646.0)
+const lawn = (840.0, 290.0)
+
+test "a set of cones has one step for its latest place, and none once it's put away" {
+  tab = open_console()
+  drag(tab, cone_store, north_of_b)
+  drag(tab, north_of_b, north_of_d)
+  drag(tab, north_of_d, south_of_f)
+  settled: List<Text> = ["10:30 Put out cones on Aisle F (south end) | Done."]
+  expect listed_steps(tab) == settled and figures(tab) == "9 min 52 s / 0 / 2 min 8 s"
+  drag(tab, south_of_f, (820.0, 360.0))
+  expect tab.is_visible("Cones can't block the emergency lane.") and listed_steps(tab) == settled
+  drag(tab, south_of_f, lawn)
+  expect listed_steps(tab) == []
+}
+
+test "a volunteer who's moved keeps their number, and after a release the rest are numbered from 1" {
+  tab = open_console()
+  for name in ["Crosswalk A", "North gate", "South gate"] {
+    tab.click(css(".post[data-post='{name}']"))
+  }
+
+  main_gate = (958.0, 324.0)
+  drag(tab, (314.0, 200.0), main_gate)
+  expect listed_steps(tab).size == 3 and figures(tab) == "1 min 54 s / 0 / 1 min 24 s"
+  expect sheet_lines(tab) == [
+    "10:30 Volunteer 1 goes to Main gate.",
+    "10:30 Volunteer 2 goes to North gate.",
+    "10:30 Volunteer 3 goes to South gate.",
+  ]
+  drag(tab, main_gate, lawn)
+  expect listed_steps(tab).size == 2 and figures(tab) == "6 min 40 s / 0 / 1 min 26 s"
+  expect sheet_lines(tab)
+    == ["10:30 Volunteer 1 goes to North gate.", "10:30 Volunteer 2 goes to South gate."]
+}
+
+test "a lane that's turned back has no step, even after Try again" {
+  set_time_limit(240s)
+  tab = open_console()
+  for aisle in ["b", "c", "d", "c", "f", "h"] { tab.click(css(".lane[data-lane=aisle_{aisle}]")) }
+  steps = ["B northbound", "D northbound", "F southbound", "H southbound"].map(
+    it => "10:30 Make Aisle {it} | The lane turned at 10:30:00."
+  )
+  expect listed_steps(tab) == steps and figures(tab) == "1 min 38 s / 0 / 1 min 26 s"
+  play_until(tab, "11:00")
+  tab.click("Try again")
+  tab.click(css(".lane[data-lane=aisle_h]"))
+  expect listed_steps(tab) == steps[..3]
+}
+
+test "a drag replaces a step from Add a step, and leaves the later one as it was" {
+  tab = open_console()
+  tab.click("Plan")
+  for (time, order) in [("10:30", "Put out cones"), ("10:33", "Put away cones")] {
+    tab.click("Add a step")
+    for (field, choice) in [("Time", time), ("Order", order), ("Lane", "Aisle D")] {
+      tab.type(field, choice)
+    }
+
+    tab.click("Add")
+  }
+
+  drag(tab, north_of_d, north_of_b)
+  expect listed_steps(tab) == [
+    "10:30 Put out cones on Aisle B (north end) | Done.",
+    "10:33 Put away the cones on Aisle D (north end) | Will be skipped. There's nothing there to move.",
+  ]
+  expect figures(tab) == "9 min 26 s / 0 / 2 min 8 s"
+}
+
+test "Add a step replaces nothing, even at 10:30" {
+  tab = open_console()
+  tab.click(longer)
+  tab.click("Plan")
+  tab.click("Add a step")
+  tab.type("Order", "Set the sermon's end")
+  tab.click("Add")
+  expect listed_steps(tab)
+    == ["10:36", "10:35"].map(time => "10:30 Set the sermon to end at {time} | Done.")
+}
+
+test "once the clock has moved, each order is a step of its own" {
+  tab = open_console()
+  tab.click(longer)
+  play_until(tab, "10:31")
+  for _ in 0..2 { tab.click(longer) }
+  tab.click("Plan")
+  orders = ["10:36", "10:37", "10:38"].map(time => "Set the sermon to end at {time}")
+  expect tab.texts(css(".steps .order")) == orders
+  tab.click("Start over")
+  expect tab.texts(css(".steps .order")) == orders
+}
+
+test "saved tries open as they were saved, until the next order replaces them" {
+  tab = open_plan(
+    [1, 2, 3, 4, 5, 4, 3].map(minutes => step_at(30, :run_sermon_over(Overrun(minutes))))
+  )
+  expect listed_steps(tab).size == 7
+  tab.click(longer)
+  for _ in 0..2 {
+    expect listed_steps(tab) == ["10:30 Set the sermon to end at 10:39 | Done."]
+    expect figures(tab) == "11 min 18 s / 0 / 2 min 38 s"
+    tab.reload()
+  }
 }
