@@ -1,7 +1,8 @@
 // A morning that's played to a timed plan. Every order in it is one of the plan's steps, so the
 // Sunday, the steps and the time are all that's needed to play it again.
 import json { Json }
-import ./morning { Morning, Order, Problem }
+import ../rules/grounds { Gap, Lane }
+import ./morning { Morning, Order, Post, Problem }
 import ./sundays { Sunday }
 import ./ticks { half_hour, minute }
 import ./trials { settled }
@@ -77,11 +78,38 @@ pub fn Rehearsal.ending(self) -> Rehearsal {
 // An order by hand becomes a step, unless it's refused. Until the clock has moved, it replaces the
 // 10:30 steps for the same thing.
 pub fn Rehearsal.give(edit self, order: Order) fails Problem {
+  claim succeeds == (old @morning.problem_with(order) is none)
+  claim if fails { identical(self, old self) }
+  claim if succeeds and @morning.now > 0 {
+    is_added(old @steps, @steps, Step { at: @morning.now, order })
+      and identical(some(@morning), after_order(old @morning, order))
+  }
+
+  // Whatever it replaces, the lot is set up just as this one order would leave it, and the steps to
+  // come are as they were.
+  claim if succeeds {
+    after_order(old @morning, order) is some(wanted) and has_same_setup(wanted, @morning)
+  }
+
+  claim @steps[@fates.size..] == old @steps[old @fates.size..]
+  claim keeps_the_past(old self, self)
+
   @record(order)
   if @morning.now > 0 { return }
   orders = settled(self) else return
-  self =
+  shorter =
     Rehearsal(@morning.sunday, orders.map(it => Step { at: 0, order: it }) + @steps[@fates.size..])
+  if not is_set_up_alike(@morning, shorter.morning) { panic("replacing steps changed the setup") }
+  self = shorter
+}
+
+fn is_set_up_alike(a: Morning, b: Morning) -> Bool {
+  (plan, other) = (a.lot.layout.plan, b.lot.layout.plan)
+  plan.reversed == other.reversed
+    and plan.clearing == other.clearing
+    and Set.of(plan.cones) == Set.of(other.cones)
+    and Set.of(a.posts) == Set.of(b.posts)
+    and a.dismissal == b.dismissal
 }
 
 // An order becomes a step of its own, unless it's refused.

@@ -70,6 +70,19 @@ spec fn has_same_traffic(before: Morning, after: Morning) -> Bool {
     and after.lines == before.lines
 }
 
+// The same places have cones and volunteers, each lane runs the same way, and the sermon ends
+// alike.
+spec fn has_same_setup(a: Morning, b: Morning) -> Bool {
+  (plan, other) = (a.lot.layout.plan, b.lot.layout.plan)
+  (every gap: Gap { plan.cones.has(gap) == other.cones.has(gap) })
+    and (every post: Post { a.posts.has(post) == b.posts.has(post) })
+    and (every lane: Lane {
+      plan.reversed.has(lane) == other.reversed.has(lane)
+        and plan.clearing.has(lane) == other.clearing.has(lane)
+    })
+    and a.dismissal == b.dismissal
+}
+
 // The clock hasn't moved. Once it has left 10:30, nor has any car or step that's past, and the
 // morning only changes for a step that's due this very second.
 spec fn keeps_the_past(before: Rehearsal, after: Rehearsal) -> Bool {

@@ -87,6 +87,10 @@ fn Trial.moves(self, thing: Thing) -> Bool { @thing == thing and not @is_skipped
 
 // One step, or none, does the work of all those that move a thing.
 fn merged(trials: [Trial], thing: Thing) -> List<Trial> {
+  claim result.count(trial => trial.moves(thing)) <= 1
+  claim result.filter(trial => not trial.moves(thing))
+    == trials.filter(trial => not trial.moves(thing))
+
   var rest = trials.filter(trial => not trial.moves(thing))
   first = trials.find_where(trial => trial.moves(thing)) else return rest
   last = trials.find_last_where(trial => trial.moves(thing)) else panic("there's a first")
