@@ -11,14 +11,15 @@ type Thing = cones(step: Size) | volunteer(Volunteer) | lane(Lane) | sermon
 // One of the 10:30 steps. `thing` is none if it moves nothing that's there.
 data Trial { order: Order, thing: Thing?, is_skipped: Bool }
 
-// The 10:30 orders, once the last of them has replaced the others for its thing. It's none if they
-// couldn't then all be obeyed or skipped as they were.
+// The 10:30 orders, once the last of them has replaced the others for its thing. It's none if
+// there's nothing to replace, or they couldn't then all be obeyed or skipped as they were.
 pub fn settled(rehearsal: Rehearsal) -> List<Order>? {
   all = identify(rehearsal)
   thing = try all.last()?.thing
   trials = all.filter(trial => not (trial.is_skipped and trial.thing == thing))
-  start = Morning(rehearsal.morning.sunday)
   var proposed = merged(trials, thing)
+  if proposed == all { return none }
+  start = Morning(rehearsal.morning.sunday)
   if in_turn(start, proposed) is some(orders) { return orders }
 
   // Another's steps may pass through the place where this thing now stands, or rely on a lane as it
