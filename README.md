@@ -35,7 +35,8 @@ The Plan tab lists steps by time. A step is a time and one order.
   they were made. A set of cones or a volunteer has one step, for its latest place, or none once it's put
   away or released. A volunteer who's moved keeps their number, and after a release the rest are numbered
   from 1. A lane has one step if it's left reversed, and the sermon has one unless it ends at 10:35. Later
-  steps stay as they are, Add a step replaces nothing, and a saved plan opens as it was saved.
+  steps stay as they are, Add a step replaces nothing, and a saved plan opens as it was saved. There's
+  [one exception](#a-question-for-the-owner), for a plan with a skipped 10:30 step.
 - **A step is carried out when its time comes,** by the same rules as an order by hand. Steps at one
   time go in the order that they were added, and a retimed one goes last. One that's refused is skipped
   with a notice, changes nothing, isn't tried again, and stays listed with its reason.
@@ -112,12 +113,15 @@ These are claims in site/src/sim, and hold whatever is ordered, on any Sunday.
 
 ### Proved of the plan
 
-These are claims in site/src/sim/rehearsal.stet and site/src/sheet, and hold for any steps.
+These are claims in site/src/sim and site/src/sheet, and hold for any steps.
 
 - **A plan gives just the morning that its orders would give by hand at those times.** A step is skipped
   just when the hand would have been refused then, and for the same reason.
-- **An order by hand becomes a step at that second, unless it's refused.** A step that's added or retimed
-  goes after the others of its time, and no other step changes.
+- **Once the clock has moved, an order by hand becomes a step of its own at that second,** unless it's
+  refused. A step that's added or retimed goes after the others of its time, and no other step changes.
+- **An order by hand leaves the steps for later times as they were,** and a refused one changes nothing.
+  Whatever it replaces at 10:30, the cones, volunteers, lanes and sermon end up just as that one order
+  would leave them, which is checked on every call. Which steps it replaces is only tested.
 - **Changing the plan never changes what has happened.** Once the clock has moved, the past steps, the
   cars and the record of the line stay as they were. A change is refused just when it would put a step
   in the past, or alter a past one after the clock has moved, and then it changes nothing.
@@ -135,7 +139,7 @@ map is the lot that's described and drawn is only tested.
 They're about calls that return, and don't show that every call does. Indexes and sums that aren't
 proved safe are checked as the page runs. So are a few things that the code takes for granted: that
 each Sunday's crowd fits in the lot, that a walking family's car is parked, that a hunting car has come
-in, and that the sheet has a volunteer for each move that was obeyed.
+in, and that there's a volunteer or a set of cones for each move that was obeyed.
 
 ### Only tested
 
@@ -146,6 +150,8 @@ in, and that the sheet has a volunteer for each move that was obeyed.
 - Counting each section's room, finding which sections can be reached, and that routes are the shortest.
 - Finding which gates are open entrances, and noting each car's last move. The rules about the line's
   gates, and about a car that's still pulling in, rely on those.
+- That tries by hand at 10:30 leave one step for each thing that's changed and none for the rest, with the
+  volunteers' numbers kept, and that the shorter plan has the same forecast.
 - When a step's lane turns, or why it doesn't, and the words for each step and place.
 - That the page shows the latest forecast. It's proved only that a new one is made when a step is
   given, added, retimed or deleted.
@@ -158,6 +164,15 @@ in, and that the sheet has a volunteer for each move that was obeyed.
 Several of the tests play whole mornings under random orders and plans, and check each tick.
 
 To check it all, run `stet prove --thorough` and `stet test --thorough --scripts`.
+
+## A question for the owner
+
+Say that a 10:30 step is skipped only because of the thing that you then move: Aisle B isn't reversed
+because of some cones, or a fifth volunteer has nobody to send. If those cones' step were replaced, dragging
+them away would reverse Aisle B too. But an order changes only its own thing, and a skipped step stays
+listed. So here the cones keep their step, and your tries add one more, which takes them to their latest
+place. Delete the skipped step, and the next try leaves just one. Would you rather that the skipped step
+were carried out, or deleted?
 
 ## What the owner has settled
 
@@ -183,6 +198,13 @@ To check it all, run `stet prove --thorough` and `stet test --thorough --scripts
 - Choosing a Sunday starts it at 10:30, with its plan.
 - A step is past from the second that it's due. So one that's added for this very second is carried out
   at once, and at 10:46:02 the first minute on offer is 10:47.
+- A step that replaces others goes last at 10:30, but a volunteer's stays where they were first posted. If a
+  lane or a set of cones relied on a lane that's been turned back, its step moves down to where it's safe.
+- A volunteer is known by their number, even across a release. A skipped 10:30 step is replaced along with
+  the others for its lane, or for the piece that it would have moved or put out a second time.
+- Other things' 10:30 steps may pass through the place where a thing now stands, or need a lane that's been
+  turned back. Then the other volunteers, or the other lanes and cones, get one step each too. If the one
+  in the way is a volunteer who's been released, those are dropped, and the rest are numbered from 1.
 - A copied plan replaces the other Sunday's.
 - The clock pauses for the step form, the sheet and any question, as it does for the other dialogs.
 - Cones are placed by their distance from the nearer end of the lane, or beside its crosswalk.
