@@ -68,16 +68,16 @@ map, cones at an aisle's end are drawn clear of the lane that crosses it.
 These hold for every state that the lot can be in. They're claims in site/src/rules, on a type that
 nothing outside its own module can change.
 
-- **A lane reverses only when no car is in it.** While it's emptying, no car drives or backs into it.
-  Closing it takes no move away from the cars that are in it.
+- **A lane reverses only when no car is driving in it.** While it's emptying, no car drives or backs into
+  it, and those already driving in it can still leave.
 - **A cone layout is refused if it cuts any car off from every exit, or puts a cone in the emergency
   lane,** and the lot refuses it for no other reason. A refusal leaves the lot as it was, and gives
   the right reason: the emergency lane, or else just the cars that would be trapped.
 - **Every car in the lot, parked or rolling, always has a route to the road** that follows the arrows
   and passes no cone.
-- **A reversal is refused just when it would take a car's route away,** while the lane is closed or
-  once its cars have left and it has turned. The refusal names only such cars. Calling a reversal off
-  is always safe.
+- **A reversal is unsafe, and refused, just when it would leave a car with no way out,** either while the
+  lane is closed or once it has turned. The refusal names only such cars. Calling a reversal off is
+  always safe.
 - **Accessible spaces go only to cars that need them.**
 - **No space holds two cars,** and nor does any place in a lane.
 - **The lot lets a car move whenever it safely can.** A car may drive on just when the arrows, cones
@@ -103,13 +103,13 @@ These are claims in site/src/sim, and hold whatever is ordered, on any Sunday.
   a space.
 - **No lane that has emptied is still closed at the end of a tick.** Finishing a reversal turns the
   lane if that's safe, and otherwise opens it again. No lane closes or turns without an order.
-- **Given each section's figures and which sections a car can reach,** the section that's chosen for
-  it is one of those. If any will have a space left over once the first service has gone, it's the one
-  of them with the most room expected now, and otherwise it's the least overfull. It's chosen for its
-  accessible spaces just when the car needs one and one is expected.
-- **Given a forecast,** the warning names the first moment at which a car is stopped on the road, and
-  gives the all clear only if there's none. If the line is on the road now, it names the first moment
-  at which it's gone, or says that it lasts past 11:00.
+- **The section that's chosen for an arrival has the most room expected, of those that it can reach.**
+  One that will stay full after the first service has gone is passed over, unless they all will. The
+  choice is among accessible spaces just when the car needs one and one is expected. Counting the room,
+  and finding what can be reached, are only tested.
+- **The warning agrees with the forecast.** It names the first moment at which a car is stopped on the road,
+  and gives the all clear only if there's none. If the line is on the road now, it names the first
+  moment at which it's gone, or says that it lasts past 11:00.
 
 ### Proved of the plan
 
@@ -119,16 +119,21 @@ These are claims in site/src/sim and site/src/sheet, and hold for any steps.
   just when the hand would have been refused then, and for the same reason.
 - **Once the clock has moved, an order by hand becomes a step of its own at that second,** unless it's
   refused. A step that's added or retimed goes after the others of its time, and no other step changes.
-- **An order by hand leaves the steps for later times as they were,** and a refused one changes nothing.
-  Whatever it replaces at 10:30, the cones, volunteers, lanes and sermon end up just as that one order
-  would leave them, which is checked on every call. Which steps it replaces is only tested.
-- **Changing the plan never changes what has happened.** Once the clock has moved, the past steps, the
-  cars and the record of the line stay as they were. A change is refused just when it would put a step
-  in the past, or alter a past one after the clock has moved, and then it changes nothing.
+- **An order by hand doesn't alter the steps for later times,** and a refused one changes nothing. A later
+  step may then be skipped, as when it names cones that you've moved.
+- **Replacing 10:30 steps changes nothing else in the lot.** The cones, lanes, staffed posts and sermon end up
+  as that one order would leave them, which is checked on every call. Which steps are replaced is only tested.
+- **Adding, retiming or deleting a step never changes what has happened.** Once the clock has moved, the past
+  steps, the cars and the record of the line stay as they were. A change is refused just when it would put a
+  step in the past, or alter a past one after the clock has moved, and then it changes nothing.
 - **With no further change, the forecast comes true:** each step is skipped or not as it said, and the
-  morning at 11:00 is the one that it played. The seconds that it gives for lanes are only tested.
-- **Given the order to post a volunteer,** the one who goes is the free one with the lowest number, and no
-  move changes anybody else's post. The sheet's list has no skipped step, and as many as weren't skipped.
+  morning at 11:00 is the one that it played. Working out its three figures, and the second at which each
+  lane turns, is only tested.
+- **The sheet has one line for each step that isn't skipped.** Only the count is proved. That they're the
+  right steps, in order, is tested.
+- **A volunteer who's newly posted takes the lowest free number, and a step changes nobody else's post.** This
+  is proved of one step at a time, and the numbers on the whole sheet are only tested. An order by hand at
+  10:30 rewrites the steps, so it can renumber the volunteers.
 
 ### Where the proofs stop
 
