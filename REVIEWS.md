@@ -54,3 +54,49 @@ README.md allows the first three, and is silent on the last.
 - **In tests that aren't committed:** 90,000 random tries by hand at 10:30 always left as many steps as things
   changed. None of 3,000 mornings under random orders ended with cars locked in a ring, though a poor layout can
   keep a car standing for twenty minutes.
+
+## 2027-01-09, a second review, of commit 8ff50ae
+
+The code is as it was for the review above, so its two bugs stand. I looked at touch, small screens, the forms
+and how the families fare, and found one more. Each case begins on the ordinary Sunday with nothing saved,
+unless it names another.
+
+### Bugs
+
+**1. On a phone that's held sideways, the page gets stuck on the map, with Pause and the warning out of reach.**
+
+- Input: In Chromium's touch emulation at 844 × 390, press Start. Scroll until the map fills the screen, as
+  anyone must to see the south aisles or the cones. Then swipe up or down.
+- Right answer: The page scrolls, up to Pause or down to the forecast. README.md offers the page for a phone,
+  and SPEC.md has it warn of the line.
+- What it did: Nothing moved, whether the swipe was on the map, with two fingers, or in the margin beside the
+  map. The clock ran on out of sight. Turning the phone upright freed it. It stuck at 915 × 360 and 667 × 375
+  too, while swipes on the top bar and the panel did scroll. I had no real phone to try.
+
+### For the owner to decide
+
+- **A gesture that isn't meant as a drag can move cones, with no undo.** Put cones at the north end of Aisle D.
+  Press the top right corner of their highlight, and let the mouse slip one pixel. They jump to the North
+  drive, and the forecast goes from 9 min 28 s / 0 / 2 min 10 s to 17 min 12 s / 30 / 5 min 36 s. On a phone,
+  a pinch that began with one finger on those cones didn't zoom, but put them away and deleted their step.
+  Should a drag need a few pixels, and a second finger cancel it?
+- **Drivers queue for one exit while the other stands empty.** On Easter, reverse Aisle G and nothing else. At
+  10:50, 46 cars are driving out and the north drive is backed up, with none on the south lane or drive, though
+  Aisle E is clear and leads there. Five arrivals give up with about 130 spaces free, and 82 families are late,
+  against 10 with no orders. Should drivers take the longer way when it's clear?
+- **Cars stand on the crosswalks, and the wait at the curb isn't counted as time to get out.** That figure
+  starts once a family is in its car. In tests, the longest wait at a curb was 3 minutes on the rainy Sunday
+  with no orders, and over 9 with the South drive reversed. On Easter, a volunteer at Crosswalk B raised it from
+  3 minutes to 5. Should cars keep the crosswalks clear?
+- **On the sheet's map, a reversed aisle's crosswalk can't be seen,** since both are black. The steps may still
+  put cones "just north of the crosswalk". Should it be drawn in white there?
+
+### What else I tried, and found no fault in
+
+- **In Chromium:** taps and drags on an upright phone, clicks and panning on a zoomed map, Escape during a drag,
+  double clicks on a lane, Add, Retime and Try again, the step form as its choices change, and the sheet in dark
+  mode. Also a reload at 10:44 and at 11:00, and storage that refuses every write, which gives a warning and
+  keeps the plan while the tab is open.
+- **In tests that aren't committed:** 90,000 random changes before Start, mixing orders by hand with adding,
+  retiming and deleting steps. None panicked, and each final plan gave the same forecast when it was opened
+  afresh. I also played 2,860 mornings, on all four Sundays, with up to two orders at 10:30. None panicked.
