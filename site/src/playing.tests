@@ -23,6 +23,16 @@ pub fn choose(tab: BrowserTab, sunday: Sunday) {
   tab.click("Play {sunday.title}")
 }
 
+pub fn copy_to(tab: BrowserTab, title: Str) {
+  tab.click("Plan")
+  tab.click("Copy to…")
+  tab.click(role(:menuitem, title))
+}
+
+pub fn click_aisles(tab: BrowserTab, letters: Str) {
+  for letter in letters.words() { tab.click(css(".lane[data-lane=aisle_{letter}]")) }
+}
+
 // Road blocked, families late, and the average time to get out.
 pub fn figures(tab: BrowserTab) -> Text { tab.texts(css(".forecast .goals strong")).join(" / ") }
 

@@ -1,5 +1,5 @@
 import test_tabs { BrowserTab, css, role }
-import ../playing { choose, drag, figures, listed_steps, open_console, open_plan, play_until }
+import ../playing { choose, copy_to, drag, figures, listed_steps, open_console, open_plan, play_until }
 import ../rules/grounds { Lane }
 import ../sim/morning { Overrun }
 import ../sim/plans { outward_plan, step_at, turn }
@@ -114,12 +114,6 @@ test "a morning that was saved before there were plans opens as left, with its o
   tab.click("Start over")
   tab.reload()
   expect tab.texts(role(:timer)) == ["10:30"]
-}
-
-fn copy_to(tab: BrowserTab, title: Str) {
-  tab.click("Plan")
-  tab.click("Copy to…")
-  tab.click(role(:menuitem, title))
 }
 
 test "a plan is copied to another Sunday, and from then on each keeps its own" {
