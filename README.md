@@ -49,7 +49,10 @@ The Plan tab lists steps by time. A step is a time and one order.
 - **Start over** and **Try again** return to 10:30, paused, with the whole plan. **Clear plan** asks
   first, and returns there with none.
 - **Each Sunday keeps its own plan** in the browser, and the morning in progress comes back paused. A
-  plan can be copied to another Sunday, which asks first if that one has steps.
+  plan can be copied to another Sunday, which asks first if that one has steps, in this tab or as saved.
+- **A saved plan is replaced only when you change, clear or copy over that Sunday's steps,** and never by
+  reloading, playing or starting over. Each tab keeps its own plans and morning. A new tab opens the plan
+  that was last changed, at a time that a tab reached with that plan, or else at 10:30.
 
 ### The sheet
 
@@ -163,12 +166,18 @@ in, and that there's a volunteer or a set of cones for each move that was obeyed
 - That the page's clock plays the same morning at every speed, and that the sheet's steps and
   volunteers, followed to the letter, give the morning that's forecast.
 - The goals, and that every Sunday can earn three stars.
-- That a morning and each Sunday's plan come back as they were left, and that Start over keeps the plan.
+- That a morning and each Sunday's plan come back as they were left, whatever other tabs do, and that Start
+  over keeps the plan.
 - Everything that the page draws, and all its controls.
 
 Several of the tests play whole mornings under random orders and plans, and check each tick.
 
 To check it all, run `stet prove --thorough` and `stet test --thorough --scripts`.
+
+## Limits
+
+- If you change one Sunday in two tabs, the last change wins. That tab's whole plan is saved, and the two
+  aren't merged.
 
 ## A question for the owner
 
@@ -196,8 +205,9 @@ were carried out, or deleted?
   Time out on the road between tries doesn't count.
 - You may close every entrance. Arrivals then wait on the road.
 - When an entrance opens or closes, every car on the road chooses the shortest line again.
-- Each tab keeps its own morning and its own plans. A new tab takes up the morning that was saved last,
-  and for each Sunday the plan that was last changed or played.
+- A new tab opens on the Sunday that a tab last chose, played or changed. Reloading doesn't count, and nor
+  does being copied to.
+- Clear plan clears the Sunday's saved plan too, even one that was made in another tab.
 - A morning that was saved before there were plans opens with its orders as steps. If the page would
   now refuse one of them, that one is left out.
 - Choosing a Sunday starts it at 10:30, with its plan.

@@ -1,6 +1,9 @@
 import random
 import test_tabs { BrowserTab, css, role, wait }
-import ./playing { choose, click_aisles, copy_to, figures, listed_steps, open_console, play_until }
+import ./playing {
+  choose, click_aisles, copy_to, figures, listed_steps, open_console, open_plan, play_until,
+}
+import ./sim/plans { step_at, turn }
 
 with test_tabs
 
@@ -73,12 +76,71 @@ test "copying asks before it replaces a plan that another tab saved, and replace
   }
 }
 
+test "a new tab opens at the time that was reached with the saved plan, or else at 10:30" {
+  set_time_limit(120s)
+  (older, newer) = (open_console(), open_console())
+  click_aisles(newer, "c")
+  play_until(newer, "10:32")
+  play_until(older, "10:31")
+  expect in_a_new_tab() == "10:32, 1, 14 min 6 s / 0 / 2 min 20 s"
+
+  choose(older, :easter)
+  click_aisles(older, "b")
+  play_until(newer, "10:33")
+  copy_to(older, "An ordinary Sunday")
+  older.click("Replace")
+  expect in_a_new_tab() == "10:30, 1, 11 min 28 s / 0 / 2 min 18 s"
+}
+
+test "a tab in which no step changes doesn't even write the saved plans back" {
+  tab = open_plan([step_at(40, turn(:aisle_b))])
+  as_saved = tab.stored(:local, "plans")
+  play_until(tab, "10:31")
+  tab.click("Plan")
+  tab.click("Retime 10:40, Make Aisle B northbound")
+  tab.click("Retime")
+  tab.reload()
+  tab.click("Start over")
+  choose(tab, :easter)
+  expect as_saved is not none and tab.stored(:local, "plans") == as_saved
+}
+
+test "what earlier pages saved opens at its time, and outlasts a change to another Sunday" {
+  (key, text) = each(
+    (
+      "morning",
+      `{"sunday":"ordinary","now":360,"entries":[{"at":300,"order":{"reverse":"aisle_b"}}]}`,
+    ),
+    (
+      "plans",
+      `{"now":360,"plans":{"ordinary":` + json.encode([step_at(40, turn(:aisle_b))]) + `}}`,
+    ),
+  )
+  tab = open_console()
+  tab.store(:local, key, text)
+  tab.close()
+  expect in_a_new_tab() == "10:42, 1, 10 min 32 s / 0 / 2 min 14 s"
+  next = open_console()
+  choose(next, :easter)
+  click_aisles(next, "d")
+  expect saved_orders(:ordinary) == ["Make Aisle B northbound"]
+}
+
+test "a change that couldn't be saved is saved once there's room" {
+  tab = open_console()
+  tab.set_storage_full(true)
+  click_aisles(tab, "c")
+  tab.set_storage_full(false)
+  play_until(tab, "10:31")
+  expect in_a_new_tab() == "10:31, 1, 14 min 6 s / 0 / 2 min 20 s"
+}
+
 // A morning, as a tab shows it. The chart's line for the present gives the exact tick.
 data Seen { sunday: Sunday, orders: List<Text>, clock: Text? }
 
 fn look(tab: BrowserTab) -> Seen {
   Seen {
-    sunday: if tab.is_visible("Easter") { :easter } else { :ordinary },
+    sunday: if tab.has_text(css(".top-bar"), "Easter") { :easter } else { :ordinary },
     orders: listed_orders(tab),
     clock: tab.attribute(css(".line-chart .now"), "d"),
   }

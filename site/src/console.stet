@@ -75,13 +75,17 @@ pub action clear_plan() {
     accept: "Clear",
     is_destructive: true,
   )
-  if is_sure { begin(@morning.sunday, []) }
+  if not is_sure { return }
+
+  // The plan that's saved may have steps, even if this tab's has none.
+  bookmark.replace_plan(@morning.sunday, [])
+  begin(@morning.sunday, [])
 }
 
 pub action copy_plan(to: Sunday) {
   skip if running
 
-  replaced = bookmark.plan_for(to).size
+  replaced = bookmark.steps_at_stake(to)
   if replaced > 0 {
     @is_running = false
     is_sure = await dialogs.confirm(

@@ -1,5 +1,7 @@
 import test_tabs { BrowserTab, css, role }
-import ../playing { choose, copy_to, drag, figures, listed_steps, open_console, open_plan, play_until }
+import ../playing {
+  choose, copy_to, drag, figures, listed_steps, open_console, open_plan, play_until,
+}
 import ../rules/grounds { Lane }
 import ../sim/morning { Overrun }
 import ../sim/plans { outward_plan, step_at, turn }
