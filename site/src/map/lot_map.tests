@@ -1,13 +1,11 @@
-import test_tabs { css, open_blank_tab }
-import ../playing { drag, open_console }
+import test_tabs { BrowserTab, css, role }
+import ../playing { drag, open_console, open_touch_screen }
+import ./geometry { Point, map_top, map_width }
 
 with test_tabs
 
 test "on a phone the page fits, and a finger drags cones and taps lanes" {
-  tab = open_blank_tab()
-  tab.add_touch_screen()
-  tab.resize(390, 800)
-  tab.visit("/")
+  tab = open_touch_screen(390, 800)
   expect not tab.overflows_horizontally(css("html"))
   tab.finger_down(css(".map"), 840.0, 480.0)
   tab.finger_move(css(".map"), 600.0, 200.0)
@@ -37,4 +35,95 @@ test "it only rains on the rainy Sunday" {
   tab.click("An ordinary Sunday")
   tab.click("Play A rainy Sunday")
   expect tab.count(css(".rain")) == 1
+}
+
+// A test's own steps scroll their target into view, so these go by the window's pixels.
+data Screen { tab: BrowserTab, width: F64, height: F64 }
+
+fn Screen.new(width: Int, height: Int) -> Screen {
+  Screen { tab: open_touch_screen(width, height), width: F64(width), height: F64(height) }
+}
+
+fn Screen.scrolled(self) -> F64 { -@tab.bounding_box(css("html")).y }
+
+fn Screen.has(self, point: Point) -> Bool { 0.0 <= point.x <= @width and 0.0 <= point.y <= @height }
+
+fn Screen.swipe(self, from: Point, to: Point) {
+  expect @has(from) and @has(to)
+  scrolled = @scrolled()
+  @tab.finger_down(css("html"), from.x, from.y + scrolled)
+  @tab.finger_move(css("html"), to.x, to.y + scrolled)
+  @tab.finger_up()
+  test_tabs.wait(1s)
+}
+
+// Swipes up or down, from the middle of the screen or else near an edge, until the page moves.
+fn Screen.scroll(self, by: F64) -> Bool {
+  (x, y, before) = (@width / 2.0, @height / 2.0, @scrolled())
+  starts = [(x, y), (20.0, y), (x, 60.0), (x, @height - 60.0), (x, 10.0), (x, @height - 10.0)]
+  for from in starts.map(it => Point { x: it.0, y: it.1 }) {
+    // The browser takes the first 15 pixels to tell a swipe from a tap.
+    to = Point { x: from.x, y: (from.y - by - 15.0.copysign(by)).clamp(0.0, @height) }
+    if (to.y - from.y).abs() < 20.0 { continue }
+    @swipe(from, to)
+    if @scrolled() != before { return true }
+  }
+
+  false
+}
+
+// Scrolls until the target is in the middle of the screen, or the page will go no further.
+fn Screen.center(self, target: Str) {
+  for _ in 0..20 {
+    box = @tab.bounding_box(target)
+    offset = box.y + box.height / 2.0 - @height / 2.0
+    if offset.abs() < 10.0 or not @scroll(offset) { return }
+  }
+}
+
+fn Screen.shows(self, target: Str) -> Bool {
+  box = @tab.bounding_box(target)
+  @has(Point { x: box.x, y: box.y }) and @has(Point { x: box.x + box.width, y: box.y + box.height })
+}
+
+fn Screen.reach(self, target: Str) {
+  if not @shows(target) { @center(target) }
+  expect @shows(target)
+}
+
+// Where a point of the map is drawn.
+fn Screen.find(self, x: F64, y: F64) -> Point {
+  box = @tab.bounding_box(css(".map"))
+  scale = box.width / map_width
+  Point { x: box.x + x * scale, y: box.y + (y - map_top) * scale }
+}
+
+test "on a phone held sideways, a finger gets from the map to the Plan tab and back to Pause" {
+  set_time_limit(120s)
+  (width, height) = each((844, 390), (915, 360), (667, 375))
+  screen = Screen(width, height)
+  tab = screen.tab
+  tab.tap("Start")
+  is_zoomed = each(false, true)
+  if is_zoomed { tab.tap("Zoom in") }
+  screen.center(css(".map-frame"))
+  if is_zoomed {
+    screen.swipe(screen.find(700.0, 400.0), Point { x: 20.0, y: 20.0 })
+  }
+
+  screen.reach(css("#cone-store"))
+  screen.reach(css(".lane[data-lane=aisle_h]"))
+  screen.reach(role(:tab, "Plan"))
+  tab.tap("Plan")
+  screen.reach(role(:button, "Pause"))
+  tab.tap("Pause")
+  expect tab.is_visible("Resume") and tab.count(css(".steps li")) == 0
+
+  screen.center(css(".map-frame"))
+  if is_zoomed {
+    screen.swipe(screen.find(700.0, 400.0), Point { x: 20.0, y: 20.0 })
+  }
+
+  screen.swipe(screen.find(840.0, 480.0), screen.find(640.0, 646.0))
+  expect tab.texts(css(".steps .order")) == ["Put out cones on Aisle H (south end)"]
 }
