@@ -1,3 +1,4 @@
+import random
 import test_tabs { BrowserTab, css, role }
 import ../playing { drag, open_console, open_touch_screen }
 import ./geometry { Point, map_top, map_width }
@@ -126,4 +127,33 @@ test "on a phone held sideways, a finger gets from the map to the Plan tab and b
 
   screen.swipe(screen.find(840.0, 480.0), screen.find(640.0, 646.0))
   expect tab.texts(css(".steps .order")) == ["Put out cones on Aisle H (south end)"]
+}
+
+// The first few sizes have about the map's own shape, which leaves the least room beside it.
+test "at any size and zoom, a finger gets from the map to everything else" {
+  set_time_limit(120s)
+  var rng = random.new(1)
+  drawn = List.filled_by(6, _ => (320 + rng.below(1000), 280 + rng.below(800)))
+  (width, height) = each([(480, 320), (800, 560), (999, 680), (1000, 560), (1400, 559)] + drawn)
+  screen = Screen(width, height)
+  for is_zoomed in [false, true] {
+    if is_zoomed { screen.tab.tap("Zoom in") }
+    for target in [css(".road-warning"), role(:tab, "Plan"), role(:button, "Start")] {
+      screen.center(css(".map-frame"))
+      screen.reach(target)
+    }
+
+    screen.reach(css(".map-frame"))
+  }
+}
+
+// The browser's own zoom can fill the screen with a part of the map, however small the map is.
+test "a swipe on a map that isn't zoomed in scrolls the page, unless it begins on a piece" {
+  screen = Screen(844, 390)
+  screen.center(css(".map-frame"))
+  before = screen.scrolled()
+  screen.swipe(screen.find(840.0, 480.0), screen.find(840.0, 290.0))
+  expect screen.scrolled() == before
+  screen.swipe(screen.find(400.0, 560.0), screen.find(400.0, 290.0))
+  expect screen.scrolled() > before and screen.tab.count(css(".lane.reversed")) == 0
 }
