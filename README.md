@@ -22,6 +22,9 @@ Set up before you press Start, or while the cars roll. After every change, the f
 the line will reach the road and how the morning will end. The Lanes and Volunteers tabs have
 buttons for a keyboard or a phone, and `?` opens the help.
 
+On a touch screen, a swipe on the map scrolls the page, or pans the map if it's zoomed in. The map never
+fills the screen, so there's always some of the page beside, above or below it to scroll by.
+
 There are four Sundays, with three stars to earn on each, and your best is kept in the browser. At
 11:00 the banner says how long the road was blocked, and is green only if that goal was met.
 

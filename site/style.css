@@ -106,8 +106,10 @@
 @media (width < 1000px), (height < 560px) {
   .console { display: flex; flex-direction: column; height: auto; padding: 10px }
   .stage { container-type: normal }
-  .map-frame { width: 100% }
   .tab-body { overflow: visible }
+
+  /* A swipe on a map that's zoomed in only pans it, so it leaves some of the page to scroll by. */
+  .map-frame { width: min(100%, (100svh - 80px) * 1080 / 752) }
 }
 
 @media (width < 700px) {

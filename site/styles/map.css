@@ -4,7 +4,6 @@
   width: 100%;
   border-radius: 12px;
   user-select: none;
-  touch-action: none;
 }
 
 /* The zoom buttons go over the trees, since their usual corner has a gate in it. */

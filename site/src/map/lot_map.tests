@@ -60,11 +60,12 @@ fn Screen.swipe(self, from: Point, to: Point) {
 
 // Swipes up or down, from the middle of the screen or else near an edge, until the page moves.
 fn Screen.scroll(self, by: F64) -> Bool {
+  if by < 0.0 and @scrolled() == 0.0 { return false }
   (x, y, before) = (@width / 2.0, @height / 2.0, @scrolled())
   starts = [(x, y), (20.0, y), (x, 60.0), (x, @height - 60.0), (x, 10.0), (x, @height - 10.0)]
   for from in starts.map(it => Point { x: it.0, y: it.1 }) {
     // The browser takes the first 15 pixels to tell a swipe from a tap.
-    to = Point { x: from.x, y: (from.y - by - 15.0.copysign(by)).clamp(0.0, @height) }
+    to = Point { x: from.x, y: (from.y - by - 15.0.copysign(by)).clamp(1.0, @height - 1.0) }
     if (to.y - from.y).abs() < 20.0 { continue }
     @swipe(from, to)
     if @scrolled() != before { return true }
@@ -73,11 +74,16 @@ fn Screen.scroll(self, by: F64) -> Bool {
   false
 }
 
+// How far the target is below the middle of the screen.
+fn Screen.offset_of(self, target: Str) -> F64 {
+  box = @tab.bounding_box(target)
+  box.y + box.height / 2.0 - @height / 2.0
+}
+
 // Scrolls until the target is in the middle of the screen, or the page will go no further.
 fn Screen.center(self, target: Str) {
   for _ in 0..20 {
-    box = @tab.bounding_box(target)
-    offset = box.y + box.height / 2.0 - @height / 2.0
+    offset = @offset_of(target)
     if offset.abs() < 10.0 or not @scroll(offset) { return }
   }
 }
@@ -88,7 +94,10 @@ fn Screen.shows(self, target: Str) -> Bool {
 }
 
 fn Screen.reach(self, target: Str) {
-  if not @shows(target) { @center(target) }
+  for _ in 0..20 {
+    if @shows(target) or not @scroll(@offset_of(target)) { break }
+  }
+
   expect @shows(target)
 }
 
@@ -156,4 +165,16 @@ test "a swipe on a map that isn't zoomed in scrolls the page, unless it begins o
   expect screen.scrolled() == before
   screen.swipe(screen.find(400.0, 560.0), screen.find(400.0, 290.0))
   expect screen.scrolled() > before and screen.tab.count(css(".lane.reversed")) == 0
+}
+
+test "a pinch zooms the map and not the page, whichever way the fingers spread" {
+  tab = open_touch_screen(390, 844)
+  (dx, dy) = each((200.0, 0.0), (0.0, 200.0))
+  before = tab.bounding_box(css(".map"))
+  tab.finger_down(css(".map"), 460.0, 300.0)
+  tab.finger_down(css(".map"), 560.0, 420.0, finger: 2)
+  tab.finger_move(css(".map"), 460.0 - dx, 300.0 - dy)
+  for finger in [1, 2] { tab.finger_up(finger) }
+  expect tab.bounding_box(css(".map")).width > 1.5 * before.width
+  expect tab.bounding_box(css("html")).y == 0.0 and tab.count(css(".lane.reversed")) == 0
 }

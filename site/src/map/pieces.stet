@@ -6,13 +6,15 @@ import ./geometry { Point, Pose, cone_pose, map_width, post_point }
 import ./hand
 import ./targets { Piece, every_post }
 
-// A piece needs both handlers to keep the pointer. The map itself follows the moves.
+// A piece needs both pointer handlers to keep the pointer. The map itself follows the moves. A
+// finger on it mustn't scroll the page, and `touch-action` does nothing inside an <svg>.
 view Draggable(piece: Piece, children: view(), ...g) {
   <g
     class="piece"
     class.lifted={hand.piece == piece}
     on.pointerdown={hand.pick_up(piece, event)}
     on.pointermove={}
+    on.touchmove.prevent={}
     ...
   >
     children()
