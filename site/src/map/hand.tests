@@ -1,3 +1,5 @@
+import math { pi }
+import random
 import test_tabs { BrowserTab, css }
 import ../playing { drag, figures, listed_steps, open_console, open_touch_screen }
 import ./geometry { map_width }
@@ -36,4 +38,75 @@ test "a pinch that begins on some cones leaves them, and one finger still puts t
   tab.finger_move(css(".map"), lawn.0, lawn.1)
   tab.finger_up()
   expect listed_steps(tab) == []
+}
+
+// Cones and a volunteer, in the lot and in the store.
+const pieces = [north_of_d, (434.0, 200.0), (840.0, 480.0), (840.0, 560.0)]
+
+fn set_out_pieces(tab: BrowserTab) -> List<Text> {
+  for name in ["Lanes", "Cones on Aisle D", "Volunteers", "Volunteer at Crosswalk B"] {
+    tab.click(name)
+  }
+
+  listed_steps(tab)
+}
+
+test "any piece is lifted just when the pointer has gone 6 pixels, however large the map is" {
+  set_time_limit(120s)
+  (width, height) = each((1440, 900), (390, 844))
+  var rng = random.new(width)
+  tab = open_console()
+  tab.resize(width, height)
+  steps = set_out_pieces(tab)
+  for piece in pieces {
+    for _ in 0..3 {
+      (x, y) = (piece.0 + 20.0 * rng.float() - 10.0, piece.1 + 20.0 * rng.float() - 10.0)
+      tab.point_at(css(".map"), x, y)
+      tab.pointer_down()
+
+      // It's how far the pointer is from the press that counts, and a piece that's up stays up.
+      for (distance, lifted) in [(1.0, 0), (5.8, 0), (5.8, 0), (6.2, 1), (1.0, 1)] {
+        (reach, angle) = (distance * pixel(tab), 2.0 * pi * rng.float())
+        tab.point_at(css(".map"), x + reach * angle.cos(), y + reach * angle.sin())
+        expect tab.count(css(".preview")) == lifted
+      }
+
+      tab.press("escape")
+      tab.pointer_up()
+    }
+  }
+
+  expect listed_steps(tab) == steps
+}
+
+test "two fingers on the map change no step, wherever and whenever they land and lift" {
+  set_time_limit(240s)
+  var rng = random.new(1)
+  tab = open_touch_screen(390, 844)
+  steps = set_out_pieces(tab)
+  places = pieces[..] + [lawn, (400.0, 600.0)]
+
+  // A piece that was dropped at any of these would be moved or put away.
+  ends = [(400.0, 74.0), (674.0, 520.0), (200.0, 400.0)]
+  for first in places {
+    for second in places.filter(it => it != first) {
+      tab.finger_down(css(".map"), first.0, first.1)
+      if pieces.has(first) and rng.chance(0.5) { tab.finger_move(css(".map"), 520.0, 74.0) }
+      tab.finger_down(css(".map"), second.0, second.1, finger: 2)
+      var fingers = [1, 2]
+      rng.shuffle(edit fingers)
+      for finger in fingers {
+        end = ends[rng.below(ends.size)]
+        tab.finger_move(css(".map"), end.0, end.1, finger)
+        expect tab.count(css(".preview")) == 0
+        tab.finger_up(finger)
+      }
+
+      expect tab.count(css(".toast")) == 0 and tab.count(css(".steps li")) == steps.size
+      tab.press_in(css(".map-frame [tabindex='0']"), "0")
+      test_tabs.wait(1s)
+    }
+  }
+
+  expect listed_steps(tab) == steps
 }
