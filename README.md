@@ -22,6 +22,9 @@ Set up before you press Start, or while the cars roll. After every change, the f
 the line will reach the road and how the morning will end. The Lanes and Volunteers tabs have
 buttons for a keyboard or a phone, and `?` opens the help.
 
+A press on cones or a volunteer becomes a drag only once it has gone 6 pixels on the screen. Escape or a
+second finger on the map cancels the drag, and the piece stays where it was.
+
 On a touch screen, a swipe on the map scrolls the page, or pans the map if it's zoomed in. The map never
 fills the screen, so there's always some of the page beside, above or below it to scroll by.
 
@@ -213,6 +216,7 @@ were carried out, or deleted?
 - Clear plan clears the Sunday's saved plan too, even one that was made in another tab.
 - A morning that was saved before there were plans opens with its orders as steps. If the page would
   now refuse one of them, that one is left out.
+- A finger that lands on a piece while another is on the screen is part of a pinch, and picks nothing up.
 - Choosing a Sunday starts it at 10:30, with its plan.
 - A step is past from the second that it's due. So one that's added for this very second is carried out
   at once, and at 10:46:02 the first minute on offer is 10:47.

@@ -24,7 +24,9 @@ view Page() {
   >
     <TopBar/>
     <main class="stage">
-      <Zoomable label="Map" most={4.0} class="map-frame"><LotMap/></Zoomable>
+      <Zoomable label="Map" most={4.0} class="map-frame" on.pointerdown={hand.cancel()}>
+        <LotMap/>
+      </Zoomable>
       <Census/>
     </main>
     <Panel/>

@@ -2,12 +2,13 @@ import math { pi }
 import random
 import test_tabs { BrowserTab, css }
 import ../playing { drag, figures, listed_steps, open_console, open_touch_screen }
-import ./geometry { map_width }
+import ./geometry { map_top, map_width }
 
 with test_tabs
 
 const north_of_d = (640.0, 74.0)
 const lawn = (840.0, 290.0)
+const zoom_button = (60.0, 50.0)
 const cones_on_d: List<Text> = ["10:30 Put out cones on Aisle D (north end) | Done."]
 
 // One of the screen's pixels, in the map's units.
@@ -79,25 +80,32 @@ test "any piece is lifted just when the pointer has gone 6 pixels, however large
   expect listed_steps(tab) == steps
 }
 
+// The point is in the units of a map that isn't zoomed in.
+fn touch(tab: BrowserTab, at: (F64, F64), finger: Int) {
+  tab.finger_down(css(".map-frame"), at.0 / pixel(tab), (at.1 - map_top) / pixel(tab), finger)
+}
+
 test "two fingers on the map change no step, wherever and whenever they land and lift" {
   set_time_limit(240s)
   var rng = random.new(1)
-  tab = open_touch_screen(390, 844)
-  steps = set_out_pieces(tab)
-  places = pieces[..] + [lawn, (400.0, 600.0)]
 
-  // A piece that was dropped at any of these would be moved or put away.
-  ends = [(400.0, 74.0), (674.0, 520.0), (200.0, 400.0)]
+  // This is tall enough that the finger that's left can't scroll the map away.
+  tab = open_touch_screen(390, 2000)
+  steps = set_out_pieces(tab)
+  places = pieces[..] + [lawn, (400.0, 600.0), zoom_button]
+
+  // A pinch moves the map, so the fingers end up at points of its frame, in pixels.
+  ends = [(137.0, 31.0), (231.0, 184.0), (70.0, 140.0)]
   for first in places {
     for second in places.filter(it => it != first) {
-      tab.finger_down(css(".map"), first.0, first.1)
+      touch(tab, first, finger: 1)
       if pieces.has(first) and rng.chance(0.5) { tab.finger_move(css(".map"), 520.0, 74.0) }
-      tab.finger_down(css(".map"), second.0, second.1, finger: 2)
+      touch(tab, second, finger: 2)
       var fingers = [1, 2]
       rng.shuffle(edit fingers)
       for finger in fingers {
         end = ends[rng.below(ends.size)]
-        tab.finger_move(css(".map"), end.0, end.1, finger)
+        tab.finger_move(css(".map-frame"), end.0, end.1, finger)
         expect tab.count(css(".preview")) == 0
         tab.finger_up(finger)
       }
