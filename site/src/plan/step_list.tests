@@ -264,6 +264,71 @@ test "a drag replaces a step from Add a step, and leaves the later one as it was
   expect figures(tab) == "9 min 26 s / 0 / 2 min 8 s"
 }
 
+// The fields that aren't named are as the form last had them.
+fn add_step(tab: BrowserTab, choices: List<(Text, Text)>) {
+  tab.click("Plan")
+  tab.click("Add a step")
+  for (field, choice) in choices { tab.type(field, choice) }
+  tab.click("Add")
+}
+
+fn add_cones_and_a_skipped_reversal(tab: BrowserTab) {
+  add_step(tab, [("Order", "Put out cones"), ("Lane", "Aisle B"), ("Position", "north end")])
+  add_step(tab, [("Order", "Reverse a lane"), ("Lane", "Aisle B"), ("Direction", "Northbound")])
+}
+
+fn deletions(tab: BrowserTab) -> Int { tab.count(css(".toast"), showing: "Deleted") }
+
+fn is_deletion_shown(tab: BrowserTab, order: Str) -> Bool {
+  deletions(tab) == 1
+    and tab.is_visible("Deleted: 10:30, {order}. It was skipped, and would now be carried out.")
+}
+
+test "moving cones deletes the skipped step that they stood in the way of, with a notice" {
+  tab = open_console()
+  add_cones_and_a_skipped_reversal(tab)
+  if each(true, false) {
+    drag(tab, north_of_b, lawn)
+    expect listed_steps(tab) == [] and figures(tab) == "10 min 8 s / 0 / 2 min 12 s"
+  } else {
+    drag(tab, north_of_b, north_of_d)
+    expect listed_steps(tab) == ["10:30 Put out cones on Aisle D (north end) | Done."]
+    expect figures(tab) == "9 min 28 s / 0 / 2 min 10 s"
+  }
+
+  expect is_deletion_shown(tab, "Make Aisle B northbound") and tab.count(css(".lane.reversed")) == 0
+}
+
+test "a release deletes a skipped fifth volunteer, and each of the rest has one line" {
+  tab = open_console()
+  tab.click("Volunteers")
+  for letter in ["A", "B", "C", "D"] { tab.click("Volunteer at Crosswalk {letter}") }
+  add_step(tab, [("Order", "Post a volunteer"), ("Place", "Main gate")])
+  tab.click("Volunteers")
+  tab.click("Volunteer at Crosswalk B")
+  expect is_deletion_shown(tab, "Post a volunteer at Main gate")
+  expect tab.count(css(".post[data-post='Main gate']")) == 1
+  for _ in 0..2 { tab.click("Volunteer at Crosswalk D") }
+  expect sheet_lines(tab) == [
+    "10:30 Volunteer 1 goes to Crosswalk A.",
+    "10:30 Volunteer 2 goes to Crosswalk C.",
+    "10:30 Volunteer 3 goes to Crosswalk D.",
+  ]
+  expect figures(tab) == "2 min 36 s / 0 / 2 min 12 s"
+}
+
+test "a step that's skipped because of other cones stays" {
+  tab = open_console()
+  add_step(tab, [("Order", "Put out cones"), ("Lane", "Aisle F"), ("Position", "south end")])
+  add_cones_and_a_skipped_reversal(tab)
+  drag(tab, south_of_f, lawn)
+  expect deletions(tab) == 0 and figures(tab) == "9 min 26 s / 0 / 2 min 8 s"
+  expect listed_steps(tab) == [
+    "10:30 Put out cones on Aisle B (north end) | Done.",
+    "10:30 Make Aisle B northbound | Skipped. Reversing Aisle B would cut 24 cars off from every exit.",
+  ]
+}
+
 test "Add a step replaces nothing, even at 10:30" {
   tab = open_console()
   tab.click(longer)
