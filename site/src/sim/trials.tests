@@ -264,20 +264,21 @@ table wanted_lines(order: Order) -> List<Order>? {
   else                   => [order]
 }
 
-test "if no step is skipped, the thing that's moved is left with one step or none" (
+test "whatever steps are skipped, the thing that's moved is left with one line or none" (
   sunday: Sunday,
   seed: u16,
 ) {
   set_time_limit(120s)
   var rng = random.new(seed)
-  planned = draw_setup(sunday, edit rng, has_skips: false)
+  has_skips = rng.chance(0.5)
+  planned = draw_setup(sunday, edit rng, has_skips)
   for _ in 0..20 {
     order = draw_try(planned.morning, edit rng)
     var rehearsal = copy planned
     rehearsal.give(order) catch _ { continue }
-    expect rehearsal.skipped_orders() == []
+    expect has_skips or rehearsal.skipped_orders() == []
     expect lines_for(order, duties(rehearsal)) == wanted_lines(order)
-    if wanted_lines(order) is none { expect rehearsal.steps.size < planned.steps.size }
+    if wanted_lines(order) is none { expect duties(rehearsal).size < duties(planned).size }
 
     // Numbers only move up, into the place of a volunteer who was released and has been dropped.
     :move_volunteer(some(from), some(to)) = order else continue
