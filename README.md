@@ -41,8 +41,9 @@ The Plan tab lists steps by time. A step is a time and one order.
   they were made. A set of cones or a volunteer has one step, for its latest place, or none once it's put
   away or released. A volunteer who's moved keeps their number, and after a release the rest are numbered
   from 1. A lane has one step if it's left reversed, and the sermon has one unless it ends at 10:35. Later
-  steps stay as they are, Add a step replaces nothing, and a saved plan opens as it was saved. There's
-  [one exception](#a-question-for-the-owner), for a plan with a skipped 10:30 step.
+  steps stay as they are, Add a step replaces nothing, and a saved plan opens as it was saved.
+- **A skipped 10:30 step that such a replacement would set off is deleted,** not carried out, with a notice
+  that names it. Other skipped steps stay.
 - **A step is carried out when its time comes,** by the same rules as an order by hand. Steps at one
   time go in the order that they were added, and a retimed one goes last. One that's refused is skipped
   with a notice, changes nothing, isn't tried again, and stays listed with its reason.
@@ -153,7 +154,8 @@ map is the lot that's described and drawn is only tested.
 They're about calls that return, and don't show that every call does. Indexes and sums that aren't
 proved safe are checked as the page runs. So are a few things that the code takes for granted: that
 each Sunday's crowd fits in the lot, that a walking family's car is parked, that a hunting car has come
-in, and that there's a volunteer or a set of cones for each move that was obeyed.
+in, and that there's a volunteer or a set of cones for each move that was obeyed. So is that any 10:30 setup
+can be reached with one step for each thing.
 
 ### Only tested
 
@@ -165,7 +167,8 @@ in, and that there's a volunteer or a set of cones for each move that was obeyed
 - Finding which gates are open entrances, and noting each car's last move. The rules about the line's
   gates, and about a car that's still pulling in, rely on those.
 - That tries by hand at 10:30 leave one step for each thing that's changed and none for the rest, with the
-  volunteers' numbers kept, and that the shorter plan has the same forecast.
+  volunteers' numbers kept, and that the shorter plan has the same forecast. Also that a thing has at most
+  one line whatever steps are skipped, and that the skipped steps that are deleted are those it would set off.
 - When a step's lane turns, or why it doesn't, and the words for each step and place.
 - That the page shows the latest forecast. It's proved only that a new one is made when a step is
   given, added, retimed or deleted.
@@ -184,15 +187,6 @@ To check it all, run `stet prove --thorough` and `stet test --thorough --scripts
 
 - If you change one Sunday in two tabs, the last change wins. That tab's whole plan is saved, and the two
   aren't merged.
-
-## A question for the owner
-
-Say that a 10:30 step is skipped only because of the thing that you then move: Aisle B isn't reversed
-because of some cones, or a fifth volunteer has nobody to send. If those cones' step were replaced, dragging
-them away would reverse Aisle B too. But an order changes only its own thing, and a skipped step stays
-listed. So here the cones keep their step, and your tries add one more, which takes them to their latest
-place. Delete the skipped step, and the next try leaves just one. Would you rather that the skipped step
-were carried out, or deleted?
 
 ## What the owner has settled
 
@@ -224,6 +218,9 @@ were carried out, or deleted?
   lane or a set of cones relied on a lane that's been turned back, its step moves down to where it's safe.
 - A volunteer is known by their number, even across a release. A skipped 10:30 step is replaced along with
   the others for its lane, or for the piece that it would have moved or put out a second time.
+- A skipped step isn't set off if the lot would still refuse it, as when cones are moved but are still in its
+  way. It moves down to where it's refused. Nor is one that found nothing to move, such as a release from an
+  empty post to which you then drag a volunteer. That one moves to the top, and stays skipped.
 - Other things' 10:30 steps may pass through the place where a thing now stands, or need a lane that's been
   turned back. Then the other volunteers, or the other lanes and cones, get one step each too. If the one
   in the way is a volunteer who's been released, those are dropped, and the rest are numbered from 1.

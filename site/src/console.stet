@@ -106,10 +106,17 @@ pub fn give(order: Order) {
   // An order that's obeyed makes the last forecast stale.
   claim after Rehearsal.give(_, _) returned _ { Rehearsal.ending called }
 
-  @rehearsal.give(order) catch problem {
+  deleted = @rehearsal.give(order) catch problem {
     toasts.show(words.refusal(order, problem), kind: :warning)
     if problem is :unsafe(:cuts_off(cars)) { point_out(cars) }
     return
+  }
+
+  for step in deleted {
+    toasts.show(
+      "Deleted: {words.step_name(step)}. It was skipped, and would now be carried out.",
+      kind: :warning,
+    )
   }
 
   // It may have replaced steps, but it never has one skipped.

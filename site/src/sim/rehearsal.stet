@@ -76,13 +76,14 @@ pub fn Rehearsal.ending(self) -> Rehearsal {
 }
 
 // An order by hand becomes a step, unless it's refused. Until the clock has moved, it replaces the
-// 10:30 steps for the same thing.
-pub fn Rehearsal.give(edit self, order: Order) fails Problem {
+// 10:30 steps for the same thing. A skipped one that this would set off is deleted, and returned.
+pub fn Rehearsal.give(edit self, order: Order) -> ignorable List<Step> fails Problem {
   claim succeeds == (old @morning.problem_with(order) is none)
   claim if fails { identical(self, old self) }
   claim if succeeds and @morning.now > 0 {
     is_added(old @steps, @steps, Step { at: @morning.now, order })
       and identical(some(@morning), after_order(old @morning, order))
+      and result.is_empty()
   }
 
   // Whatever it replaces, the lot is set up just as this one order would leave it, and the steps to
@@ -95,13 +96,15 @@ pub fn Rehearsal.give(edit self, order: Order) fails Problem {
   claim keeps_the_past(old self, self)
 
   @record(order)
-  if @morning.now > 0 { return }
-  orders = settled(self) else return
-  shorter =
-    Rehearsal(@morning.sunday, orders.map(it => Step { at: 0, order: it }) + @steps[@fates.size..])
+  if @morning.now > 0 { return [] }
+  settlement = settled(self) else return []
+  shorter = Rehearsal(@morning.sunday, at_half_past(settlement.orders) + @steps[@fates.size..])
   if not is_set_up_alike(@morning, shorter.morning) { panic("replacing steps changed the setup") }
   self = shorter
+  at_half_past(settlement.set_off)
 }
+
+fn at_half_past(orders: [Order]) -> List<Step> { orders.map(order => Step { at: 0, order }) }
 
 fn is_set_up_alike(a: Morning, b: Morning) -> Bool {
   (plan, other) = (a.lot.layout.plan, b.lot.layout.plan)

@@ -9,23 +9,25 @@ import ./roster { Roster, Volunteer }
 type Thing = cones(step: Size) | volunteer(Volunteer) | lane(Lane) | sermon
 
 // One of the 10:30 steps. `thing` is none if it moves nothing that's there.
-data Trial { order: Order, thing: Thing?, is_skipped: Bool }
+data Trial { order: Order, thing: Thing?, is_skipped: Bool = false, found_nothing: Bool = false }
+
+// `set_off` has the skipped steps that had to go, since they would now be carried out.
+pub data Settlement { orders: List<Order>, set_off: List<Order> }
 
 // The 10:30 orders, once the last of them has replaced the others for its thing. It's none if
-// there's nothing to replace, or they couldn't then all be obeyed or skipped as they were.
-pub fn settled(rehearsal: Rehearsal) -> List<Order>? {
+// there's nothing to replace.
+pub fn settled(rehearsal: Rehearsal) -> Settlement? {
   all = identify(rehearsal)
   thing = try all.last()?.thing
   trials = all.filter(trial => not (trial.is_skipped and trial.thing == thing))
   var proposed = merged(trials, thing)
   if proposed == all { return none }
   start = Morning(rehearsal.morning.sunday)
-  if in_turn(start, proposed) is some(orders) { return orders }
+  if in_turn(start, proposed) is some(settlement) { return settlement }
 
   // Another's steps may pass through the place where this thing now stands, or rely on a lane as it
   // no longer runs, so those that could be in its way are merged too. The ones that would be left
-  // with no step come last, since dropping a volunteer renumbers the rest. The skipped steps move
-  // to the front, where nothing has been set up for them yet.
+  // with no step come last, since dropping a volunteer renumbers the rest.
   rivals = Set.of(trials.filter_map(trial => trial.thing).filter(other => are_rivals(thing, other)))
   for may_drop in [false, true] {
     for rival in rivals {
@@ -33,15 +35,12 @@ pub fn settled(rehearsal: Rehearsal) -> List<Order>? {
       if may_drop or fewer.any(trial => trial.moves(rival)) { proposed = fewer }
     }
 
-    if in_turn(start, proposed.sorted_by(trial => not trial.is_skipped)) is some(orders) {
-      return orders
-    }
+    if in_turn(start, proposed) is some(settlement) { return settlement }
   }
 
-  // A step was skipped because of where this thing stood, and an order mustn't set off another. So
-  // only what has been tried since then is replaced.
-  since = (try trials.find_last_where(trial => trial.is_skipped)) + 1
-  in_turn(start, trials[..since] + merged(trials[since..], thing))
+  // Of the lanes that are left to turn, the one nearest to a way out is always safe, and once
+  // they've all turned, so are the cones.
+  panic("one step for each thing didn't give the setup")
 }
 
 table are_rivals(thing: Thing, other: Thing) -> Bool {
@@ -78,7 +77,7 @@ fn identify(rehearsal: Rehearsal) -> List<Trial> {
       :move_volunteer(from, to) => :volunteer(roster.move(from, to))
     }
 
-    trials.push(Trial { order, thing, is_skipped })
+    trials.push(Trial { order, thing, is_skipped, found_nothing: fate == :skipped(:nothing_there) })
   }
 
   trials
@@ -99,7 +98,7 @@ fn merged(trials: [Trial], thing: Thing) -> List<Trial> {
 
   // Volunteers are numbered as they're posted, so theirs goes where the first step was.
   index = if thing is :volunteer(_) { first } else { rest.size - (trials.size - 1 - last) }
-  rest.insert(index, Trial { order, thing, is_skipped: false })
+  rest.insert(index, Trial { order, thing })
   rest
 }
 
@@ -118,25 +117,44 @@ fn shortcut(first: Order, last: Order) -> Order? {
 }
 
 // Puts the steps in an order in which each is obeyed or skipped as it was. A lane or a set of cones
-// may have relied on a way out that a step now gone had opened, and then it waits for another.
-fn in_turn(start: Morning, trials: List<Trial>) -> List<Order>? {
+// may have relied on a way out that a step now gone had opened, and then it waits for another. A
+// skipped step waits in the same way, until it would be refused again.
+fn in_turn(start: Morning, trials: List<Trial>) -> Settlement? {
+  // No step is lost without a word, and none goes that had been carried out.
+  claim if result is some(it) { it.orders.size + it.set_off.size == trials.size }
+  claim if result is some(it) {
+    every order in it.set_off {
+      any trial in trials { trial.is_skipped and trial.order == order }
+    }
+  }
+
   var (morning, orders, waiting) = (copy start, List<Order>(), copy trials)
   while not waiting.is_empty() {
+    invariant orders.size + waiting.size == trials.size and waiting.all(it => trials.has(it))
+
     var held = List<Trial>()
-    for trial in waiting {
+    for i, trial in waiting {
+      invariant orders.size + held.size + waiting.size - i == trials.size
+      invariant held.all(it => trials.has(it))
+
       if not held.any(earlier => trial.must_follow(earlier))
           and goes_as_before(edit morning, trial) {
         orders.push(trial.order)
+      } else if trial.found_nothing {
+        // It isn't handed a piece that only got there later. At the start, nothing is out.
+        orders.insert(0, trial.order)
       } else {
         held.push(trial)
       }
     }
 
-    if held.size == waiting.size { return none }
+    is_stuck = held.size == waiting.size
     waiting = held
+    if is_stuck { break }
   }
 
-  orders
+  if waiting.any(trial => not trial.is_skipped) { return none }
+  Settlement { orders, set_off: waiting.map(trial => trial.order) }
 }
 
 // A thing's steps stay in order. So do all the volunteers', or their numbers would change.

@@ -110,12 +110,31 @@ test "a skipped step for something else stays skipped" {
   ) == [release, :move_volunteer(none, :gate(:north))]
 }
 
-test "a step stays if another would be carried out without it, and later tries are still replaced" {
-  planned: List<Order> = [:move_cone(none, north_of_b), turn(:aisle_b)]
-  tried: List<Order> = [:move_cone(north_of_b, north_of_d), :move_cone(north_of_d, south_of_f)]
-  expect after_giving(planned, tried) == planned + [Order.move_cone(north_of_b, south_of_f)]
-  expect after_giving(planned, tried + [Order.move_cone(south_of_f, north_of_b)])
-    == [planned[0], planned[1]]
+test "a skipped step that would be set off is deleted, and other steps stay as they are" {
+  others: List<Order> = [
+    :move_cone(none, north_of_d),
+    :move_cone(north_of_d, south_of_f),
+    turn_back(:aisle_h),
+  ]
+  later = [step_at(31, turn(:aisle_b))]
+  planned = [Order.move_cone(none, north_of_b), turn(:aisle_b)][..] + others
+  var rehearsal = Rehearsal(:ordinary, planned.map(order => step_at(30, order)) + later)
+  expect rehearsal.give(:move_cone(north_of_b, none)) == [step_at(30, turn(:aisle_b))]
+  expect rehearsal.steps == others.map(order => step_at(30, order)) + later
+}
+
+test "every skipped step that a release would set off is deleted, not just the first" {
+  posts = every_post[..6].map(post => step_at(30, :move_volunteer(none, post)))
+  var rehearsal = Rehearsal(:ordinary, posts)
+  expect rehearsal.give(:move_volunteer(every_post[0], none)) == posts[4..]
+  expect rehearsal.steps == posts[1..4]
+}
+
+test "a skipped step stays if the cones are still in its way" {
+  gaps = Lane.north_drive.gaps()
+  planned: List<Order> = [:move_cone(none, gaps[0]), turn(:south_drive)]
+  expect after_giving(planned, [:move_cone(gaps[0], gaps[1])])
+    == [:move_cone(none, gaps[1]), turn(:south_drive)]
 }
 
 // Something that the page would let the hand try. Most are lanes, since they rely on each other.
@@ -213,10 +232,15 @@ test "however the steps were made, an order by hand changes just what it would o
   for _ in 0..20 {
     (order, skipped) = (draw_try(morning, edit rng), rehearsal.skipped_orders())
     morning.obey(order) catch _ { continue }
-    rehearsal.give(order)
+    deleted = rehearsal.give(order).map(step => step.order)
     expect setup_of(rehearsal.morning) == setup_of(morning)
     expect rehearsal.skipped_orders().all(it => skipped.has(it))
-    expect skipped.all(it => rehearsal.skipped_orders().has(it) or is_same_kind(it, order))
+    expect skipped.all(
+      it => (rehearsal.skipped_orders() + deleted).has(it) or is_same_kind(it, order)
+    )
+
+    // A step that's deleted was skipped, and the lot would now obey it.
+    expect deleted.all(it => skipped.has(it) and morning.problem_with(it) is none)
   }
 }
 
