@@ -1,6 +1,6 @@
 import test_tabs { BrowserTab, css, role }
 import ../playing {
-  choose, copy_to, drag, figures, listed_steps, open_console, open_plan, play_until,
+  choose, click_aisles, copy_to, drag, figures, listed_steps, open_console, open_plan, play_until,
 }
 import ../rules/grounds { Lane }
 import ../sim/morning { Overrun }
@@ -66,6 +66,20 @@ test "the map follows a change to the 10:30 steps, and one that's then refused g
   expect tab.has_text(css(".toast"), "Skipped: 10:30, Put out cones on Aisle B (north end).")
   tab.click("Delete 10:30, Make Aisle B northbound")
   expect tab.count(css(".cones")) == 1 and tab.count(css(".lane.reversed")) == 0
+}
+
+test "a double click on Delete deletes one step, and a click a second later deletes the next" {
+  tab = open_console()
+  click_aisles(tab, "b d f h")
+  tab.click("Plan")
+  tab.double_click("Delete 10:30, Make Aisle B northbound")
+  orders = ["D northbound", "F southbound", "H southbound"].map(it => "Make Aisle {it}")
+  expect tab.texts(css(".steps .order")) == orders and figures(tab) == "1 min 38 s / 0 / 1 min 38 s"
+  test_tabs.wait(1s)
+  tab.pointer_down()
+  tab.pointer_up()
+  expect tab.texts(css(".steps .order")) == orders[1..]
+  expect figures(tab) == "1 min 38 s / 0 / 1 min 56 s"
 }
 
 test "past steps stay as they are through a reload, and are to come again after Start over" {
