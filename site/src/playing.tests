@@ -21,10 +21,14 @@ pub fn open_touch_screen(width: Int, height: Int) -> BrowserTab {
 
 // Opens the ordinary Sunday at 10:30, with a plan that was saved earlier.
 pub fn open_plan(steps: List<Step>) -> BrowserTab {
+  save_plan(steps)
+  open_console()
+}
+
+pub fn save_plan(steps: List<Step>) {
   earlier = open_console()
   earlier.store(:local, "plans", `{"plans":{"ordinary":` + json.encode(steps) + `}}`)
   earlier.close()
-  open_console()
 }
 
 pub fn choose(tab: BrowserTab, sunday: Sunday) {

@@ -1,6 +1,8 @@
+import random
 import test_tabs { BrowserTab, css, role }
 import ../playing {
-  choose, click_aisles, copy_to, drag, figures, listed_steps, open_console, open_plan, play_until,
+  choose, click_aisles, copy_to, drag, figures, listed_steps, open_console, open_plan,
+  open_touch_screen, play_until, save_plan,
 }
 import ../rules/grounds { Lane }
 import ../sim/morning { Overrun }
@@ -80,6 +82,59 @@ test "a double click on Delete deletes one step, and a click a second later dele
   tab.pointer_up()
   expect tab.texts(css(".steps .order")) == orders[1..]
   expect figures(tab) == "1 min 38 s / 0 / 1 min 56 s"
+}
+
+type Press = click | double_click | tap | double_tap | enter
+
+// A finger comes down where the button was, even if the list or the page has since moved.
+fn press(tab: BrowserTab, button: Str, how: Press, edit rng: random.Rng) {
+  match how {
+    :click => tab.click(button)
+    :double_click => tab.double_click(button)
+    :enter => tab.press_in(button, "enter")
+    :tap => tab.tap(button)
+    :double_tap => {
+      tab.focus(button)
+      box = tab.bounding_box(button)
+      for _ in 0..2 {
+        scrolled = -tab.bounding_box(css("html")).y
+        x = box.x + box.width * (0.25 + 0.5 * rng.float())
+        y = box.y + box.height * (0.25 + 0.5 * rng.float())
+        tab.finger_down(css("html"), x, y + scrolled)
+        tab.finger_up()
+        test_tabs.wait(Duration.from_ms(rng.below(400)))
+      }
+    }
+  }
+}
+
+test "however Delete is pressed, on whichever row, just that step goes" {
+  set_time_limit(120s)
+  (width, height) = each((1280, 800), (390, 844))
+  var rng = random.new(width)
+  save_plan(List.filled_by(16, i => step_at(31 + i, turn(:aisle_b))))
+  tab = open_touch_screen(width, height)
+  tab.click("Plan")
+  var times = tab.texts(css(".steps time"))
+  for round in 0..3 {
+    for how in Press.all {
+      // The first and the last rows have neighbors that move in from opposite sides.
+      index = [0, times.size - 1, rng.below(times.size)][round]
+      press(tab, "Delete {times.remove(index)}, Make Aisle B northbound", how, edit rng)
+      expect tab.texts(css(".steps time")) == times
+      if how is :tap | :double_tap { test_tabs.wait(600ms) }
+    }
+  }
+}
+
+test "quick taps on two rows' Delete buttons delete both, and so do quick presses of a key" {
+  save_plan(List.filled_by(5, i => step_at(31 + i, turn(:aisle_b))))
+  tab = open_touch_screen(390, 1400)
+  tab.tap("Plan")
+  for time in ["10:32", "10:31"] { tab.tap("Delete {time}, Make Aisle B northbound") }
+  expect tab.texts(css(".steps time")) == ["10:33", "10:34", "10:35"]
+  for _ in 0..2 { tab.press("enter") }
+  expect tab.texts(css(".steps time")) == ["10:35"]
 }
 
 test "past steps stay as they are through a reload, and are to come again after Start over" {
