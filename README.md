@@ -52,7 +52,8 @@ The Plan tab lists steps by time. A step is a time and one order.
 - **The forecast includes the steps to come.** Each says whether it will be skipped and why, and a lane
   step says when the lane will turn, or why it won't.
 - **Steps to come can be retimed or deleted.** Past ones can't, and nothing can be put in the past.
-  Until the clock has moved, the 10:30 steps can be changed too.
+  Until the clock has moved, the 10:30 steps can be changed too. A double click or tap on Delete deletes
+  only the step that you aimed at.
 - **Start over** and **Try again** return to 10:30, paused, with the whole plan. **Clear plan** asks
   first, and returns there with none.
 - **Each Sunday keeps its own plan** in the browser, and the morning in progress comes back paused. A

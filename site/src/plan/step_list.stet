@@ -50,6 +50,12 @@ view StepRow(index: Size, step: Step, fate: Fate) {
   live can_change = console.rehearsal.can_change(index)
   live goes_wrong = fate is :skipped(_) | :dropped(_) | :emptying
 
+  // The keyboard goes on to the step that takes this one's place.
+  fn delete() {
+    console.delete_step(index)
+    if index < console.ending.steps.size { Window.focus("delete-step-{index}") }
+  }
+
   <li class.past={not @can_change} class.skipped={fate is :skipped(_)}>
     <time>{exact_clock(step.at)}</time>
     <span>
@@ -66,11 +72,15 @@ view StepRow(index: Size, step: Step, fate: Fate) {
       >
         <Icon name={icons.clock}/>
       </button>
+      // A deletion moves another step under the pointer. With the key, that one has a new button,
+      // and the page drops the rest of a double click or tap that lands on it.
       <button
+        key={console.ending.steps.size}
+        id="delete-step-{index}"
         class="ghost icon small delete"
         aria-label="Delete {@name}"
         data-tip="Delete"
-        on.click={console.delete_step(index)}
+        on.click={delete()}
       >
         <Icon name={icons.trash_2}/>
       </button>

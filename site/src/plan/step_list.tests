@@ -122,19 +122,21 @@ test "however Delete is pressed, on whichever row, just that step goes" {
       index = [0, times.size - 1, rng.below(times.size)][round]
       press(tab, "Delete {times.remove(index)}, Make Aisle B northbound", how, edit rng)
       expect tab.texts(css(".steps time")) == times
-      if how is :tap | :double_tap { test_tabs.wait(600ms) }
+      test_tabs.wait(600ms)
     }
   }
 }
 
-test "quick taps on two rows' Delete buttons delete both, and so do quick presses of a key" {
-  save_plan(List.filled_by(5, i => step_at(31 + i, turn(:aisle_b))))
+test "separate presses of Delete each delete a step, however quick they are" {
+  save_plan(List.filled_by(7, i => step_at(31 + i, turn(:aisle_b))))
   tab = open_touch_screen(390, 1400)
   tab.tap("Plan")
   for time in ["10:32", "10:31"] { tab.tap("Delete {time}, Make Aisle B northbound") }
-  expect tab.texts(css(".steps time")) == ["10:33", "10:34", "10:35"]
+  expect tab.texts(css(".steps time")) == ["10:33", "10:34", "10:35", "10:36", "10:37"]
   for _ in 0..2 { tab.press("enter") }
-  expect tab.texts(css(".steps time")) == ["10:35"]
+  expect tab.texts(css(".steps time")) == ["10:35", "10:36", "10:37"]
+  for _ in 0..2 { tab.click(css(".steps li:first-child .delete")) }
+  expect tab.texts(css(".steps time")) == ["10:37"]
 }
 
 test "past steps stay as they are through a reload, and are to come again after Start over" {
