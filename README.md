@@ -188,12 +188,16 @@ To check it all, run `stet prove --thorough` and `stet test --thorough --scripts
 
 - If you change one Sunday in two tabs, the last change wins. That tab's whole plan is saved, and the two
   aren't merged.
+- Drivers may queue for the nearest exit while another is clear.
+- Cars may stand on a crosswalk.
+- A wait at the curb isn't counted as time to get out, which starts once a family is in its car.
 
 ## What the owner has settled
 
 - Only cones count as blocking the emergency lane. Cars may drive and wait in it, and it can be reversed.
 - An emptying lane gets no right of way, so in a crowded lot a reversal can take a quarter of an hour.
 - The forecast stays exact. It plays a copy of the morning to its end, so it holds until your next change.
+- On the sheet's map, a reversed aisle is drawn in black, which hides its crosswalk.
 
 ## Where the brief was silent
 
