@@ -6,7 +6,7 @@ the sections that are expected to empty. You lead the parking team, and your job
 line off the public road.
 
 It's a web page with no server, written in Stet. Stet's pages are experimental, and this one has
-only been tried in Chromium.
+only been tried in Chromium. Touch has been tried only in Chromium's emulation.
 
     stet run --watch    # serves it at http://127.0.0.1:8080
     stet release        # writes the site to site/dist
@@ -212,10 +212,12 @@ To check it all, run `stet prove --thorough` and `stet test --thorough --scripts
 - When an entrance opens or closes, every car on the road chooses the shortest line again.
 - A new tab opens on the Sunday that a tab last chose, played or changed. Reloading doesn't count, and nor
   does being copied to.
-- Clear plan clears the Sunday's saved plan too, even one that was made in another tab.
+- Clear plan clears the Sunday's saved plan too, even one that was made in another tab. Clearing a plan that
+  only another tab had, at 10:30, doesn't change which Sunday a new tab opens on.
 - A morning that was saved before there were plans opens with its orders as steps. If the page would
   now refuse one of them, that one is left out.
 - A finger that lands on a piece while another is on the screen is part of a pinch, and picks nothing up.
+  A pinch that begins on a piece doesn't zoom.
 - Choosing a Sunday starts it at 10:30, with its plan.
 - A step is past from the second that it's due. So one that's added for this very second is carried out
   at once, and at 10:46:02 the first minute on offer is 10:47.
