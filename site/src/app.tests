@@ -1,5 +1,5 @@
 import test_tabs { BrowserTab, becomes_true, css, open_tab, role, wait }
-import ./playing { open_console, play_until }
+import ./playing { longer, open_console, play_until, sooner }
 import ./sim/morning { Morning }
 
 with test_tabs
@@ -54,25 +54,25 @@ test "the goals and the chart show the morning that's forecast" {
 
 test "the sermon runs from none to ten minutes over" {
   tab = open_console()
-  expect tab.is_disabled("End the sermon a minute sooner")
-  for _ in 0..10 { tab.click("Let the sermon run a minute longer") }
+  expect tab.is_disabled(sooner)
+  for _ in 0..10 { tab.click(longer) }
   expect tab.texts(css(".sermon > span")) == ["Sermon ends 10:45"]
-  expect tab.is_disabled("Let the sermon run a minute longer")
-  tab.click("End the sermon a minute sooner")
+  expect tab.is_disabled(longer)
+  tab.click(sooner)
   expect tab.texts(css(".sermon > span")) == ["Sermon ends 10:44"]
 }
 
 test "a long sermon keeps everybody in church, and can't be changed once it has ended" {
   set_time_limit(120s)
   tab = open_console()
-  for _ in 0..2 { tab.click("Let the sermon run a minute longer") }
+  for _ in 0..2 { tab.click(longer) }
   play_until(tab, "10:36")
   expect tab.texts(css(".census li"))[0] == "150 in church"
-  expect tab.is_disabled("End the sermon a minute sooner")
+  expect tab.is_disabled(sooner)
   play_until(tab, "10:37")
   expect tab.texts(css(".census li"))[0] == "0 in church"
   expect tab.texts(css(".sermon > span")) == ["Sermon ended 10:37"]
-  expect tab.is_disabled("Let the sermon run a minute longer")
+  expect tab.is_disabled(longer)
 }
 
 fn census(tab: BrowserTab, service: Str) -> List<Int> {

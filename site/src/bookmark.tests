@@ -1,7 +1,8 @@
 import random
 import test_tabs { BrowserTab, css, role, wait }
 import ./playing {
-  choose, click_aisles, copy_to, figures, listed_steps, open_console, open_plan, play_until,
+  choose, click_aisles, copy_to, figures, listed_orders, listed_steps, open_console, open_plan,
+  play_until,
 }
 import ./sim/plans { step_at, turn }
 
@@ -38,11 +39,6 @@ test "an old tab that's reloaded, played or started over leaves a newer plan alo
   expect in_a_new_tab() == four_steps
   click_aisles(older, "c")
   expect in_a_new_tab() == "10:30, 1, 14 min 6 s / 0 / 2 min 20 s"
-}
-
-fn listed_orders(tab: BrowserTab) -> List<Text> {
-  tab.click("Plan")
-  tab.texts(css(".steps .order"))
 }
 
 fn saved_orders(sunday: Sunday) -> List<Text> {

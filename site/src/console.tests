@@ -1,15 +1,16 @@
 import random
 import test_tabs { BrowserTab, css, role, wait }
 import ./map/targets { every_post }
-import ./playing { choose, figures, listed_steps, open_console, open_plan, play_until }
+import ./playing {
+  choose, click_aisles, figures, listed_steps, longer, open_console, open_plan, play_until,
+}
 import ./sim/plans { outward_plan, step_at, turn }
 
 with test_tabs
 
 test "a reload keeps the Sunday, the plan and the time" {
   tab = open_console()
-  tab.click("An ordinary Sunday")
-  tab.click("Play Easter")
+  choose(tab, :easter)
   tab.click("Lanes")
   tab.click("Reverse Aisle B")
   play_until(tab, "10:32")
@@ -53,7 +54,6 @@ test "whatever the leader has done, the page comes back as it was left" {
         tab.click("Volunteer at {words.post_name(every_post[rng.below(every_post.size)])}")
       }
       7 => {
-        longer = "Let the sermon run a minute longer"
         if not tab.is_disabled(longer) { tab.click(longer) }
       }
       8 => { choose(tab, Sunday.all[rng.below(Sunday.all.size)]) }
@@ -79,8 +79,8 @@ test "whatever the leader has done, the page comes back as it was left" {
 
 test "two tabs that play at once each get their own morning back" {
   (first, second) = (open_console(), open_console())
-  first.click(css(".lane[data-lane=aisle_b]"))
-  second.click(css(".lane[data-lane=aisle_h]"))
+  click_aisles(first, "b")
+  click_aisles(second, "h")
   for tab in [first, second] { tab.click("Start") }
   wait(7s)
   for (tab, lane) in [(first, "aisle_b"), (second, "aisle_h")] {
@@ -133,7 +133,7 @@ test "if the morning can't be saved, the page says so once, and plays on" {
 test "a plan that can't be saved still lasts while the page is open" {
   tab = open_console()
   tab.set_storage_full(true)
-  tab.click(css(".lane[data-lane=aisle_b]"))
+  click_aisles(tab, "b")
   choose(tab, :easter)
   expect tab.count(css(".lane.reversed")) == 0
   choose(tab, :ordinary)
@@ -177,9 +177,9 @@ test "the chart marks the end of the service where the plan will put it" {
 test "a tab that only looks at a Sunday doesn't replace the plan that another made for it" {
   (first, second) = (open_console(), open_console())
   choose(first, :easter)
-  first.click(css(".lane[data-lane=aisle_b]"))
+  click_aisles(first, "b")
   first.close()
-  second.click(css(".lane[data-lane=aisle_h]"))
+  click_aisles(second, "h")
   choose(second, :easter)
   second.reload()
   expect second.count(css(".lane.reversed")) == 0

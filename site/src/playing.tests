@@ -4,6 +4,21 @@ import test_tabs { BrowserTab, becomes_true, css, open_blank_tab, open_tab, role
 import ./sim/rehearsal { Step }
 import ./sim/sundays { Sunday }
 
+// Points on the map, in its own units. An aisle's is where the cones at that end are drawn.
+pub const cone_store = (840.0, 480.0)
+pub const volunteer_store = (840.0, 560.0)
+pub const north_of_b = (400.0, 74.0)
+pub const south_of_b = (400.0, 326.0)
+pub const north_of_d = (640.0, 74.0)
+pub const south_of_f = (400.0, 646.0)
+pub const post_at_b = (434.0, 200.0)
+pub const main_gate = (958.0, 324.0)
+pub const lawn = (840.0, 290.0)
+
+// The sermon's buttons.
+pub const longer = "Let the sermon run a minute longer"
+pub const sooner = "End the sermon a minute sooner"
+
 pub fn open_console() -> BrowserTab {
   tab = open_tab("/")
   tab.set_frame_rate(4)
@@ -46,6 +61,20 @@ pub fn click_aisles(tab: BrowserTab, letters: Str) {
   for letter in letters.words() { tab.click(css(".lane[data-lane=aisle_{letter}]")) }
 }
 
+pub fn click_posts(tab: BrowserTab, names: [Text]) {
+  for name in names { tab.click(css(".post[data-post='{name}']")) }
+}
+
+// `details` has the form's other fields. Those that aren't named are as the form last had them.
+pub fn add_step(tab: BrowserTab, time: Str, kind: Str, details: [(Text, Text)]) {
+  tab.click("Plan")
+  tab.click("Add a step")
+  tab.type("Time", time)
+  tab.type("Order", kind)
+  for (label, choice) in details { tab.type(label, choice) }
+  tab.click("Add")
+}
+
 // Road blocked, families late, and the average time to get out.
 pub fn figures(tab: BrowserTab) -> Text { tab.texts(css(".forecast .goals strong")).join(" / ") }
 
@@ -57,6 +86,23 @@ pub fn listed_steps(tab: BrowserTab) -> List<Text> {
   List.filled_by(times.size, i => "{times[i]} {orders[i]} | {fates[i]}")
 }
 
+pub fn listed_orders(tab: BrowserTab) -> List<Text> {
+  tab.click("Plan")
+  tab.texts(css(".steps .order"))
+}
+
+pub fn open_sheet(tab: BrowserTab) {
+  tab.click("Plan")
+  tab.click("Sheet")
+}
+
+pub fn sheet_lines(tab: BrowserTab) -> List<Text> {
+  open_sheet(tab)
+  lines = tab.texts(css(".instructions li"))
+  tab.click("Close")
+  lines
+}
+
 // Runs the clock until it shows this time, and pauses it there.
 pub fn play_until(tab: BrowserTab, time: Str) {
   tab.click("30×")
@@ -65,7 +111,6 @@ pub fn play_until(tab: BrowserTab, time: Str) {
   if tab.is_visible("Pause") { tab.click("Pause") }
 }
 
-// The points are in the map's own units.
 pub fn start_dragging(tab: BrowserTab, from: (F64, F64), to: (F64, F64)) {
   tab.point_at(css(".map"), from.0, from.1)
   tab.pointer_down()

@@ -1,5 +1,5 @@
 import test_tabs { BrowserTab, css, role }
-import ../playing { open_console, play_until }
+import ../playing { choose, open_console, play_until }
 
 with test_tabs
 
@@ -57,8 +57,7 @@ test "each Sunday has its own stars and its own setup, which lasts for any numbe
   tab = open_console()
   tab.click("Lanes")
   tab.click("Reverse Aisle B")
-  tab.click("An ordinary Sunday")
-  tab.click("Play Easter")
+  choose(tab, :easter)
   tab.click("Reverse Aisle H")
   for _ in 0..2 {
     play_until(tab, "11:00")
@@ -83,8 +82,7 @@ test "choosing a Sunday stops the clock and starts that one at 10:30, and Cancel
   tab.click("Cancel")
   expect tab.texts(role(:timer)) == ["10:31"] and tab.count(css(".lane.reversed")) == 4
 
-  tab.click("An ordinary Sunday")
-  tab.click("Play Easter")
+  choose(tab, :easter)
   expect tab.texts(role(:timer)) == ["10:30"] and tab.count(css(".lane.reversed")) == 0
   expect tab.count(css(".parked .car")) == 14 + 168 and tab.count(css(".post")) == 11
   expect tab.texts(css(".goals small"))[2] == "goal 1 min 10 s"

@@ -1,13 +1,14 @@
 import math { pi }
 import random
 import test_tabs { BrowserTab, css }
-import ../playing { drag, figures, listed_steps, open_console, open_touch_screen }
+import ../playing {
+  cone_store, drag, figures, lawn, listed_steps, north_of_d, open_console, open_touch_screen,
+  post_at_b, volunteer_store,
+}
 import ./geometry { map_top, map_width }
 
 with test_tabs
 
-const north_of_d = (640.0, 74.0)
-const lawn = (840.0, 290.0)
 const zoom_button = (60.0, 50.0)
 const cones_on_d: List<Text> = ["10:30 Put out cones on Aisle D (north end) | Done."]
 
@@ -17,7 +18,7 @@ fn pixel(tab: BrowserTab) -> F64 { map_width / tab.bounding_box(css(".map")).wid
 test "a press on the corner of some cones that slips a few pixels leaves them where they are" {
   tab = open_console()
   tab.resize(1440, 900)
-  drag(tab, (840.0, 480.0), north_of_d)
+  drag(tab, cone_store, north_of_d)
   for slip in [1.0, 5.0] {
     drag(tab, (661.0, 62.0), (661.0 + slip * pixel(tab), 62.0))
     expect listed_steps(tab) == cones_on_d and figures(tab) == "9 min 28 s / 0 / 2 min 10 s"
@@ -42,7 +43,7 @@ test "a pinch that begins on some cones leaves them, and one finger still puts t
 }
 
 // Cones and a volunteer, in the lot and in the store.
-const pieces = [north_of_d, (434.0, 200.0), (840.0, 480.0), (840.0, 560.0)]
+const pieces = [north_of_d, post_at_b, cone_store, volunteer_store]
 
 fn set_out_pieces(tab: BrowserTab) -> List<Text> {
   for name in ["Lanes", "Cones on Aisle D", "Volunteers", "Volunteer at Crosswalk B"] {

@@ -1,5 +1,5 @@
 import test_tabs { BrowserTab, css }
-import ../playing { open_console, play_until }
+import ../playing { click_aisles, open_console, play_until }
 
 with test_tabs
 
@@ -18,7 +18,7 @@ test "a click on an empty lane turns its arrows round, and changes the forecast"
   before = tab.texts(css(".goals strong"))
   first_arrow = css(".lane[data-lane=aisle_b] rect + .arrow")
   expect tab.attribute(first_arrow, "transform") == "translate(400.0 60.0) rotate(90)"
-  tab.click(css(".lane[data-lane=aisle_b]"))
+  click_aisles(tab, "b")
   expect tab.attribute(first_arrow, "transform") == "translate(400.0 60.0) rotate(270)"
   expect state_of(tab, "aisle_b") == ["Northbound"]
   expect tab.texts(css(".goals strong")) != before

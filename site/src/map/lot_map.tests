@@ -1,6 +1,6 @@
 import random
 import test_tabs { BrowserTab, css, role }
-import ../playing { drag, open_console, open_touch_screen }
+import ../playing { choose, cone_store, drag, lawn, north_of_d, open_console, open_touch_screen }
 import ./geometry { Point, map_top, map_width }
 
 with test_tabs
@@ -8,7 +8,7 @@ with test_tabs
 test "on a phone the page fits, and a finger drags cones and taps lanes" {
   tab = open_touch_screen(390, 800)
   expect not tab.overflows_horizontally(css("html"))
-  tab.finger_down(css(".map"), 840.0, 480.0)
+  tab.finger_down(css(".map"), cone_store.0, cone_store.1)
   tab.finger_move(css(".map"), 600.0, 200.0)
   tab.finger_move(css(".map"), 400.0, 60.0)
   tab.finger_up()
@@ -26,15 +26,14 @@ test "when the map is zoomed in, a drag on a lane only pans it, and cones land u
   drag(tab, (400.0, 260.0), (400.0, 460.0))
   test_tabs.wait(1s)
   expect tab.count(css(".lane.reversed")) == 0
-  drag(tab, (640.0, 74.0), (400.0, 60.0))
+  drag(tab, north_of_d, (400.0, 60.0))
   expect tab.count(css(".cones[transform^='translate(400.0 74.0)']")) == 1
 }
 
 test "it only rains on the rainy Sunday" {
   tab = open_console()
   expect tab.count(css(".rain")) == 0
-  tab.click("An ordinary Sunday")
-  tab.click("Play A rainy Sunday")
+  choose(tab, :rainy)
   expect tab.count(css(".rain")) == 1
 }
 
@@ -102,10 +101,10 @@ fn Screen.reach(self, target: Str) {
 }
 
 // Where a point of the map is drawn.
-fn Screen.find(self, x: F64, y: F64) -> Point {
+fn Screen.find(self, at: (F64, F64)) -> Point {
   box = @tab.bounding_box(css(".map"))
   scale = box.width / map_width
-  Point { x: box.x + x * scale, y: box.y + (y - map_top) * scale }
+  Point { x: box.x + at.0 * scale, y: box.y + (at.1 - map_top) * scale }
 }
 
 test "on a phone held sideways, a finger gets from the map to the Plan tab and back to Pause" {
@@ -118,7 +117,7 @@ test "on a phone held sideways, a finger gets from the map to the Plan tab and b
   if is_zoomed { tab.tap("Zoom in") }
   screen.center(css(".map-frame"))
   if is_zoomed {
-    screen.swipe(screen.find(700.0, 400.0), Point { x: 20.0, y: 20.0 })
+    screen.swipe(screen.find((700.0, 400.0)), Point { x: 20.0, y: 20.0 })
   }
 
   screen.reach(css("#cone-store"))
@@ -131,10 +130,10 @@ test "on a phone held sideways, a finger gets from the map to the Plan tab and b
 
   screen.center(css(".map-frame"))
   if is_zoomed {
-    screen.swipe(screen.find(700.0, 400.0), Point { x: 20.0, y: 20.0 })
+    screen.swipe(screen.find((700.0, 400.0)), Point { x: 20.0, y: 20.0 })
   }
 
-  screen.swipe(screen.find(840.0, 480.0), screen.find(640.0, 646.0))
+  screen.swipe(screen.find(cone_store), screen.find((640.0, 646.0)))
   expect tab.texts(css(".steps .order")) == ["Put out cones on Aisle H (south end)"]
 }
 
@@ -161,9 +160,9 @@ test "a swipe on a map that isn't zoomed in scrolls the page, unless it begins o
   screen = Screen(844, 390)
   screen.center(css(".map-frame"))
   before = screen.scrolled()
-  screen.swipe(screen.find(840.0, 480.0), screen.find(840.0, 290.0))
+  screen.swipe(screen.find(cone_store), screen.find(lawn))
   expect screen.scrolled() == before
-  screen.swipe(screen.find(400.0, 560.0), screen.find(400.0, 290.0))
+  screen.swipe(screen.find((400.0, 560.0)), screen.find((400.0, 290.0)))
   expect screen.scrolled() > before and screen.tab.count(css(".lane.reversed")) == 0
 }
 

@@ -1,14 +1,11 @@
 import test_tabs { BrowserTab, css }
-import ../playing { drag, listed_steps, open_console, open_plan, start_dragging }
+import ../playing {
+  click_posts, cone_store, drag, lawn, listed_steps, north_of_b, north_of_d, open_console,
+  open_plan, post_at_b, south_of_b, start_dragging, volunteer_store,
+}
 import ../sim/plans { step_at }
 
 with test_tabs
-
-const cone_store = (840.0, 480.0)
-const way_into_b = (400.0, 74.0)
-const way_into_d = (640.0, 74.0)
-const way_out_of_b = (400.0, 326.0)
-const lawn = (840.0, 290.0)
 
 fn cones_at(tab: BrowserTab, place: (F64, F64)) -> Int {
   tab.count(
@@ -19,10 +16,10 @@ fn cones_at(tab: BrowserTab, place: (F64, F64)) -> Int {
 test "cones are dragged from the store, from place to place, and back" {
   tab = open_console()
   drag(tab, cone_store, (404.0, 66.0))
-  expect cones_at(tab, way_into_b) == 1 and tab.texts(css("#cone-store text")) == ["Drag cones · 5"]
-  drag(tab, way_into_b, way_into_d)
-  expect cones_at(tab, way_into_b) == 0 and cones_at(tab, way_into_d) == 1
-  drag(tab, way_into_d, lawn)
+  expect cones_at(tab, north_of_b) == 1 and tab.texts(css("#cone-store text")) == ["Drag cones · 5"]
+  drag(tab, north_of_b, north_of_d)
+  expect cones_at(tab, north_of_b) == 0 and cones_at(tab, north_of_d) == 1
+  drag(tab, north_of_d, lawn)
   expect tab.count(css(".cones")) == 0 and tab.texts(css("#cone-store text")) == ["Drag cones · 6"]
 
   // None of those drags counted as a click on the lane under it.
@@ -31,12 +28,12 @@ test "cones are dragged from the store, from place to place, and back" {
 
 test "cones that would trap cars show whose before they're dropped, and are then refused" {
   tab = open_console()
-  drag(tab, cone_store, way_into_b)
-  start_dragging(tab, way_into_b, way_out_of_b)
+  drag(tab, cone_store, north_of_b)
+  start_dragging(tab, north_of_b, south_of_b)
   expect tab.texts(css(".reason")) == ["Cones there would cut 24 cars off from every exit."]
   expect tab.count(css(".car.cut-off")) == 24
   tab.pointer_up()
-  expect cones_at(tab, way_into_b) == 1 and cones_at(tab, way_out_of_b) == 0
+  expect cones_at(tab, north_of_b) == 1 and cones_at(tab, south_of_b) == 0
   expect tab.has_text(css(".toast"), "Cones there would cut 24 cars off from every exit.")
 }
 
@@ -48,27 +45,25 @@ test "cones are refused in the emergency lane" {
 
 test "Escape abandons a drag, and a click leaves cones where they are" {
   tab = open_console()
-  drag(tab, cone_store, way_into_b)
-  start_dragging(tab, way_into_b, lawn)
+  drag(tab, cone_store, north_of_b)
+  start_dragging(tab, north_of_b, lawn)
   tab.press("escape")
   expect tab.count(css(".preview")) == 0
   tab.pointer_up()
   tab.click(css(".piece[data-cones]"))
-  expect cones_at(tab, way_into_b) == 1 and tab.count(css(".lane.reversed")) == 0
+  expect cones_at(tab, north_of_b) == 1 and tab.count(css(".lane.reversed")) == 0
 }
 
 test "the list puts cones at the way into a lane, whichever way it runs" {
   tab = open_console()
   tab.click("Lanes")
   tab.click("Cones on Aisle B")
-  expect cones_at(tab, way_into_b) == 1
+  expect cones_at(tab, north_of_b) == 1
   tab.click("Cones on Aisle B")
   tab.click("Reverse Aisle B")
   tab.click("Cones on Aisle B")
-  expect cones_at(tab, way_into_b) == 0 and cones_at(tab, way_out_of_b) == 1
+  expect cones_at(tab, north_of_b) == 0 and cones_at(tab, south_of_b) == 1
 }
-
-const volunteer_store = (840.0, 560.0)
 
 fn posted(tab: BrowserTab) -> List<Text> {
   tab.click("Volunteers")
@@ -79,7 +74,7 @@ test "a volunteer is dragged to a crosswalk, on to a gate, and off duty" {
   tab = open_console()
   drag(tab, volunteer_store, (400.0, 200.0))
   expect posted(tab) == ["Crosswalk B"]
-  drag(tab, (434.0, 200.0), (960.0, 660.0))
+  drag(tab, post_at_b, (960.0, 660.0))
   expect posted(tab) == ["South gate"]
   expect tab.texts(css("#volunteer-store text")) == ["Drag volunteers · 3"]
   drag(tab, (958.0, 644.0), lawn)
@@ -88,10 +83,7 @@ test "a volunteer is dragged to a crosswalk, on to a gate, and off duty" {
 
 test "a click on a post fills it, until the four volunteers are all out" {
   tab = open_console()
-  for name in ["Main gate", "North gate", "Crosswalk A", "Crosswalk H", "Crosswalk C"] {
-    tab.click(css(".post[data-post='{name}']"))
-  }
-
+  click_posts(tab, ["Main gate", "North gate", "Crosswalk A", "Crosswalk H", "Crosswalk C"])
   expect tab.is_visible("Every volunteer has a post. Move one of them.")
   expect posted(tab) == ["Main gate", "North gate", "Crosswalk A", "Crosswalk H"]
   tab.click("Volunteer at North gate")
@@ -101,13 +93,13 @@ test "a click on a post fills it, until the four volunteers are all out" {
 
 test "a drag that a dialog interrupts is abandoned, and the next one works" {
   tab = open_console()
-  start_dragging(tab, cone_store, way_into_b)
+  start_dragging(tab, cone_store, north_of_b)
   tab.press("?")
   tab.pointer_up()
   tab.click("Got it")
   expect tab.count(css(".cones")) == 0
-  drag(tab, cone_store, way_into_d)
-  expect cones_at(tab, way_into_d) == 1
+  drag(tab, cone_store, north_of_d)
+  expect cones_at(tab, north_of_d) == 1
 }
 
 test "a click on the store says to drag from it" {
@@ -119,7 +111,7 @@ test "a click on the store says to drag from it" {
 test "a drag is abandoned if a step takes that piece away" {
   tab = open_plan([step_at(30, :move_cone(none, 51)), step_at(31, :move_cone(51, none))])
   tab.click("Start")
-  start_dragging(tab, way_into_d, way_into_b)
+  start_dragging(tab, north_of_d, north_of_b)
   expect tab.count(css(".preview")) == 1
   test_tabs.wait(7s)
   expect tab.count(css(".preview")) == 0
@@ -142,7 +134,7 @@ test "cones at an aisle's end stand clear of the Center lane, and can be dragged
   // A slip of the hand, at the tips of the cones, doesn't move them.
   drag(tab, (520.0, 318.0), (521.0, 316.0))
   expect cones_at(tab, (520.0, 326.0)) == 1
-  drag(tab, (520.0, 318.0), way_into_b)
-  drag(tab, (520.0, 402.0), way_into_d)
-  expect cones_at(tab, way_into_b) == 1 and cones_at(tab, way_into_d) == 1
+  drag(tab, (520.0, 318.0), north_of_b)
+  drag(tab, (520.0, 402.0), north_of_d)
+  expect cones_at(tab, north_of_b) == 1 and cones_at(tab, north_of_d) == 1
 }

@@ -1,6 +1,6 @@
 // These read the page back, and compare it with a morning that the test has played for itself.
 import test_tabs { BrowserTab, css, role }
-import ../playing { open_console, play_until }
+import ../playing { longer, open_console, play_until }
 import ../rules/grounds { Gate, Lane, cells, spaces }
 import ../sim/forecast { Goal, forecast }
 import ../sim/morning { Morning, Order, Stage }
@@ -54,7 +54,7 @@ test "the forecast follows each kind of order that's given while the cars roll" 
   play_until(tab, "10:32")
   var morning = same_morning_as(tab)
   orders: List<(Text, Text, Order)> = [
-    ("Lanes", "Let the sermon run a minute longer", :run_sermon_over(1)),
+    ("Lanes", longer, :run_sermon_over(1)),
     ("Lanes", "Reverse Aisle D", :reverse(:aisle_d, :against_paint)),
     ("Lanes", "Cones on Aisle B", :move_cone(none, Lane.aisle_b.gaps().first())),
     ("Volunteers", "Volunteer at Main gate", :move_volunteer(none, :gate(:main))),

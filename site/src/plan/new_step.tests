@@ -1,23 +1,17 @@
-import test_tabs { BrowserTab, css, open_blank_tab, role }
-import ../playing { figures, listed_steps, open_console, play_until }
+import test_tabs { css, role }
+import ../playing { add_step, figures, listed_steps, open_console, open_touch_screen, play_until }
 
 with test_tabs
-
-fn add(tab: BrowserTab, time: Str, kind: Str, details: [(Text, Text)]) {
-  tab.click("Plan")
-  tab.click("Add a step")
-  tab.type("Time", time)
-  tab.type("Order", kind)
-  for (label, choice) in details { tab.type(label, choice) }
-  tab.click("Add")
-}
 
 test "steps are added without running the clock, and only the forecast changes" {
   tab = open_console()
   tab.click("Volunteers")
   for gate in ["Main", "North", "South"] { tab.click("Volunteer at {gate} gate") }
   for (aisle, way) in [("B", "North"), ("D", "North"), ("F", "South"), ("H", "South")] {
-    add(tab, "10:40", "Reverse a lane", [("Lane", "Aisle {aisle}"), ("Direction", "{way}bound")])
+    add_step(tab, "10:40", "Reverse a lane", [
+      ("Lane", "Aisle {aisle}"),
+      ("Direction", "{way}bound"),
+    ])
   }
 
   expect listed_steps(tab).size == 7 and figures(tab) == "18 s / 0 / 1 min 2 s"
@@ -26,20 +20,20 @@ test "steps are added without running the clock, and only the forecast changes" 
 
 test "each kind of order can be added, and is listed by its time" {
   tab = open_console()
-  add(tab, "10:59", "Call off reversing a lane", [("Lane", "South lane G–H")])
-  add(tab, "10:31", "Put out cones", [("Lane", "Aisle F"), ("Position", "south end")])
-  add(tab, "10:32", "Move cones", [
+  add_step(tab, "10:59", "Call off reversing a lane", [("Lane", "South lane G–H")])
+  add_step(tab, "10:31", "Put out cones", [("Lane", "Aisle F"), ("Position", "south end")])
+  add_step(tab, "10:32", "Move cones", [
     ("From lane", "Aisle F"),
     ("From position", "south end"),
     ("To lane", "Main drive"),
     ("To position", "3 car lengths from the west end"),
   ])
-  add(tab, "10:33", "Put away cones", [("Lane", "Aisle F"), ("Position", "south end")])
-  add(tab, "10:30", "Post a volunteer", [("Place", "Crosswalk H")])
-  add(tab, "10:34", "Move a volunteer", [("From", "Crosswalk H"), ("To", "North gate")])
-  add(tab, "10:35", "Release a volunteer", [("Place", "North gate")])
-  add(tab, "10:31", "Set the sermon's end", [("Ends at", "10:45")])
-  add(tab, "10:31", "Reverse a lane", [("Lane", "Main drive"), ("Direction", "Entrance")])
+  add_step(tab, "10:33", "Put away cones", [("Lane", "Aisle F"), ("Position", "south end")])
+  add_step(tab, "10:30", "Post a volunteer", [("Place", "Crosswalk H")])
+  add_step(tab, "10:34", "Move a volunteer", [("From", "Crosswalk H"), ("To", "North gate")])
+  add_step(tab, "10:35", "Release a volunteer", [("Place", "North gate")])
+  add_step(tab, "10:31", "Set the sermon's end", [("Ends at", "10:45")])
+  add_step(tab, "10:31", "Reverse a lane", [("Lane", "Main drive"), ("Direction", "Entrance")])
   expect listed_steps(tab) == [
     "10:30 Post a volunteer at Crosswalk H | Done.",
     "10:31 Put out cones on Aisle F (south end) | Will be carried out.",
@@ -56,8 +50,8 @@ test "each kind of order can be added, and is listed by its time" {
 
 test "a step says beforehand how many cars it would cut off" {
   tab = open_console()
-  add(tab, "10:32", "Put out cones", [("Lane", "Aisle B"), ("Position", "north end")])
-  add(tab, "10:32", "Reverse a lane", [("Lane", "Aisle B"), ("Direction", "Northbound")])
+  add_step(tab, "10:32", "Put out cones", [("Lane", "Aisle B"), ("Position", "north end")])
+  add_step(tab, "10:32", "Reverse a lane", [("Lane", "Aisle B"), ("Direction", "Northbound")])
   expect tab.texts(css(".steps .skipped small"))
     == ["Will be skipped. Reversing Aisle B would cut 24 cars off from every exit."]
   expect figures(tab) == "9 min 26 s / 0 / 2 min 8 s"
@@ -94,10 +88,7 @@ test "a step is added, retimed and deleted by the keyboard alone" {
 }
 
 test "on a phone the form and the list fit, and a finger adds a step" {
-  tab = open_blank_tab()
-  tab.add_touch_screen()
-  tab.resize(360, 700)
-  tab.visit("/")
+  tab = open_touch_screen(360, 700)
   tab.tap("Plan")
   tab.tap("Add a step")
   tab.type("Order", "Move cones")

@@ -1,8 +1,9 @@
 import random
 import test_tabs { BrowserTab, css, role }
 import ../playing {
-  choose, click_aisles, copy_to, drag, figures, listed_steps, open_console, open_plan,
-  open_touch_screen, play_until, save_plan,
+  add_step, choose, click_aisles, click_posts, cone_store, copy_to, drag, figures, lawn,
+  listed_orders, listed_steps, longer, main_gate, north_of_b, north_of_d, open_console, open_plan,
+  open_touch_screen, play_until, save_plan, sheet_lines, sooner, south_of_f,
 }
 import ../rules/grounds { Lane }
 import ../sim/morning { Overrun }
@@ -20,11 +21,11 @@ test "orders by hand that are obeyed become steps, and those that are refused do
   tab = open_console()
   expect listed_steps(tab).is_empty() and tab.has_text(css(".plan"), "There are no steps yet.")
   tab.click(css(".lane[data-lane=north_ab]"))
-  tab.click(css(".lane[data-lane=aisle_b]"))
+  click_aisles(tab, "b")
   tab.click("Start")
   test_tabs.wait(1500ms)
   tab.click("Pause")
-  tab.click(css(".lane[data-lane=aisle_b]"))
+  click_aisles(tab, "b")
   expect listed_steps(tab) == [
     "10:30 Make Aisle B northbound | The lane turned at 10:30:00.",
     "10:30:14 Make Aisle B southbound | The lane turned at 10:30:14.",
@@ -145,7 +146,7 @@ test "past steps stay as they are through a reload, and are to come again after 
   expect listed_steps(tab) == ["10:45 Make Aisle C southbound | The lane will turn at 10:46:44."]
   expect figures(tab) == "10 min / 0 / 2 min 4 s" and tab.count(css(".steps button")) == 2
   play_until(tab, "10:46")
-  tab.click(css(".post[data-post='Main gate']"))
+  click_posts(tab, ["Main gate"])
   (steps, promised) = (listed_steps(tab), figures(tab))
   expect steps.size == 2 and tab.count(css(".steps button")) == 0
 
@@ -208,7 +209,7 @@ test "a plan is copied to another Sunday, and from then on each keeps its own" {
 test "copying over a plan asks first" {
   tab = open_plan(outward_plan())
   choose(tab, :easter)
-  tab.click(css(".lane[data-lane=aisle_b]"))
+  click_aisles(tab, "b")
   copy_to(tab, "An ordinary Sunday")
   expect tab.has_text(css("dialog.confirm"), "An ordinary Sunday has 7 steps already.")
   is_sure = each(true, false)
@@ -239,17 +240,6 @@ test "Clear plan asks first, and then goes back to 10:30 with no steps on that S
   expect listed_steps(tab).size == 7
 }
 
-const longer = "Let the sermon run a minute longer"
-const sooner = "End the sermon a minute sooner"
-
-fn sheet_lines(tab: BrowserTab) -> List<Text> {
-  tab.click("Plan")
-  tab.click("Sheet")
-  lines = tab.texts(css(".instructions li"))
-  tab.click("Close")
-  lines
-}
-
 test "the sermon has one step for the ending that's settled on, and none for 10:35" {
   tab = open_console()
   for _ in 0..5 { tab.click(longer) }
@@ -261,12 +251,6 @@ test "the sermon has one step for the ending that's settled on, and none for 10:
   expect listed_steps(tab) == [] and figures(tab) == "10 min 8 s / 0 / 2 min 12 s"
   expect tab.count(css(".toast")) == 0
 }
-
-const cone_store = (840.0, 480.0)
-const north_of_b = (400.0, 74.0)
-const north_of_d = (640.0, 74.0)
-const south_of_f = (400.0, 646.0)
-const lawn = (840.0, 290.0)
 
 test "a set of cones has one step for its latest place, and none once it's put away" {
   tab = open_console()
@@ -283,11 +267,7 @@ test "a set of cones has one step for its latest place, and none once it's put a
 
 test "a volunteer who's moved keeps their number, and after a release the rest are numbered from 1" {
   tab = open_console()
-  for name in ["Crosswalk A", "North gate", "South gate"] {
-    tab.click(css(".post[data-post='{name}']"))
-  }
-
-  main_gate = (958.0, 324.0)
+  click_posts(tab, ["Crosswalk A", "North gate", "South gate"])
   drag(tab, (314.0, 200.0), main_gate)
   expect listed_steps(tab).size == 3 and figures(tab) == "1 min 54 s / 0 / 1 min 24 s"
   expect sheet_lines(tab) == [
@@ -304,29 +284,21 @@ test "a volunteer who's moved keeps their number, and after a release the rest a
 test "a lane that's turned back has no step, even after Try again" {
   set_time_limit(240s)
   tab = open_console()
-  for aisle in ["b", "c", "d", "c", "f", "h"] { tab.click(css(".lane[data-lane=aisle_{aisle}]")) }
+  click_aisles(tab, "b c d c f h")
   steps = ["B northbound", "D northbound", "F southbound", "H southbound"].map(
     it => "10:30 Make Aisle {it} | The lane turned at 10:30:00."
   )
   expect listed_steps(tab) == steps and figures(tab) == "1 min 38 s / 0 / 1 min 26 s"
   play_until(tab, "11:00")
   tab.click("Try again")
-  tab.click(css(".lane[data-lane=aisle_h]"))
+  click_aisles(tab, "h")
   expect listed_steps(tab) == steps[..3]
 }
 
 test "a drag replaces a step from Add a step, and leaves the later one as it was" {
   tab = open_console()
-  tab.click("Plan")
-  for (time, order) in [("10:30", "Put out cones"), ("10:33", "Put away cones")] {
-    tab.click("Add a step")
-    for (field, choice) in [("Time", time), ("Order", order), ("Lane", "Aisle D")] {
-      tab.type(field, choice)
-    }
-
-    tab.click("Add")
-  }
-
+  add_step(tab, "10:30", "Put out cones", [("Lane", "Aisle D")])
+  add_step(tab, "10:33", "Put away cones", [("Lane", "Aisle D")])
   drag(tab, north_of_d, north_of_b)
   expect listed_steps(tab) == [
     "10:30 Put out cones on Aisle B (north end) | Done.",
@@ -335,17 +307,9 @@ test "a drag replaces a step from Add a step, and leaves the later one as it was
   expect figures(tab) == "9 min 26 s / 0 / 2 min 8 s"
 }
 
-// The fields that aren't named are as the form last had them.
-fn add_step(tab: BrowserTab, choices: List<(Text, Text)>) {
-  tab.click("Plan")
-  tab.click("Add a step")
-  for (field, choice) in choices { tab.type(field, choice) }
-  tab.click("Add")
-}
-
 fn add_cones_and_a_skipped_reversal(tab: BrowserTab) {
-  add_step(tab, [("Order", "Put out cones"), ("Lane", "Aisle B"), ("Position", "north end")])
-  add_step(tab, [("Order", "Reverse a lane"), ("Lane", "Aisle B"), ("Direction", "Northbound")])
+  add_step(tab, "10:30", "Put out cones", [("Lane", "Aisle B"), ("Position", "north end")])
+  add_step(tab, "10:30", "Reverse a lane", [("Lane", "Aisle B"), ("Direction", "Northbound")])
 }
 
 fn deletions(tab: BrowserTab) -> Int { tab.count(css(".toast"), showing: "Deleted") }
@@ -374,7 +338,7 @@ test "a release deletes a skipped fifth volunteer, and each of the rest has one 
   tab = open_console()
   tab.click("Volunteers")
   for letter in ["A", "B", "C", "D"] { tab.click("Volunteer at Crosswalk {letter}") }
-  add_step(tab, [("Order", "Post a volunteer"), ("Place", "Main gate")])
+  add_step(tab, "10:30", "Post a volunteer", [("Place", "Main gate")])
   tab.click("Volunteers")
   tab.click("Volunteer at Crosswalk B")
   expect is_deletion_shown(tab, "Post a volunteer at Main gate")
@@ -390,7 +354,7 @@ test "a release deletes a skipped fifth volunteer, and each of the rest has one 
 
 test "a step that's skipped because of other cones stays" {
   tab = open_console()
-  add_step(tab, [("Order", "Put out cones"), ("Lane", "Aisle F"), ("Position", "south end")])
+  add_step(tab, "10:30", "Put out cones", [("Lane", "Aisle F"), ("Position", "south end")])
   add_cones_and_a_skipped_reversal(tab)
   drag(tab, south_of_f, lawn)
   expect deletions(tab) == 0 and figures(tab) == "9 min 26 s / 0 / 2 min 8 s"
@@ -416,11 +380,10 @@ test "once the clock has moved, each order is a step of its own" {
   tab.click(longer)
   play_until(tab, "10:31")
   for _ in 0..2 { tab.click(longer) }
-  tab.click("Plan")
   orders = ["10:36", "10:37", "10:38"].map(time => "Set the sermon to end at {time}")
-  expect tab.texts(css(".steps .order")) == orders
+  expect listed_orders(tab) == orders
   tab.click("Start over")
-  expect tab.texts(css(".steps .order")) == orders
+  expect listed_orders(tab) == orders
 }
 
 test "saved tries open as they were saved, until the next order replaces them" {

@@ -1,14 +1,9 @@
 import test_tabs { BrowserTab, css }
-import ../playing { choose, figures, open_console, open_plan, play_until }
+import ../playing { choose, figures, open_console, open_plan, open_sheet, play_until }
 import ../rules/grounds { Lane }
 import ../sim/plans { outward_plan, relief_plan, step_at, turn }
 
 with test_tabs
-
-fn open_sheet(tab: BrowserTab) {
-  tab.click("Plan")
-  tab.click("Sheet")
-}
 
 fn posts_of(tab: BrowserTab, volunteer: Int) -> List<Text> {
   tab.texts(css("[data-volunteer='{volunteer}'] li"))
