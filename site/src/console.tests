@@ -1,9 +1,9 @@
 import random
 import test_tabs { BrowserTab, css, role, wait }
-import ./map/targets { every_post }
 import ./playing {
   choose, click_aisles, figures, listed_steps, longer, open_console, open_plan, play_until,
 }
+import ./sim/morning { every_post }
 import ./sim/plans { outward_plan, step_at, turn }
 
 with test_tabs

@@ -1,10 +1,10 @@
 // The cones and the volunteers, and the store that they're dragged from.
 import ../console
-import ../sim/morning { cone_supply, volunteer_count }
+import ../sim/morning { cone_supply, every_post, volunteer_count }
 import ../words
 import ./geometry { Point, Pose, cone_pose, map_width, post_point }
 import ./hand
-import ./targets { Piece, every_post }
+import ./targets { Piece }
 
 // A piece needs both pointer handlers to keep the pointer. The map itself follows the moves. A
 // finger on it mustn't scroll the page, and `touch-action` does nothing inside an <svg>.

@@ -1,13 +1,10 @@
 // What dropping a piece at some point on the map would mean.
-import ../rules/grounds { Gap, Gate, Section, every_gap }
-import ../sim/morning { Order, Post }
+import ../rules/grounds { Gap, every_gap }
+import ../sim/morning { Order, Post, every_post }
 import ./geometry { Point, cone_pose, post_point }
 
 // `from` is where the piece stands, and is none for one that's in the store.
 pub type Piece = cones(from: Gap?) | volunteer(from: Post?)
-
-pub const every_post: List<Post> =
-  Gate.all.map(gate => Post.gate(gate)) + Section.all.map(section => Post.crosswalk(section))
 
 const cone_reach = 32.0
 const volunteer_reach = 52.0

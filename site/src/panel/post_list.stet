@@ -1,6 +1,6 @@
 // Every place that a volunteer can stand, with a switch for each.
 import ../console
-import ../map/targets { every_post }
+import ../sim/morning { every_post }
 import ../words
 
 pub view PostList() {

@@ -1,10 +1,10 @@
 // The form for a new step. It reaches every place that the hand can, with no dragging.
 import widgets/dialog
 import ../console
-import ../map/targets { changes_nothing, every_post }
+import ../map/targets { changes_nothing }
 import ../rules/grounds { Gap, Lane, gaps }
 import ../rules/layout { Way }
-import ../sim/morning { Order, Overrun }
+import ../sim/morning { Order, Overrun, every_post }
 import ../sim/rehearsal { Minute }
 import ../words
 import ./time_field { TimeField, nearest_open }

@@ -1,20 +1,17 @@
 // A leader who gives orders at random, for tests of what has to hold whatever is ordered.
 import random { Rng }
-import ../rules/grounds { Gate, Lane, Section }
-import ./morning { Morning, Order, Overrun, Post }
+import ../rules/grounds { Lane }
+import ./morning { Morning, Order, Overrun, every_post }
 
 // Call this once a tick. It gives an order now and then, and returns whether one was obeyed.
 pub fn meddle(edit morning: Morning, edit rng: Rng) -> ignorable Bool {
   if not rng.chance(0.05) { return false }
-  morning.obey(draw_order(morning, edit rng)) catch _ { return false }
+  morning.obey(draw_likely_order(morning, edit rng)) catch _ { return false }
   true
 }
 
-pub const every_post: List<Post> =
-  Section.all.map(section => Post.crosswalk(section)) + Gate.all.map(gate => Post.gate(gate))
-
 // Generated orders are mostly refused, so this leans toward ones that tend to be obeyed.
-fn draw_order(morning: Morning, edit rng: Rng) -> Order {
+fn draw_likely_order(morning: Morning, edit rng: Rng) -> Order {
   lane = Lane.all[rng.below(Lane.all.size)]
   plan = morning.lot.layout.plan
   match rng.below(8) {

@@ -1,4 +1,4 @@
-import ./meddling { every_post, meddle }
+import ./meddling { meddle }
 
 fn Morning.run_until(edit self, tick: Int) {
   while @now < tick { @tick() }
@@ -331,6 +331,7 @@ test "after a sermon that's six minutes over, people linger half as long" {
 }
 
 // Generated orders are mostly refused, so this draws ones that tend to be obeyed, and many of them.
+// Two tests pin seeds that once locked the lot up, so a change to these draws would lose them.
 fn empties_despite_meddling(sunday: Sunday, seed: u16) -> Bool {
   var rng = random.new(seed)
   var morning = Morning(sunday)

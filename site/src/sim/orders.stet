@@ -7,6 +7,10 @@ pub const volunteer_count = 4
 pub type Post = crosswalk(Section) | gate(Gate)
 Post is Json
 
+// The page lists them in this order.
+pub const every_post: List<Post> =
+  Gate.all.map(gate => Post.gate(gate)) + Section.all.map(section => Post.crosswalk(section))
+
 pub type Overrun = Int where 0 <= it <= 10
 
 // `from` is none for something that's fetched from the store, and `to` for something put back.

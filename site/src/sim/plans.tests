@@ -1,9 +1,8 @@
 // Plans that several files' tests use.
 import random { Rng }
-import ../rules/grounds { Gate, Lane }
+import ../rules/grounds { Gate, Lane, Section }
 import ../rules/layout { Way }
-import ./meddling { every_post }
-import ./morning { Order, Overrun }
+import ./morning { Order, Overrun, Post }
 import ./rehearsal { Step }
 import ./ticks { half_hour, minute }
 
@@ -32,11 +31,11 @@ pub fn relief_plan() -> List<Step> {
 }
 
 // These keep to a few places, so that one step often undoes or spoils another.
-pub fn draw_order(edit rng: Rng) -> Order {
+pub fn draw_clashing_order(edit rng: Rng) -> Order {
   lanes: List<Lane> = [:main_drive, :north_drive, :aisle_b, :aisle_c, :north_bc]
   lane = lanes[rng.below(lanes.size)]
   gaps = lanes.map(it => it.gaps().first()) + [none, none, none]
-  posts = every_post[..6].map(post => some(post)) + [none, none, none, none]
+  posts = Section.all[..6].map(section => some(Post.crosswalk(section))) + [none, none, none, none]
   match rng.below(10) {
     0..=3 => :reverse(lane, Way.all[rng.below(2)])
     4 => :call_off(lane)
@@ -51,7 +50,7 @@ pub fn draw_plan(edit rng: Rng) -> List<Step> {
   var steps = List<Step>()
   for _ in 0..rng.below(80) {
     at = if rng.chance(0.8) { rng.below(30) * minute } else { rng.below(half_hour) }
-    steps.push(Step { at, order: draw_order(edit rng) })
+    steps.push(Step { at, order: draw_clashing_order(edit rng) })
   }
 
   steps

@@ -1,7 +1,7 @@
 import random
 import ../rules/grounds { Lane }
 import ./forecast { forecast }
-import ./plans { draw_order, draw_plan, outward_plan, step_at, turn }
+import ./plans { draw_clashing_order, draw_plan, outward_plan, step_at, turn }
 import ./ticks { length }
 
 fn Rehearsal.figures(self) -> Text {
@@ -148,7 +148,7 @@ test "a morning that's run by hand becomes a plan that plays it again" (sunday: 
   var (rehearsal, morning) = (Rehearsal(sunday), Morning(sunday))
   while not morning.is_over() {
     while rng.chance(0.1) {
-      order = draw_order(edit rng)
+      order = draw_clashing_order(edit rng)
       _ = rehearsal.give(order) catch _ {}
       _ = morning.obey(order) catch _ {}
     }
@@ -203,7 +203,7 @@ fn change_at_random(edit rehearsal: Rehearsal, edit added: List<Step>, edit rng:
   time =
     Minute(if rng.chance(0.3) { min(rehearsal.morning.now / minute, 29) } else { rng.below(30) })
   if added.is_empty() or rng.chance(0.3) {
-    order = draw_order(edit rng)
+    order = draw_clashing_order(edit rng)
     rehearsal.add(time, order)
     return added.push(Step { at: time * minute, order })
   }

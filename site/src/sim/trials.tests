@@ -2,9 +2,8 @@ import random { Rng }
 import ../rules/grounds { every_gap }
 import ../sheet/duties { Duty, duties, post_at }
 import ./forecast { forecast }
-import ./meddling { every_post }
-import ./morning { Overrun, Post }
-import ./plans { draw_order, step_at, turn }
+import ./morning { Overrun, Post, every_post }
+import ./plans { draw_clashing_order, step_at, turn }
 import ./roster { every_volunteer }
 import ./sundays { Sunday }
 
@@ -203,7 +202,7 @@ fn draw_setup(sunday: Sunday, edit rng: Rng, has_skips: Bool) -> Rehearsal {
   var rehearsal = Rehearsal(sunday)
   for _ in 0..rng.below(40) {
     order = if rng.chance(0.5) {
-      draw_order(edit rng)
+      draw_clashing_order(edit rng)
     } else {
       draw_try(rehearsal.morning, edit rng)
     }
