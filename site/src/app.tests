@@ -1,6 +1,9 @@
 import test_tabs { BrowserTab, becomes_true, css, open_tab, role, wait }
-import ./playing { longer, open_console, play_until, sooner }
+import ./playing {
+  choose, click_aisles, click_posts, figures, longer, open_console, play_until, sheet_lines, sooner,
+}
 import ./sim/morning { Morning }
+import ./sim/sundays { Sunday }
 
 with test_tabs
 
@@ -9,6 +12,43 @@ test "the lot starts with the first service's cars and the staff's" {
   expect tab.count(css(".parked .service-first")) == 150
   expect tab.count(css(".parked .service-both")) == 22
   expect tab.count(css(".parked .service-second")) == 0
+}
+
+fn banner(tab: BrowserTab) -> Text { tab.texts(css(".road-warning")).join("") }
+
+fn goals_met(tab: BrowserTab) -> Int { tab.count(css(".forecast .goals .met")) }
+
+const example_posts: List<Text> = ["Main gate", "North gate", "South gate", "Crosswalk A"]
+
+test "the README's example goes as it's shown" {
+  tab = open_console()
+  expect banner(tab) == "The line will reach County Road at 10:43."
+  expect figures(tab) == "10 min 8 s / 0 / 2 min 12 s"
+  click_aisles(tab, "b d f h")
+  expect banner(tab) == "The line will reach County Road at 10:53."
+  expect figures(tab) == "1 min 38 s / 0 / 1 min 26 s"
+  click_posts(tab, example_posts)
+  expect banner(tab) == "No line on County Road from now to 11:00."
+  expect figures(tab) == "0 s / 0 / 52 s" and goals_met(tab) == 3
+  expect sheet_lines(tab).size == 8
+}
+
+test "the example's eight orders meet every goal on the other Sundays, except Easter" {
+  (sunday, expected, goals) = each(
+    (Sunday.donuts, "18 s / 0 / 52 s", 3),
+    (Sunday.rainy, "0 s / 0 / 1 min 8 s", 3),
+    (Sunday.easter, "40 s / 0 / 54 s", 2),
+  )
+  tab = open_console()
+  choose(tab, sunday)
+  click_aisles(tab, "b d f h")
+  click_posts(tab, example_posts)
+  expect figures(tab) == expected and goals_met(tab) == goals
+
+  // The road's goal forgives a moment's wait, but the banner still warns of it.
+  if sunday == :donuts {
+    expect banner(tab) == "The line will reach County Road at 10:49."
+  }
 }
 
 test "the clock runs at the chosen speed, and only while it's started" {
@@ -105,6 +145,17 @@ test "the keys start the clock, change its speed and open the help, which pauses
   wait(5s)
   tab.click("Got it")
   expect tab.texts(role(:timer)) == ["10:32"] and tab.is_visible("Resume")
+}
+
+test "the keys 1 and 2 choose the slow speed and the usual one" {
+  tab = open_console()
+  tab.press("1")
+  tab.press("p")
+  wait(31s)
+  expect tab.texts(role(:timer)) == ["10:32"]
+  tab.press("2")
+  wait(12s)
+  expect tab.texts(role(:timer)) == ["10:34"]
 }
 
 test "clicking about at random breaks nothing" {

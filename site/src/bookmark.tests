@@ -101,6 +101,34 @@ test "a tab in which no step changes doesn't even write the saved plans back" {
   expect as_saved is not none and tab.stored(:local, "plans") == as_saved
 }
 
+test "clearing a plan that only another tab had doesn't change which Sunday a new tab opens on" {
+  (idle, busy) = (open_console(), open_console())
+  click_aisles(busy, "b d")
+  choose(busy, :easter)
+  click_aisles(busy, "h")
+  busy.close()
+  expect listed_steps(idle) == []
+  idle.click("Clear plan")
+  idle.click("Clear")
+
+  tab = open_console()
+  expect tab.is_visible("Easter") and summary(tab) == "10:30, 1, 14 min 54 s / 5 / 2 min 42 s"
+  expect saved_orders(:ordinary) == []
+}
+
+test "a plan and a bookmark that were saved in their own slots open at the bookmark" {
+  steps = `[{"at":0,"order":{"reverse":["aisle_h","against_paint"]}}]`
+  earlier = open_console()
+  earlier.store(:local, "plans", `{"sunday":"ordinary","now":0,"plans":{"easter":` + steps + `}}`)
+  earlier.store(:local, "place", `{"sunday":"easter","now":360,"steps":` + steps + `}`)
+  earlier.close()
+
+  tab = open_console()
+  expect tab.is_visible("Easter") and tab.is_visible("Resume")
+  expect summary(tab) == "10:42, 1, 14 min 54 s / 5 / 2 min 42 s"
+  expect listed_orders(tab) == ["Make Aisle H southbound"]
+}
+
 test "what earlier pages saved opens at its time, and outlasts a change to another Sunday" {
   (key, text) = each(
     (

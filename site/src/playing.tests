@@ -13,6 +13,7 @@ pub const north_of_d = (640.0, 74.0)
 pub const south_of_f = (400.0, 646.0)
 pub const post_at_b = (434.0, 200.0)
 pub const main_gate = (958.0, 324.0)
+pub const north_gate = (958.0, 76.0)
 pub const lawn = (840.0, 290.0)
 
 // The sermon's buttons.

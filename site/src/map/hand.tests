@@ -25,16 +25,17 @@ test "a press on the corner of some cones that slips a few pixels leaves them wh
   }
 }
 
-test "a pinch that begins on some cones leaves them, and one finger still puts them away" {
+test "a pinch that begins on some cones changes nothing, and one finger still puts them away" {
   tab = open_touch_screen(390, 844)
   tab.tap("Lanes")
   tab.tap("Cones on Aisle D")
+  unzoomed = pixel(tab)
   tab.finger_down(css(".map"), north_of_d.0, north_of_d.1)
   tab.finger_down(css(".map"), 400.0, 260.0, finger: 2)
   tab.finger_move(css(".map"), 280.0, 300.0, finger: 2)
   tab.finger_move(css(".map"), 880.0, 130.0)
   for finger in each([1, 2], [2, 1]) { tab.finger_up(finger) }
-  expect listed_steps(tab) == cones_on_d
+  expect listed_steps(tab) == cones_on_d and pixel(tab) == unzoomed
 
   tab.finger_down(css(".map"), north_of_d.0, north_of_d.1)
   tab.finger_move(css(".map"), lawn.0, lawn.1)

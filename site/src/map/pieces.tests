@@ -1,7 +1,7 @@
 import test_tabs { BrowserTab, css }
 import ../playing {
-  click_posts, cone_store, drag, lawn, listed_steps, north_of_b, north_of_d, open_console,
-  open_plan, post_at_b, south_of_b, start_dragging, volunteer_store,
+  click_posts, cone_store, drag, figures, lawn, listed_steps, main_gate, north_gate, north_of_b,
+  north_of_d, open_console, open_plan, post_at_b, south_of_b, start_dragging, volunteer_store,
 }
 import ../sim/plans { step_at }
 
@@ -89,6 +89,21 @@ test "a click on a post fills it, until the four volunteers are all out" {
   tab.click("Volunteer at North gate")
   tab.click("Volunteer at Crosswalk C")
   expect posted(tab) == ["Main gate", "Crosswalk A", "Crosswalk C", "Crosswalk H"]
+}
+
+test "a volunteer who's dragged onto another is refused, beforehand and after" {
+  tab = open_console()
+  tab.click(css("#volunteer-store"))
+  expect tab.is_visible("Drag a volunteer to a crosswalk or a gate.") and listed_steps(tab) == []
+  click_posts(tab, ["Main gate", "North gate"])
+  steps = listed_steps(tab)
+  refusal = "A volunteer is there already."
+  start_dragging(tab, main_gate, north_gate)
+  expect tab.texts(css(".reason")) == [refusal] and tab.count(css(".toast"), showing: refusal) == 0
+  tab.pointer_up()
+  expect tab.count(css(".toast"), showing: refusal) == 1
+  expect steps.size == 2 and listed_steps(tab) == steps
+  expect figures(tab) == "1 min 54 s / 0 / 1 min 26 s"
 }
 
 test "a drag that a dialog interrupts is abandoned, and the next one works" {

@@ -2,8 +2,8 @@
 import test_tabs { BrowserTab, css }
 import ../playing {
   add_step, click_aisles, click_posts, cone_store, drag, figures, lawn, listed_orders, listed_steps,
-  longer, main_gate, north_of_b, north_of_d, open_console, open_plan, play_until, sheet_lines,
-  sooner, south_of_f,
+  longer, main_gate, north_gate, north_of_b, north_of_d, open_console, open_plan, open_sheet,
+  play_until, post_at_b, sheet_lines, sooner, south_of_f,
 }
 import ../sim/morning { Overrun }
 import ../sim/plans { step_at }
@@ -84,9 +84,12 @@ fn add_cones_and_a_skipped_reversal(tab: BrowserTab) {
 
 fn deletions(tab: BrowserTab) -> Int { tab.count(css(".toast"), showing: "Deleted") }
 
+fn deletion_notice(order: Str) -> Text {
+  "Deleted: 10:30, {order}. It was skipped, and would now be carried out."
+}
+
 fn is_deletion_shown(tab: BrowserTab, order: Str) -> Bool {
-  deletions(tab) == 1
-    and tab.is_visible("Deleted: 10:30, {order}. It was skipped, and would now be carried out.")
+  deletions(tab) == 1 and tab.is_visible(deletion_notice(order))
 }
 
 test "moving cones deletes the skipped step that they stood in the way of, with a notice" {
@@ -120,6 +123,43 @@ test "a release deletes a skipped fifth volunteer, and each of the rest has one 
     "10:30 Volunteer 3 goes to Crosswalk D.",
   ]
   expect figures(tab) == "2 min 36 s / 0 / 2 min 12 s"
+}
+
+test "a release deletes both skipped volunteers that it would set off, with a notice for each" {
+  tab = open_console()
+  click_posts(tab, ["A", "B", "C", "D"].map(letter => "Crosswalk {letter}"))
+  gates = ["Main gate", "North gate"]
+  for gate in gates {
+    add_step(tab, "10:30", "Post a volunteer", [("Place", gate)])
+  }
+
+  expect tab.count(css(".steps .skipped")) == 2
+  drag(tab, post_at_b, lawn)
+  expect deletions(tab) == 2
+  expect gates.all(gate => tab.is_visible(deletion_notice("Post a volunteer at {gate}")))
+  expect sheet_lines(tab) == [
+    "10:30 Volunteer 1 goes to Crosswalk A.",
+    "10:30 Volunteer 2 goes to Crosswalk C.",
+    "10:30 Volunteer 3 goes to Crosswalk D.",
+  ]
+  expect figures(tab) == "2 min 36 s / 0 / 2 min 12 s"
+  open_sheet(tab)
+  expect tab.count(css(".left-off")) == 0
+}
+
+test "a skipped release stays, and goes first, when a volunteer is dragged to its post" {
+  tab = open_console()
+  click_posts(tab, ["Main gate"])
+  add_step(tab, "10:30", "Release a volunteer", [("Place", "North gate")])
+  drag(tab, main_gate, north_gate)
+  expect deletions(tab) == 0 and figures(tab) == "6 min 40 s / 0 / 1 min 28 s"
+  expect listed_steps(tab) == [
+    "10:30 Release the volunteer at North gate | Skipped. Nobody is posted there.",
+    "10:30 Post a volunteer at North gate | Done.",
+  ]
+  expect sheet_lines(tab) == ["10:30 Volunteer 1 goes to North gate."]
+  open_sheet(tab)
+  expect tab.texts(css(".left-off")) == ["1 skipped step was left off."]
 }
 
 test "a step that's skipped because of other cones stays" {
