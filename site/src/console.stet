@@ -2,9 +2,9 @@
 import widgets/dialog as dialogs
 import widgets/toasts
 import ./best
-import ./bookmark
 import ./rules/grounds { Lane }
 import ./rules/lot { CarId }
+import ./saving/saves
 import ./sim/forecast { forecast }
 import ./sim/morning as simulation { Order, Post }
 import ./sim/rehearsal { Minute, Rehearsal, Step, every_minute }
@@ -18,7 +18,7 @@ pub table Speed | times: Int {
   fast          | 30
 }
 
-pub var rehearsal = bookmark.load()
+pub var rehearsal = saves.load()
 pub live morning = @rehearsal.morning
 
 // How the morning will end. Only a change to the steps can alter that, so it isn't worked out at
@@ -37,10 +37,10 @@ pub live plan = @morning.lot.layout.plan
 // The cars that the last refused order would have cut off.
 pub var cut_off: List<CarId> = []
 
-task keep_place {
+task keep_bookmark {
   restart on @morning.sunday, @morning.now, @rehearsal.steps
 
-  bookmark.save(@rehearsal)
+  saves.move_bookmark(@rehearsal)
 }
 
 pub type Dialog = sundays | report | help | new_step | retime(index: Size) | sheet
@@ -61,7 +61,7 @@ fn begin(sunday: Sunday, steps: List<Step>) {
   close_dialog()
 }
 
-pub fn choose_sunday(sunday: Sunday) { begin(sunday, bookmark.plan_for(sunday)) }
+pub fn choose_sunday(sunday: Sunday) { begin(sunday, saves.plan_for(sunday)) }
 
 pub fn start_over() { begin(@morning.sunday, copy @rehearsal.steps) }
 
@@ -77,15 +77,14 @@ pub action clear_plan() {
   )
   if not is_sure { return }
 
-  // The plan that's saved may have steps, even if this tab's has none.
-  bookmark.replace_plan(@morning.sunday, [])
+  saves.replace_plan(@morning.sunday, [])
   begin(@morning.sunday, [])
 }
 
 pub action copy_plan(to: Sunday) {
   skip if running
 
-  replaced = bookmark.steps_at_stake(to)
+  replaced = saves.steps_at_stake(to)
   if replaced > 0 {
     @is_running = false
     is_sure = await dialogs.confirm(
@@ -97,7 +96,7 @@ pub action copy_plan(to: Sunday) {
     if not is_sure { return }
   }
 
-  bookmark.replace_plan(to, @rehearsal.steps)
+  saves.replace_plan(to, @rehearsal.steps)
   toasts.show("{to.title} now has this plan.", kind: :success)
 }
 
@@ -106,6 +105,7 @@ pub fn give(order: Order) {
   // An order that's obeyed makes the last forecast stale.
   claim after Rehearsal.give(_, _) returned _ { Rehearsal.ending called }
 
+  earlier = copy @rehearsal.steps
   deleted = @rehearsal.give(order) catch problem {
     toasts.show(words.refusal(order, problem), kind: :warning)
     if problem is :unsafe(:cuts_off(cars)) { point_out(cars) }
@@ -121,6 +121,7 @@ pub fn give(order: Order) {
 
   // It may have replaced steps, but it never has one skipped.
   follow_steps(from: @rehearsal.fates.size)
+  save_changes_to(earlier)
 }
 
 pub live first_open_minute = every_minute.first_where(time => @rehearsal.is_open(time))
@@ -128,26 +129,36 @@ pub live first_open_minute = every_minute.first_where(time => @rehearsal.is_open
 pub fn add_step(time: Minute, order: Order) {
   claim after Rehearsal.add(_, _, _) returned _ { Rehearsal.ending called }
 
-  past = @rehearsal.fates.size
+  (earlier, past) = (copy @rehearsal.steps, @rehearsal.fates.size)
   @rehearsal.add(time, order) catch _ { return refuse_the_past() }
   follow_steps(from: past)
+  save_changes_to(earlier)
   close_dialog()
 }
 
 pub fn retime_step(index: Size, time: Minute) {
   claim after Rehearsal.retime(_, _, _) returned _ { Rehearsal.ending called }
 
-  past = min(index, @rehearsal.fates.size)
+  (earlier, past) = (copy @rehearsal.steps, min(index, @rehearsal.fates.size))
   @rehearsal.retime(index, time) catch _ { return refuse_the_past() }
   follow_steps(from: past)
+  save_changes_to(earlier)
   close_dialog()
 }
 
 pub fn delete_step(index: Size) {
   claim after Rehearsal.delete(_, _) returned _ { Rehearsal.ending called }
 
+  earlier = copy @rehearsal.steps
   @rehearsal.delete(index) catch _ { return refuse_the_past() }
   follow_steps(from: index)
+  save_changes_to(earlier)
+}
+
+// An edit can leave the steps as they were, as when the last one is retimed to its own time. That
+// mustn't replace a newer plan that another tab has saved.
+fn save_changes_to(earlier: [Step]) {
+  if @rehearsal.steps != earlier { saves.replace_plan(@morning.sunday, @rehearsal.steps) }
 }
 
 fn refuse_the_past() { toasts.show("That time has passed.", kind: :warning) }

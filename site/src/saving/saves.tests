@@ -1,10 +1,11 @@
+import json
 import random
 import test_tabs { BrowserTab, css, role, wait }
-import ./playing {
+import ../playing {
   choose, click_aisles, copy_to, figures, listed_orders, listed_steps, open_console, open_plan,
   play_until,
 }
-import ./sim/plans { step_at, turn }
+import ../sim/plans { step_at, turn }
 
 with test_tabs
 
