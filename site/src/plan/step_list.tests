@@ -163,31 +163,6 @@ test "past steps stay as they are through a reload, and are to come again after 
   expect listed_steps(tab).size == 2
 }
 
-test "a morning that was saved before there were plans opens as left, with its orders as steps" {
-  tab = open_console()
-  tab.store(:local, "plans", none)
-  tab.store(:session, "tab-plans", none)
-  saved = `{"sunday":"ordinary","entries":[{"at":300,"order":{"reverse":"aisle_b"}}],"now":360}`
-  if each(true, false) {
-    tab.store(:session, "tab-morning", saved)
-    tab.store(:local, "morning", `{"sunday":"rainy","entries":[],"now":9}`)
-  } else {
-    tab.store(:local, "morning", saved)
-  }
-
-  for _ in 0..2 {
-    tab.reload()
-    expect tab.texts(role(:timer)) == ["10:42"] and tab.is_visible("Resume")
-    expect listed_steps(tab) == ["10:40 Make Aisle B northbound | The lane turned at 10:40:00."]
-    expect figures(tab) == "10 min 32 s / 0 / 2 min 14 s" and tab.count(css(".steps button")) == 0
-  }
-
-  // The old morning isn't taken up a second time.
-  tab.click("Start over")
-  tab.reload()
-  expect tab.texts(role(:timer)) == ["10:30"]
-}
-
 test "a plan is copied to another Sunday, and from then on each keeps its own" {
   tab = open_plan(outward_plan())
   copy_to(tab, "Easter")

@@ -1,24 +1,114 @@
-import json
 import random
 import test_tabs { BrowserTab, css, role, wait }
 import ../playing {
-  choose, click_aisles, copy_to, figures, listed_orders, listed_steps, open_console, open_plan,
+  choose, click_aisles, copy_to, listed_orders, listed_steps, longer, open_console, open_plan,
   play_until,
 }
+import ../rules/grounds { Lane }
+import ../sim/morning { every_post }
 import ../sim/plans { step_at, turn }
+import ../words
+import ./reopening { in_a_new_tab, saved_orders, summary }
 
 with test_tabs
 
-// The time, the number of steps and the forecast.
-fn summary(tab: BrowserTab) -> Text {
-  "{tab.texts(role(:timer)).join("")}, {listed_steps(tab).size}, {figures(tab)}"
+test "a reload keeps the Sunday, the plan and the time" {
+  tab = open_console()
+  choose(tab, :easter)
+  tab.click("Lanes")
+  tab.click("Reverse Aisle B")
+  play_until(tab, "10:32")
+  tab.click("Cones on Aisle F")
+  tab.reload()
+  expect tab.count(css(".lane.reversed")) == 1 and tab.count(css(".cones")) == 1
+  expect tab.is_visible("Easter") and tab.texts(role(:timer)) == ["10:32"]
 }
 
-fn in_a_new_tab() -> Text {
-  tab = open_console()
-  seen = summary(tab)
-  tab.close()
-  seen
+// The chart's line for the present gives the exact tick.
+fn all_that_shows(tab: BrowserTab) -> List<Text> {
+  var shown: List<Text> = [
+    tab.attribute(css(".line-chart .now"), "d") else panic("there's no chart"),
+  ]
+  for topic in ["Sections", "Lanes", "Volunteers", "Plan"] {
+    tab.click(topic)
+    shown += tab.texts(css(".top-bar > .ghost, .sermon, .map, .census, .panel"))
+    shown += tab.texts(css("li:has([aria-pressed=true]) > span"))
+  }
+
+  shown
+}
+
+test "whatever the leader has done, the page comes back as it was left" {
+  set_time_limit(240s)
+  var rng = random.new(each(0..3))
+  var tab = open_console()
+  for _ in 0..20 {
+    lane = Lane.all[rng.below(Lane.all.size)]
+    match rng.below(12) {
+      0..=2 => {
+        tab.click("Lanes")
+        tab.click(css("li[data-lane={lane.name}] button:last-child"))
+      }
+      3..=4 => {
+        tab.click("Lanes")
+        tab.click("Cones on {lane.title}")
+      }
+      5..=6 => {
+        tab.click("Volunteers")
+        tab.click("Volunteer at {words.post_name(every_post[rng.below(every_post.size)])}")
+      }
+      7 => {
+        if not tab.is_disabled(longer) { tab.click(longer) }
+      }
+      8 => { choose(tab, Sunday.all[rng.below(Sunday.all.size)]) }
+      else => {
+        tab.press("3")
+        tab.press("p")
+        wait(5s)
+        tab.press("p")
+      }
+    }
+
+    left = all_that_shows(tab)
+    if rng.chance(0.5) {
+      tab.reload()
+    } else {
+      tab.close()
+      tab = open_console()
+    }
+
+    expect all_that_shows(tab) == left
+  }
+}
+
+test "two tabs that play at once each get their own morning back" {
+  (first, second) = (open_console(), open_console())
+  click_aisles(first, "b")
+  click_aisles(second, "h")
+  for tab in [first, second] { tab.click("Start") }
+  wait(7s)
+  for (tab, lane) in [(first, "aisle_b"), (second, "aisle_h")] {
+    tab.reload()
+    expect tab.attribute(css(".lane.reversed"), "data-lane") == lane
+    expect tab.texts(role(:timer)) == ["10:31"] and tab.is_visible("Resume")
+  }
+}
+
+test "a tab that only looks at a Sunday doesn't replace the plan that another made for it" {
+  (first, second) = (open_console(), open_console())
+  choose(first, :easter)
+  click_aisles(first, "b")
+  first.close()
+  click_aisles(second, "h")
+  choose(second, :easter)
+  second.reload()
+  expect second.count(css(".lane.reversed")) == 0
+
+  third = open_console()
+  expect third.is_visible("Easter")
+  expect third.attribute(css(".lane.reversed"), "data-lane") == "aisle_b"
+  choose(third, :ordinary)
+  expect third.attribute(css(".lane.reversed"), "data-lane") == "aisle_h"
 }
 
 test "an old tab that's reloaded, played or started over leaves a newer plan alone" {
@@ -40,14 +130,6 @@ test "an old tab that's reloaded, played or started over leaves a newer plan alo
   expect in_a_new_tab() == four_steps
   click_aisles(older, "c")
   expect in_a_new_tab() == "10:30, 1, 14 min 6 s / 0 / 2 min 20 s"
-}
-
-fn saved_orders(sunday: Sunday) -> List<Text> {
-  tab = open_console()
-  choose(tab, sunday)
-  orders = listed_orders(tab)
-  tab.close()
-  orders
 }
 
 test "copying asks before it replaces a plan that another tab saved, and replaces no other" {
@@ -115,49 +197,6 @@ test "clearing a plan that only another tab had doesn't change which Sunday a ne
   tab = open_console()
   expect tab.is_visible("Easter") and summary(tab) == "10:30, 1, 14 min 54 s / 5 / 2 min 42 s"
   expect saved_orders(:ordinary) == []
-}
-
-test "a plan and a bookmark that were saved in their own slots open at the bookmark" {
-  steps = `[{"at":0,"order":{"reverse":["aisle_h","against_paint"]}}]`
-  earlier = open_console()
-  earlier.store(:local, "plans", `{"sunday":"ordinary","now":0,"plans":{"easter":` + steps + `}}`)
-  earlier.store(:local, "place", `{"sunday":"easter","now":360,"steps":` + steps + `}`)
-  earlier.close()
-
-  tab = open_console()
-  expect tab.is_visible("Easter") and tab.is_visible("Resume")
-  expect summary(tab) == "10:42, 1, 14 min 54 s / 5 / 2 min 42 s"
-  expect listed_orders(tab) == ["Make Aisle H southbound"]
-}
-
-test "what earlier pages saved opens at its time, and outlasts a change to another Sunday" {
-  (key, text) = each(
-    (
-      "morning",
-      `{"sunday":"ordinary","now":360,"entries":[{"at":300,"order":{"reverse":"aisle_b"}}]}`,
-    ),
-    (
-      "plans",
-      `{"now":360,"plans":{"ordinary":` + json.encode([step_at(40, turn(:aisle_b))]) + `}}`,
-    ),
-  )
-  tab = open_console()
-  tab.store(:local, key, text)
-  tab.close()
-  expect in_a_new_tab() == "10:42, 1, 10 min 32 s / 0 / 2 min 14 s"
-  next = open_console()
-  choose(next, :easter)
-  click_aisles(next, "d")
-  expect saved_orders(:ordinary) == ["Make Aisle B northbound"]
-}
-
-test "a change that couldn't be saved is saved once there's room" {
-  tab = open_console()
-  tab.set_storage_full(true)
-  click_aisles(tab, "c")
-  tab.set_storage_full(false)
-  play_until(tab, "10:31")
-  expect in_a_new_tab() == "10:31, 1, 14 min 6 s / 0 / 2 min 20 s"
 }
 
 // A morning, as a tab shows it. The chart's line for the present gives the exact tick.
