@@ -103,10 +103,10 @@ pub action copy_plan(to: Sunday) {
 // Carries out an order and makes it a step, or says why it can't be.
 pub fn give(order: Order) {
   // An order that's obeyed makes the last forecast stale.
-  claim after Rehearsal.give(_, _) returned _ { Rehearsal.ending called }
+  claim after Rehearsal.give_replacing_tries(_, _) returned _ { Rehearsal.ending called }
 
   earlier = copy @rehearsal.steps
-  deleted = @rehearsal.give(order) catch problem {
+  deleted = @rehearsal.give_replacing_tries(order) catch problem {
     toasts.show(words.refusal(order, problem), kind: :warning)
     if problem is :unsafe(:cuts_off(cars)) { point_out(cars) }
     return

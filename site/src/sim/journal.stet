@@ -37,7 +37,7 @@ pub fn Journal.replay(self) -> Rehearsal {
   var rehearsal = Rehearsal(@sunday)
   for entry in @entries {
     rehearsal.play_until(entry.at)
-    rehearsal.record(entry.order.meaning_in(rehearsal.morning)) catch _ { continue }
+    rehearsal.give_keeping_tries(entry.order.meaning_in(rehearsal.morning)) catch _ { continue }
   }
 
   rehearsal.play_until(@now)

@@ -77,7 +77,8 @@ pub fn Rehearsal.ending(self) -> Rehearsal {
 
 // An order by hand becomes a step, unless it's refused. Until the clock has moved, it replaces the
 // 10:30 steps for the same thing. A skipped one that this would set off is deleted, and returned.
-pub fn Rehearsal.give(edit self, order: Order) -> ignorable List<Step> fails Problem {
+pub fn Rehearsal.give_replacing_tries(edit self, order: Order) -> ignorable List<Step>
+    fails Problem {
   claim succeeds == (old @morning.problem_with(order) is none)
   claim if fails { identical(self, old self) }
   claim if succeeds and @morning.now > 0 {
@@ -95,7 +96,7 @@ pub fn Rehearsal.give(edit self, order: Order) -> ignorable List<Step> fails Pro
   claim @steps[@fates.size..] == old @steps[old @fates.size..]
   claim keeps_the_past(old self, self)
 
-  @record(order)
+  @give_keeping_tries(order)
   if @morning.now > 0 { return [] }
   settlement = settled(self) else return []
   shorter = Rehearsal(@morning.sunday, at_half_past(settlement.orders) + @steps[@fates.size..])
@@ -115,8 +116,8 @@ fn is_set_up_alike(a: Morning, b: Morning) -> Bool {
     and a.dismissal == b.dismissal
 }
 
-// An order becomes a step of its own, unless it's refused.
-pub fn Rehearsal.record(edit self, order: Order) fails Problem {
+// An order becomes a step of its own, unless it's refused. It replaces none, even at 10:30.
+pub fn Rehearsal.give_keeping_tries(edit self, order: Order) fails Problem {
   claim succeeds == (old @morning.problem_with(order) is none)
   claim if succeeds {
     is_added(old @steps, @steps, Step { at: @morning.now, order })

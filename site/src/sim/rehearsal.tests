@@ -149,7 +149,7 @@ test "a morning that's run by hand becomes a plan that plays it again" (sunday: 
   while not morning.is_over() {
     while rng.chance(0.1) {
       order = draw_clashing_order(edit rng)
-      _ = rehearsal.give(order) catch _ {}
+      _ = rehearsal.give_replacing_tries(order) catch _ {}
       _ = morning.obey(order) catch _ {}
     }
 

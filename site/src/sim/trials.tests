@@ -2,7 +2,7 @@ import random { Rng }
 import ../rules/grounds { every_gap }
 import ../sheet/duties { Duty, duties, post_at }
 import ./forecast { forecast }
-import ./morning { Overrun, Post, every_post }
+import ./morning { Overrun, every_post }
 import ./plans { draw_clashing_order, step_at, turn }
 import ./roster { every_volunteer }
 import ./sundays { Sunday }
@@ -16,7 +16,7 @@ fn turn_back(lane: Lane) -> Order { :reverse(lane, :as_painted) }
 // The orders in a plan that began with these 10:30 steps, after some more by hand.
 fn after_giving(planned: List<Order>, by_hand: List<Order>) -> List<Order> {
   var rehearsal = Rehearsal(:ordinary, planned.map(order => step_at(30, order)))
-  for order in by_hand { rehearsal.give(order) }
+  for order in by_hand { rehearsal.give_replacing_tries(order) }
   rehearsal.steps.map(step => step.order)
 }
 
@@ -118,14 +118,15 @@ test "a skipped step that would be set off is deleted, and other steps stay as t
   later = [step_at(31, turn(:aisle_b))]
   planned = [Order.move_cone(none, north_of_b), turn(:aisle_b)][..] + others
   var rehearsal = Rehearsal(:ordinary, planned.map(order => step_at(30, order)) + later)
-  expect rehearsal.give(:move_cone(north_of_b, none)) == [step_at(30, turn(:aisle_b))]
+  expect rehearsal.give_replacing_tries(:move_cone(north_of_b, none))
+    == [step_at(30, turn(:aisle_b))]
   expect rehearsal.steps == others.map(order => step_at(30, order)) + later
 }
 
 test "every skipped step that a release would set off is deleted, not just the first" {
   posts = every_post[..6].map(post => step_at(30, :move_volunteer(none, post)))
   var rehearsal = Rehearsal(:ordinary, posts)
-  expect rehearsal.give(:move_volunteer(every_post[0], none)) == posts[4..]
+  expect rehearsal.give_replacing_tries(:move_volunteer(every_post[0], none)) == posts[4..]
   expect rehearsal.steps == posts[1..4]
 }
 
@@ -169,12 +170,12 @@ test "however much is tried by hand, the plan has one step for each thing that's
   for _ in 0..rng.below(120) {
     (order, before) = (draw_try(morning, edit rng), copy rehearsal)
     morning.obey(order) catch _ {
-      expect rehearsal.give(order) fails _
+      expect rehearsal.give_replacing_tries(order) fails _
       expect rehearsal == before
       continue
     }
 
-    rehearsal.give(order)
+    rehearsal.give_replacing_tries(order)
     match order {
       :move_volunteer(none, some(to)) => row.push(to)
       :move_volunteer(some(from), some(to)) => row = row.map(it => if it == from { to } else { it })
@@ -231,7 +232,7 @@ test "however the steps were made, an order by hand changes just what it would o
   for _ in 0..20 {
     (order, skipped) = (draw_try(morning, edit rng), rehearsal.skipped_orders())
     morning.obey(order) catch _ { continue }
-    deleted = rehearsal.give(order).map(step => step.order)
+    deleted = rehearsal.give_replacing_tries(order).map(step => step.order)
     expect setup_of(rehearsal.morning) == setup_of(morning)
     expect rehearsal.skipped_orders().all(it => skipped.has(it))
     expect skipped.all(
@@ -298,7 +299,7 @@ test "whatever steps are skipped, the thing that's moved is left with one line o
   for _ in 0..20 {
     order = draw_try(planned.morning, edit rng)
     var rehearsal = copy planned
-    rehearsal.give(order) catch _ { continue }
+    rehearsal.give_replacing_tries(order) catch _ { continue }
     expect has_skips or rehearsal.skipped_orders() == []
     expect lines_for(order, duties(rehearsal)) == wanted_lines(order)
     if wanted_lines(order) is none { expect duties(rehearsal).size < duties(planned).size }
