@@ -2,7 +2,7 @@
 import ./console
 import ./sim/morning { Morning, Stage }
 
-table Step      | title: Str         | is_first_service: Bool {
+table Group     | title: Str         | is_first_service: Bool {
   in_church     | "in church"        | true
   lingering     | "lingering"        | true
   with_children | "getting children" | true
@@ -17,7 +17,7 @@ table Step      | title: Str         | is_first_service: Bool {
   gave_up       | "gave up"          | false
 }
 
-table step_of(stage: Stage) -> Step? {
+table group_of(stage: Stage) -> Group? {
   :staying                               => none
   :worshipping                           => :in_church
   :lingering                             => :lingering
@@ -34,9 +34,9 @@ table step_of(stage: Stage) -> Step? {
 }
 
 fn tally(morning: Morning) -> List<Int> {
-  var counts = List.filled(Step.all.size, 0)
+  var counts = List.filled(Group.all.size, 0)
   for family in morning.families {
-    if step_of(family.stage) is some(step) { counts[Int(step)] += 1 }
+    if group_of(family.stage) is some(group) { counts[Int(group)] += 1 }
   }
 
   counts
@@ -55,9 +55,9 @@ view Service(title: Str, counts: List<Int>, is_first: Bool) {
   <section class={if is_first { "service-first" } else { "service-second" }}>
     <h2>{title}</h2>
     <ul>
-      for step in Step.all.filter(step => step.is_first_service == is_first) {
-        <li class.nobody={counts[Int(step)] == 0}>
-          <strong>{counts[Int(step)]}</strong> " {step.title}"
+      for group in Group.all.filter(group => group.is_first_service == is_first) {
+        <li class.nobody={counts[Int(group)] == 0}>
+          <strong>{counts[Int(group)]}</strong> " {group.title}"
         </li>
       }
     </ul>

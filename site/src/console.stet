@@ -32,7 +32,7 @@ pub var speed = Speed.usual
 // How much of the current tick has been shown.
 pub var fraction = 0.0
 
-pub live plan = @morning.lot.layout.plan
+pub live pattern = @morning.lot.layout.pattern
 
 // The cars that the last refused order would have cut off.
 pub var cut_off: List<CarId> = []
@@ -188,17 +188,17 @@ action point_out(cars: List<CarId>) {
 }
 
 pub fn toggle_reversal(lane: Lane) {
-  give(if @plan.clearing.has(lane) { :call_off(lane) } else { @morning.reversal_of(lane) })
+  give(if @pattern.clearing.has(lane) { :call_off(lane) } else { @morning.reversal_of(lane) })
 }
 
 // Takes a set of cones off a lane that has any, and otherwise puts one across the way in.
 pub fn toggle_cones(lane: Lane) {
   gaps = lane.gaps()
-  if gaps.first_where(gap => @plan.cones.has(gap)) is some(gap) {
+  if gaps.first_where(gap => @pattern.cones.has(gap)) is some(gap) {
     return give(:move_cone(gap, none))
   }
 
-  give(:move_cone(none, if @plan.reversed.has(lane) { gaps.last() } else { gaps.first() }))
+  give(:move_cone(none, if @pattern.reversed.has(lane) { gaps.last() } else { gaps.first() }))
 }
 
 pub fn toggle_volunteer(post: Post) {

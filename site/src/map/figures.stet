@@ -120,7 +120,7 @@ fn resting_pose(morning: Morning, place: Place, came_from: Place, other_end: Pla
 fn spot_point(spot: Spot) -> Point { center(cells[spot]) }
 
 fn aisle_angle(morning: Morning, aisle: grounds.Lane) -> F64 {
-  runs_south = (aisle.end.1 > aisle.start.1) != morning.lot.layout.plan.reversed.has(aisle)
+  runs_south = (aisle.end.1 > aisle.start.1) != morning.lot.layout.pattern.reversed.has(aisle)
   if runs_south { 90.0 } else { -90.0 }
 }
 

@@ -109,11 +109,11 @@ test "an aisle doesn't reverse while its last car is still pulling into a space"
   while morning.count(:unloading) == 0 { morning.tick() }
   expect drawn_in(morning, :aisle_h) == 1
   while drawn_in(morning, :aisle_h) > 0 {
-    expect not morning.lot.layout.plan.reversed.has(:aisle_h)
+    expect not morning.lot.layout.pattern.reversed.has(:aisle_h)
     morning.tick()
   }
 
-  expect morning.lot.layout.plan.reversed.has(:aisle_h)
+  expect morning.lot.layout.pattern.reversed.has(:aisle_h)
 }
 
 test "whatever is ordered, no car is drawn on a lane as its arrows turn" (
@@ -124,10 +124,10 @@ test "whatever is ordered, no car is drawn on a lane as its arrows turn" (
   var rng = random.new(seed)
   var morning = Morning(sunday)
   for step in 0..2 * half_hour {
-    reversed = copy morning.lot.layout.plan.reversed
+    reversed = copy morning.lot.layout.pattern.reversed
     if step % 2 == 0 { meddle(edit morning, edit rng) } else { morning.tick() }
     for lane in Lane.all {
-      if morning.lot.layout.plan.reversed.has(lane) != reversed.has(lane) {
+      if morning.lot.layout.pattern.reversed.has(lane) != reversed.has(lane) {
         expect drawn_in(morning, lane) == 0
       }
     }

@@ -74,7 +74,7 @@ task cancel_for_dialog {
 
 // A step can take away the very piece that's held, and the pointer goes with it.
 live is_piece_gone = match @grip?.piece {
-  some(:cones(some(gap))) => not console.plan.cones.has(gap)
+  some(:cones(some(gap))) => not console.pattern.cones.has(gap)
   some(:volunteer(some(post))) => not console.morning.is_staffed(post)
   else => false
 }

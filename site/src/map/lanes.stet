@@ -8,8 +8,8 @@ pub view Lanes() {
   for lane in Lane.all {
     <LaneArrows
       lane={lane}
-      is_reversed={console.plan.reversed.has(lane)}
-      is_clearing={console.plan.clearing.has(lane)}
+      is_reversed={console.pattern.reversed.has(lane)}
+      is_clearing={console.pattern.clearing.has(lane)}
     />
   }
 }

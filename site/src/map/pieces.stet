@@ -22,7 +22,7 @@ view Draggable(piece: Piece, children: view(), ...g) {
 }
 
 pub view Cones() {
-  for gap in console.plan.cones {
+  for gap in console.pattern.cones {
     <Draggable
       piece={:cones(gap)}
       data-cones={gap}
@@ -87,7 +87,7 @@ view Volunteer(at: Point) {
 
 pub view Store() {
   live volunteers_left = volunteer_count - console.morning.posts.size
-  live cones_left = cone_supply - console.plan.cones.size
+  live cones_left = cone_supply - console.pattern.cones.size
 
   <g class="store" transform="translate(760 440)">
     <rect class="shadow" x="3" y="4" width="160" height="170" rx="12"/>

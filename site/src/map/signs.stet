@@ -52,9 +52,9 @@ fn gate_message(morning: Morning, gate: Gate) -> Message {
     return :park_in(goal.section.letter)
   }
 
-  plan = morning.lot.layout.plan
-  is_outbound = (gate.drive.end.0 == grounds.road_column) != plan.reversed.has(gate.drive)
-  is_open = gate.drive.gaps().all(gap => plan.move_across(gap) is not none)
+  pattern = morning.lot.layout.pattern
+  is_outbound = (gate.drive.end.0 == grounds.road_column) != pattern.reversed.has(gate.drive)
+  is_open = gate.drive.gaps().all(gap => pattern.move_across(gap) is not none)
   if is_outbound and is_open { :exit } else { :closed }
 }
 

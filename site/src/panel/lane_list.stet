@@ -11,7 +11,7 @@ pub view LaneList() {
 }
 
 view LaneRow(lane: Lane) {
-  live is_clearing = console.plan.clearing.has(lane)
+  live is_clearing = console.pattern.clearing.has(lane)
 
   <li data-lane={lane.name}>
     <span>
@@ -20,14 +20,14 @@ view LaneRow(lane: Lane) {
         if @is_clearing {
           "Reverses after {console.morning.cars_left_in(lane).with_noun("car", "cars")}"
         } else {
-          {words.direction(lane, console.plan.way(lane))}
+          {words.direction(lane, console.pattern.way(lane))}
         }
       </small>
     </span>
     <button
       class="small"
       aria-label="Cones on {lane.title}"
-      aria-pressed={lane.gaps().any(gap => console.plan.cones.has(gap))}
+      aria-pressed={lane.gaps().any(gap => console.pattern.cones.has(gap))}
       disabled={console.morning.is_over()}
       on.click={console.toggle_cones(lane)}
     >

@@ -3,8 +3,8 @@ import json { Json }
 import ./grounds { Gap, Lane, Spot, gap_count, gaps, lanes, road, spot_count }
 import ./routes { Distances, Move, distances, has_route }
 
-// What the team leader has set, or would like to.
-pub data Plan {
+// The traffic pattern that the team leader has set, or would like to.
+pub data Pattern {
   cones: List<Gap> = [],
   reversed: Set<Lane> = Set(),  // These run against their painted arrows.
   clearing: Set<Lane> = Set(),  // These let nobody in, so that they can empty and then reverse.
@@ -14,7 +14,7 @@ pub type Way = as_painted | against_paint
 Way is Json
 
 // A lane that's emptying still runs the way that it did.
-pub fn Plan.way(self, lane: Lane) -> Way {
+pub fn Pattern.way(self, lane: Lane) -> Way {
   claim (result == :against_paint) == @reversed.has(lane)
 
   if @reversed.has(lane) { :against_paint } else { :as_painted }
@@ -25,7 +25,7 @@ pub fn Way.opposite(self) -> Way {
 }
 
 // The one way that a car may cross a gap, if there is one.
-pub fn Plan.move_across(self, gap: Gap) -> Move? {
+pub fn Pattern.move_across(self, gap: Gap) -> Move? {
   // Every move follows its lane's arrows.
   claim if result is some(move) {
     (move.from, move.to)
@@ -58,9 +58,9 @@ pub fn Plan.move_across(self, gap: Gap) -> Move? {
   if is_way_in and @clearing.has(facts.lane) { none } else { move }
 }
 
-// The plan while a lane is emptying.
-pub fn Plan.closed(self, lane: Lane) -> Plan {
-  claim identical(result, Plan { ..self, clearing: result.clearing })
+// The pattern while a lane is emptying.
+pub fn Pattern.closed(self, lane: Lane) -> Pattern {
+  claim identical(result, Pattern { ..self, clearing: result.clearing })
   claim every other: Lane {
     result.clearing.has(other) == (@clearing.has(other) or other == lane)
   }
@@ -72,14 +72,14 @@ pub fn Plan.closed(self, lane: Lane) -> Plan {
     }
   }
 
-  var plan = copy self
-  plan.clearing.add(lane)
-  plan
+  var pattern = copy self
+  pattern.clearing.add(lane)
+  pattern
 }
 
-// The plan once a lane's reversal has been called off.
-pub fn Plan.opened(self, lane: Lane) -> Plan {
-  claim identical(result, Plan { ..self, clearing: result.clearing })
+// The pattern once a lane's reversal has been called off.
+pub fn Pattern.opened(self, lane: Lane) -> Pattern {
+  claim identical(result, Pattern { ..self, clearing: result.clearing })
   claim every other: Lane {
     result.clearing.has(other) == (@clearing.has(other) and other != lane)
   }
@@ -89,13 +89,13 @@ pub fn Plan.opened(self, lane: Lane) -> Plan {
     if @move_across(gap) is some(move) { result.move_across(gap) == move }
   }
 
-  var plan = copy self
-  _ = plan.clearing.swap_remove(lane)
-  plan
+  var pattern = copy self
+  _ = pattern.clearing.swap_remove(lane)
+  pattern
 }
 
-// The plan as it will be once a lane has finished reversing.
-pub fn Plan.turned(self, lane: Lane) -> Plan {
+// The pattern as it will be once a lane has finished reversing.
+pub fn Pattern.turned(self, lane: Lane) -> Pattern {
   claim result.cones == @cones
   claim every other: Lane {
     result.reversed.has(other) == (@reversed.has(other) != (other == lane))
@@ -105,34 +105,39 @@ pub fn Plan.turned(self, lane: Lane) -> Plan {
     result.clearing.has(other) == (@clearing.has(other) and other != lane)
   }
 
-  var plan = @opened(lane)
-  if @reversed.has(lane) { _ = plan.reversed.swap_remove(lane) } else { plan.reversed.add(lane) }
-  plan
+  var pattern = @opened(lane)
+  if @reversed.has(lane) {
+    _ = pattern.reversed.swap_remove(lane)
+  } else {
+    pattern.reversed.add(lane)
+  }
+
+  pattern
 }
 
-pub fn Plan.blocks_emergency_lane(self) -> Bool {
+pub fn Pattern.blocks_emergency_lane(self) -> Bool {
   @cones.any(gap => gaps[gap].lane.is_for_emergencies())
 }
 
-// A plan, with the moves that it allows and the ways out that they make.
+// A pattern, with the moves that it allows and the ways out that they make.
 pub type Layout {
-  pub readonly plan: Plan,
+  pub readonly pattern: Pattern,
   pub readonly moves: List<Move?>,
   pub readonly to_road: Distances,
 }
   claim @moves.size == gap_count
-  claim every gap in 0..gap_count { @moves[gap] == @plan.move_across(gap) }
+  claim every gap in 0..gap_count { @moves[gap] == @pattern.move_across(gap) }
   // No route passes a cone.
-  claim every gap in @plan.cones { @moves[gap] is none }
+  claim every gap in @pattern.cones { @moves[gap] is none }
   claim every spot in 0..spot_count {
     (@to_road[spot] is not none) == has_route(@moves, spot, road)
   }
 
-pub fn Layout.new(plan: Plan) -> Layout {
-  claim identical(result.plan, plan)
+pub fn Layout.new(pattern: Pattern) -> Layout {
+  claim identical(result.pattern, pattern)
 
-  moves = List.filled_by(gap_count, gap => plan.move_across(gap))
-  Layout { plan, to_road: distances(moves, road), moves }
+  moves = List.filled_by(gap_count, gap => pattern.move_across(gap))
+  Layout { pattern, to_road: distances(moves, road), moves }
 }
 
 pub fn Layout.has_way_out(self, spot: Spot) -> Bool {

@@ -3,7 +3,7 @@ import ./grounds { Cell, spot_at }
 fn spot(column: Int, row: Int) -> Spot { spot_at(Cell { column, row }) }
 
 test "as the lot is painted, every spot has a way out" {
-  layout = Layout(Plan {})
+  layout = Layout(Pattern {})
   expect layout.to_road.all(distance => distance is not none)
 
   // From the top of aisle A, it's nine moves along the north lane, and nine down the drive.
@@ -12,22 +12,22 @@ test "as the lot is painted, every spot has a way out" {
 
 test "a cone in an aisle cuts off the spots behind it, and no others" {
   // Aisle A runs north from row 9, so its third gap is between rows 7 and 6.
-  layout = Layout(Plan { cones: [Lane.aisle_a.gaps()[2]] })
+  layout = Layout(Pattern { cones: [Lane.aisle_a.gaps()[2]] })
   expect not layout.has_way_out(spot(7, 8)) and not layout.has_way_out(spot(7, 7))
   expect layout.to_road.count(distance => distance is none) == 2
 }
 
 test "a reversed lane runs the other way, and turning it again puts it back" {
   gap = Lane.aisle_a.gaps()[0]
-  once = Plan {}.turned(:aisle_a)
-  expect Plan {}.move_across(gap) == Move { from: spot(7, 9), to: spot(7, 8) }
+  once = Pattern {}.turned(:aisle_a)
+  expect Pattern {}.move_across(gap) == Move { from: spot(7, 9), to: spot(7, 8) }
   expect once.move_across(gap) == Move { from: spot(7, 8), to: spot(7, 9) }
-  expect once.turned(:aisle_a) == Plan {}
+  expect once.turned(:aisle_a) == Pattern {}
 }
 
 test "a lane that's clearing lets cars out, but not in" {
-  for plan in [Plan {}, Plan {}.turned(:aisle_b)] {
-    clearing = Plan { ..plan, clearing: Set.of([Lane.aisle_b]) }
+  for pattern in [Pattern {}, Pattern {}.turned(:aisle_b)] {
+    clearing = Pattern { ..pattern, clearing: Set.of([Lane.aisle_b]) }
     moves = Lane.aisle_b.gaps().filter_map(gap => clearing.move_across(gap))
     expect moves.size == 7
     expect moves.all(move => lanes[move.from] == Lane.aisle_b)

@@ -3,7 +3,7 @@
 import ./grounds {
   Gap, Lane, Space, Spot, gap_count, gaps, lanes, road, space_count, spaces, spot_count,
 }
-import ./layout { Layout, Plan }
+import ./layout { Layout, Pattern }
 import ./routes { has_route, keeps_every_route }
 
 part lot_changes
@@ -33,11 +33,11 @@ pub type Lot {
   // Every car in the lot, parked or rolling, has a route to the road.
   claim every car in @cars { can_leave(@layout, car.place) }
   // No cone stands in the emergency lane.
-  claim every gap in @layout.plan.cones { not gaps[gap].lane.is_for_emergencies() }
+  claim every gap in @layout.pattern.cones { not gaps[gap].lane.is_for_emergencies() }
   // A lane reverses only after it's empty.
   claim every method {
     every lane: Lane {
-      if @layout.plan.reversed.has(lane) != old @layout.plan.reversed.has(lane) {
+      if @layout.pattern.reversed.has(lane) != old @layout.pattern.reversed.has(lane) {
         is_empty(old @cars, lane) and is_empty(@cars, lane)
       }
     }
@@ -45,7 +45,7 @@ pub type Lot {
   // A lane that's emptying lets no car in, whether by driving or by backing out.
   claim every method {
     every lane: Lane {
-      if old @layout.plan.clearing.has(lane) { has_nobody_new(old @cars, @cars, lane) }
+      if old @layout.pattern.clearing.has(lane) { has_nobody_new(old @cars, @cars, lane) }
     }
   }
   // No car is ever lost, or changes its need for an accessible space.
@@ -105,7 +105,7 @@ spec fn can_leave(layout: Layout, place: Place) -> Bool {
   }
 }
 
-pub fn Lot.new() -> Lot { Lot { layout: Layout(Plan {}) } }
+pub fn Lot.new() -> Lot { Lot { layout: Layout(Pattern {}) } }
 
 pub fn Lot.is_spot_free(self, spot: Spot) -> Bool {
   claim result == not is_anyone(@cars, :driving(spot))
@@ -208,7 +208,7 @@ pub fn Lot.back_out(edit self, id: CarId) -> Bool {
   claim result
     == (old @cars[id].place is :parked(space)
       and not is_anyone(old @cars, :driving(spaces[space].spot))
-      and not @layout.plan.clearing.has(spaces[space].section.aisle))
+      and not @layout.pattern.clearing.has(spaces[space].section.aisle))
   claim if result {
     old @cars[id].place is :parked(space)
       and has_moved(old @cars, @cars, id, :driving(spaces[space].spot))
@@ -219,7 +219,7 @@ pub fn Lot.back_out(edit self, id: CarId) -> Bool {
   :parked(space) = @cars[id].place else return false
   facts = spaces[space]
   prove lanes[facts.spot] == facts.section.aisle  // So a car can only back out into its own aisle.
-  if @spot_taken[facts.spot] or @layout.plan.clearing.has(facts.section.aisle) { return false }
+  if @spot_taken[facts.spot] or @layout.pattern.clearing.has(facts.section.aisle) { return false }
   @space_taken[space] = false
   @spot_taken[facts.spot] = true
   @cars[id].place = :driving(facts.spot)

@@ -56,7 +56,7 @@ test "cones may close the way into an aisle, but not a parked car's way out" {
   aisle = Lane.aisle_a.gaps()
   lot.set_cones([aisle[0]])
   for gap in aisle[1..] { expect lot.set_cones([gap]) fails Refusal.cuts_off([0]) }
-  expect lot.layout.plan.cones == [aisle[0]]
+  expect lot.layout.pattern.cones == [aisle[0]]
 }
 
 test "cones that are each harmless are refused if together they close every exit" {

@@ -1,23 +1,23 @@
 // The lot as it's set up at 10:30, in black lines that any printer can manage.
 import ../map/geometry { Point, Pose, cell_size, center, cone_pose, gap_pose, gate_y, post_point }
 import ../rules/grounds { Gate, Lane, Section }
-import ../rules/layout { Plan }
+import ../rules/layout { Pattern }
 import ../sim/roster { every_volunteer }
 import ../words
 import ./duties { Duty, post_at }
 
-pub view SetupMap(plan: Plan, duties: List<Duty>) {
+pub view SetupMap(pattern: Pattern, duties: List<Duty>) {
   <figure class="setup">
     <svg viewBox="40 -16 1030 752" role="img" aria-label="The lot at 10:30">
       <Landmarks/>
       for lane in Lane.all { <path class="edges" d={line_of(lane)}/> }
       for lane in Lane.all { <path class="surface" d={line_of(lane)}/> }
       for lane in Lane.all {
-        <Arrows lane={lane} is_reversed={plan.reversed.has(lane)}/>
+        <Arrows lane={lane} is_reversed={pattern.reversed.has(lane)}/>
       }
       <EmergencyLane/>
       <Names/>
-      for gap in plan.cones {
+      for gap in pattern.cones {
         pose = cone_pose(gap)
         <g class="cone-mark" data-place={words.gap_name(gap)} transform={pose.transform()}>
           <rect x="-11" y="-31" width="22" height="62" rx="4"/>

@@ -15,7 +15,7 @@ import ./setup_map { SetupMap }
 pub view Sheet() {
   live sunday = console.ending.morning.sunday
   live all = duties(console.ending)
-  live setup = Rehearsal(@sunday, console.ending.steps).morning.lot.layout.plan
+  live pattern = Rehearsal(@sunday, console.ending.steps).morning.lot.layout.pattern
 
   <dialog.Dialog
     class="handout light"
@@ -37,7 +37,7 @@ pub view Sheet() {
       }
     </dl>
     <h3>"The lot at 10:30"</h3>
-    <SetupMap plan={@setup} duties={@all}/>
+    <SetupMap pattern={@pattern} duties={@all}/>
     <Steps all={@all} skipped={console.ending.steps.size - @all.size}/>
     <div class="rosters">
       for number in every_volunteer {

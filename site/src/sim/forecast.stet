@@ -1,5 +1,6 @@
-// How the morning will end if the leader gives no more orders. It's found by playing a copy of the
-// morning to its end, so it holds until the next order.
+// The figures, the warning and the goals for a morning, as it stands at 11:00. Nothing here knows
+// of the plan. The console's forecast includes the steps to come because `Rehearsal.ending` has
+// played them first.
 import ./morning { LineLength, Morning }
 import ./sundays { Sunday }
 import ./ticks { half_hour, minute }
@@ -10,6 +11,7 @@ pub data Forecast {
   time_to_leave: Int,       // The average from being ready to reaching the road, in ticks.
 }
 
+// A morning that isn't over is left alone to its end, as for the report's comparison.
 pub fn forecast(morning: Morning) -> Forecast {
   // It starts with what has happened, and adds one entry for each tick that's left.
   claim result.lines.size == morning.lines.size + max(half_hour - morning.now, 0)

@@ -13,12 +13,12 @@ pub fn meddle(edit morning: Morning, edit rng: Rng) -> ignorable Bool {
 // Generated orders are mostly refused, so this leans toward ones that tend to be obeyed.
 fn draw_likely_order(morning: Morning, edit rng: Rng) -> Order {
   lane = Lane.all[rng.below(Lane.all.size)]
-  plan = morning.lot.layout.plan
+  pattern = morning.lot.layout.pattern
   match rng.below(8) {
     0 | 1 => morning.reversal_of(lane)
-    2 => :call_off(rng.choice(plan.clearing.keys()) else lane)
+    2 => :call_off(rng.choice(pattern.clearing.keys()) else lane)
     3 => :move_cone(none, rng.choice(lane.gaps()))
-    4 => :move_cone(rng.choice(plan.cones), lane.gaps().first())
+    4 => :move_cone(rng.choice(pattern.cones), lane.gaps().first())
     5 => :move_volunteer(none, rng.choice(every_post))
     6 => :move_volunteer(rng.choice(morning.posts), rng.choice(every_post))
     else => :run_sermon_over(Overrun(rng.below(11)))

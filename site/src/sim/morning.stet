@@ -5,7 +5,7 @@ import ../rules/grounds {
 }
 import json { Json }
 import random { Rng }
-import ../rules/layout { Plan, Way }
+import ../rules/layout { Pattern, Way }
 import ../rules/lot {
   CarId, Lot, Place, Refusal, is_anyone, is_empty, is_safe, is_trapped_by_reversing,
 }
@@ -102,7 +102,7 @@ pub type Morning {
   // A lane reverses only when every car is right out of it.
   claim every method {
     every lane: Lane {
-      if @lot.layout.plan.reversed.has(lane) != old @lot.layout.plan.reversed.has(lane) {
+      if @lot.layout.pattern.reversed.has(lane) != old @lot.layout.pattern.reversed.has(lane) {
         @has_emptied(lane)
       }
     }
@@ -110,14 +110,14 @@ pub type Morning {
   // Only an order closes a lane, and only a lane that was closed can reverse.
   claim every method except [obey, reverse] {
     every lane: Lane {
-      if not old @lot.layout.plan.clearing.has(lane) {
-        not @lot.layout.plan.clearing.has(lane)
-          and @lot.layout.plan.reversed.has(lane) == old @lot.layout.plan.reversed.has(lane)
+      if not old @lot.layout.pattern.clearing.has(lane) {
+        not @lot.layout.pattern.clearing.has(lane)
+          and @lot.layout.pattern.reversed.has(lane) == old @lot.layout.pattern.reversed.has(lane)
       }
     }
   }
   // There are six sets of cones and four volunteers, and no two are in one place.
-  claim @lot.layout.plan.cones.size <= 6 and are_apart(@lot.layout.plan.cones)
+  claim @lot.layout.pattern.cones.size <= 6 and are_apart(@lot.layout.pattern.cones)
   claim @posts.size <= 4 and are_apart(@posts)
   // The sermon runs at most ten minutes long, and once it has ended, it stays ended.
   claim planned_dismissal <= @dismissal <= planned_dismissal + 10 * minute
@@ -126,7 +126,7 @@ pub type Morning {
   }
   // Only an order moves a cone or a volunteer, or the sermon's end.
   claim every method except [obey, move_cone] {
-    @lot.layout.plan.cones == old @lot.layout.plan.cones
+    @lot.layout.pattern.cones == old @lot.layout.pattern.cones
       and @posts == old @posts
       and @dismissal == old @dismissal
   }
@@ -178,7 +178,7 @@ spec fn is_next_tick(before: Morning, after: Morning) -> Bool {
     and after.lines[..before.lines.size] == before.lines
     and after.lines[before.lines.size].on_road == after.line.size
     // A lane stays closed for no longer than it takes to empty.
-    and (every lane in after.lot.layout.plan.clearing { not after.has_emptied(lane) })
+    and (every lane in after.lot.layout.pattern.clearing { not after.has_emptied(lane) })
 }
 
 fn Morning.advance(edit self) {

@@ -116,7 +116,7 @@ test "there are six sets of cones, and a seventh has to be moved from somewhere"
   expect morning.obey(:move_cone(mouths[0], mouths[1])) fails Problem.place_is_taken
   expect morning.obey(:move_cone(mouths[6], none)) fails Problem.nothing_there
   morning.obey(:move_cone(mouths[0], mouths[6]))
-  expect morning.lot.layout.plan.cones == mouths[1..7]
+  expect morning.lot.layout.pattern.cones == mouths[1..7]
 }
 
 test "there are four volunteers" {
@@ -158,7 +158,7 @@ test "a busy drive reverses when its last car is out, and then takes arrivals" {
   while morning.lot.cars_in(:south_drive) < 2 { morning.tick() }
   morning.obey(:reverse(:south_drive, :against_paint))
   while morning.lot.cars_in(:south_drive) > 0 {
-    expect not morning.lot.layout.plan.reversed.has(:south_drive)
+    expect not morning.lot.layout.pattern.reversed.has(:south_drive)
     morning.tick()
   }
 
@@ -180,7 +180,7 @@ test "a lane isn't sent the way that it runs, or while it's emptying, and only t
   }
 
   morning.obey(:call_off(:south_drive))
-  expect morning.lot.layout.plan == Plan {}
+  expect morning.lot.layout.pattern == Pattern {}
 }
 
 test "a drive that's coned off behind its last cars can be told to reverse once they're out" {
@@ -198,7 +198,7 @@ test "with no entrance open, arrivals wait on the road, and come in once there's
   morning.run_until(15 * minute)
   expect morning.line.size > 10 and morning.count(:hunting) + morning.count(:seated) == 0
   morning.obey(:reverse(:north_drive, :against_paint))
-  while not morning.lot.layout.plan.clearing.is_empty() { morning.tick() }
+  while not morning.lot.layout.pattern.clearing.is_empty() { morning.tick() }
   expect morning.line.size > 10 and morning.line.all(car => car.gate == :north)
   morning.run_until(morning.now + minute)
   expect morning.count(:hunting) > 0
@@ -340,7 +340,7 @@ fn empties_despite_meddling(sunday: Sunday, seed: u16) -> Bool {
     order: Order = match rng.below(3) {
       0 => morning.reversal_of(lane)
       1 => :move_cone(none, rng.choice(lane.gaps()))
-      else => :move_cone(rng.choice(morning.lot.layout.plan.cones), lane.gaps().first())
+      else => :move_cone(rng.choice(morning.lot.layout.pattern.cones), lane.gaps().first())
     }
 
     morning.run_until(morning.now + rng.below(20))
@@ -456,7 +456,7 @@ test "whatever is ordered, the families, the line and the directions agree with 
   var rng = random.new(seed)
   var morning = Morning(sunday)
   while not morning.is_over() {
-    plan = copy morning.lot.layout.plan
+    pattern = copy morning.lot.layout.pattern
     meddle(edit morning, edit rng)
     morning.tick()
     var in_line = List<CarId>()
@@ -472,7 +472,7 @@ test "whatever is ordered, the families, the line and the directions agree with 
     // Nobody waits at a closed gate while another is open.
     is_any_open = Gate.all.any(gate => morning.way_in(gate) is not none)
     expect morning.line.all(waiting => (morning.way_in(waiting.gate) is not none) == is_any_open)
-    if morning.lot.layout.plan != plan {
+    if morning.lot.layout.pattern != pattern {
       expect morning.directions == Directions(morning.lot.layout)
     }
   }

@@ -40,36 +40,37 @@ spec fn are_apart<T: Equal>(places: [T]) -> Bool {
 }
 
 spec fn is_allowed(morning: Morning, order: Order) -> Bool {
-  (cars, plan) = (morning.lot.cars, morning.lot.layout.plan)
+  (cars, pattern) = (morning.lot.cars, morning.lot.layout.pattern)
   match order {
-    :move_cone(from, to) => can_move(plan.cones, from, to, cone_supply) and is_safe(cars, Plan {
-      ..plan,
-      cones: moved(plan.cones, from, to, cone_supply) catch _ { never },
-    })
+    :move_cone(from, to) => can_move(pattern.cones, from, to, cone_supply)
+      and is_safe(cars, Pattern {
+        ..pattern,
+        cones: moved(pattern.cones, from, to, cone_supply) catch _ { never },
+      })
     :move_volunteer(from, to) => can_move(morning.posts, from, to, volunteer_count)
-    :reverse(lane, wanted) => not plan.clearing.has(lane)
-      and plan.way(lane) != wanted
-      and every car in cars { not is_trapped_by_reversing(car, plan, lane) }
-    :call_off(lane) => plan.clearing.has(lane)
+    :reverse(lane, wanted) => not pattern.clearing.has(lane)
+      and pattern.way(lane) != wanted
+      and every car in cars { not is_trapped_by_reversing(car, pattern, lane) }
+    :call_off(lane) => pattern.clearing.has(lane)
     :run_sermon_over(minutes) =>
       morning.now < morning.dismissal and morning.now < planned_dismissal + minutes * minute
   }
 }
 
 spec fn is_carried_out(before: Morning, after: Morning, order: Order) -> Bool {
-  (was, plan) = (before.lot.layout.plan, after.lot.layout.plan)
+  (was, pattern) = (before.lot.layout.pattern, after.lot.layout.pattern)
   match order {
-    :move_cone(from, to) => has_moved(was.cones, plan.cones, from, to)
-      and identical(plan, Plan { ..was, cones: plan.cones })
+    :move_cone(from, to) => has_moved(was.cones, pattern.cones, from, to)
+      and identical(pattern, Pattern { ..was, cones: pattern.cones })
     :move_volunteer(from, to) =>
-      has_moved(before.posts, after.posts, from, to) and identical(plan, was)
+      has_moved(before.posts, after.posts, from, to) and identical(pattern, was)
     :reverse(lane, _) => identical(
-      plan,
+      pattern,
       if before.has_emptied(lane) { was.closed(lane).turned(lane) } else { was.closed(lane) },
     )
-    :call_off(lane) => identical(plan, was.opened(lane))
+    :call_off(lane) => identical(pattern, was.opened(lane))
     :run_sermon_over(minutes) =>
-      after.dismissal == planned_dismissal + minutes * minute and identical(plan, was)
+      after.dismissal == planned_dismissal + minutes * minute and identical(pattern, was)
   }
 }
 
@@ -80,7 +81,7 @@ pub fn Morning.obey(edit self, order: Order) fails Problem {
   claim if fails { identical(self, old self) } else { is_carried_out(old self, self, order) }
 
   // Only the order for it moves a cone or a volunteer, or the sermon's end.
-  claim order is :move_cone(_, _) or @lot.layout.plan.cones == old @lot.layout.plan.cones
+  claim order is :move_cone(_, _) or @lot.layout.pattern.cones == old @lot.layout.pattern.cones
   claim order is :move_volunteer(_, _) or @posts == old @posts
   claim order is :run_sermon_over(_) or @dismissal == old @dismissal
 
@@ -94,12 +95,12 @@ pub fn Morning.obey(edit self, order: Order) fails Problem {
     :move_cone(from, to) => @move_cone(from, to)
     :move_volunteer(from, to) => @posts = moved(@posts, from, to, volunteer_count)
     :reverse(lane, wanted) => {
-      if @lot.layout.plan.clearing.has(lane) { fail Problem.still_emptying }
-      if @lot.layout.plan.way(lane) == wanted { fail Problem.already_that_way }
+      if @lot.layout.pattern.clearing.has(lane) { fail Problem.still_emptying }
+      if @lot.layout.pattern.way(lane) == wanted { fail Problem.already_that_way }
       @reverse(lane)
     }
     :call_off(lane) => {
-      if not @lot.layout.plan.clearing.has(lane) { fail Problem.not_emptying }
+      if not @lot.layout.pattern.clearing.has(lane) { fail Problem.not_emptying }
       @lot.stop_reversing(lane)
       @follow_layout()
     }
@@ -162,7 +163,7 @@ fn moved<T: Equal + Copy + Owned>(places: [T], from: T?, to: T?, supply: Int) ->
 }
 
 fn Morning.move_cone(edit self, from: Gap?, to: Gap?) fails Problem {
-  cones = moved(@lot.layout.plan.cones, from, to, cone_supply)
+  cones = moved(@lot.layout.pattern.cones, from, to, cone_supply)
   @lot.set_cones(cones) catch refusal { fail Problem.unsafe(refusal) }
   @follow_layout()
 }
@@ -200,12 +201,12 @@ pub fn Morning.cars_left_in(self, lane: Lane) -> Size {
 
 fn Morning.finish_reversals(edit self) {
   claim keeps_the_line(old self, self)
-  claim every lane in @lot.layout.plan.clearing { not @has_emptied(lane) }
+  claim every lane in @lot.layout.pattern.clearing { not @has_emptied(lane) }
 
   entrances = @entrances()
-  clearing = copy @lot.layout.plan.clearing
+  clearing = copy @lot.layout.pattern.clearing
   for lane in clearing {
-    invariant every other in @lot.layout.plan.clearing {
+    invariant every other in @lot.layout.pattern.clearing {
       _rest.has(other) or not @has_emptied(other)
     }
 
@@ -217,14 +218,14 @@ fn Morning.finish_reversals(edit self) {
 
 fn Morning.finish_reversal(edit self, lane: Lane) {
   // A lane that has emptied turns if that's safe, and otherwise opens again. Either makes the news.
-  spec was = old @lot.layout.plan
+  spec was = old @lot.layout.pattern
   claim if not was.clearing.has(lane) or not old @has_emptied(lane) {
     identical(self, old self)
   } else if is_safe(old @lot.cars, was.turned(lane)) {
-    identical(@lot.layout.plan, was.turned(lane))
+    identical(@lot.layout.pattern, was.turned(lane))
       and @news == old @news + [Event.reversed(lane, was.way(lane).opposite())]
   } else {
-    identical(@lot.layout.plan, was.opened(lane))
+    identical(@lot.layout.pattern, was.opened(lane))
       and @news == old @news + [Event.reversal_dropped(lane)]
   }
 
@@ -238,7 +239,7 @@ fn Morning.finish_reversal(edit self, lane: Lane) {
 
   if has_reversed {
     @follow_layout()
-    @news.push(:reversed(lane, @lot.layout.plan.way(lane)))
+    @news.push(:reversed(lane, @lot.layout.pattern.way(lane)))
   }
 }
 
@@ -259,7 +260,7 @@ fn Morning.regroup_line(edit self, earlier_entrances: [Gate]) {
 
 // The order to make a lane run the other way.
 pub fn Morning.reversal_of(self, lane: Lane) -> Order {
-  :reverse(lane, @lot.layout.plan.way(lane).opposite())
+  :reverse(lane, @lot.layout.pattern.way(lane).opposite())
 }
 
 pub fn Morning.overrun(self) -> Int { (@dismissal - planned_dismissal) / minute }

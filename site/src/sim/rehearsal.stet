@@ -108,10 +108,10 @@ pub fn Rehearsal.give_replacing_tries(edit self, order: Order) -> ignorable List
 fn at_half_past(orders: [Order]) -> List<Step> { orders.map(order => Step { at: 0, order }) }
 
 fn is_set_up_alike(a: Morning, b: Morning) -> Bool {
-  (plan, other) = (a.lot.layout.plan, b.lot.layout.plan)
-  plan.reversed == other.reversed
-    and plan.clearing == other.clearing
-    and Set.of(plan.cones) == Set.of(other.cones)
+  (pattern, other) = (a.lot.layout.pattern, b.lot.layout.pattern)
+  pattern.reversed == other.reversed
+    and pattern.clearing == other.clearing
+    and Set.of(pattern.cones) == Set.of(other.cones)
     and Set.of(a.posts) == Set.of(b.posts)
     and a.dismissal == b.dismissal
 }
@@ -235,12 +235,12 @@ fn note_lanes(edit fates: List<Fate>, steps: [Step], morning: Morning, is_callin
   claim fates.size == old fates.size
   claim every i, fate in old fates { reason_for(fates[i]) == reason_for(fate) }
 
-  plan = morning.lot.layout.plan
+  pattern = morning.lot.layout.pattern
   for i in 0..fates.size {
     if fates[i] != :emptying { continue }
     :reverse(lane, wanted) = steps[i].order else panic("only a reversal empties a lane")
-    if plan.clearing.has(lane) { continue }
-    fates[i] = if plan.way(lane) == wanted {
+    if pattern.clearing.has(lane) { continue }
+    fates[i] = if pattern.way(lane) == wanted {
       :turned(morning.now)
     } else if is_calling_off {
       :called_off(morning.now)

@@ -15,7 +15,8 @@ fn tick_at(minutes: Int, seconds: Int) -> Int { (minutes - 30) * minute + second
 test "steps wait for their time, and the forecast includes them" {
   expect Rehearsal(:ordinary).figures() == "10 min 8 s / 0 / 2 min 12 s"
   rehearsal = Rehearsal(:ordinary, outward_plan())
-  expect rehearsal.morning.posts.size == 3 and rehearsal.morning.lot.layout.plan.reversed.is_empty()
+  expect rehearsal.morning.posts.size == 3
+    and rehearsal.morning.lot.layout.pattern.reversed.is_empty()
   expect rehearsal.figures() == "18 s / 0 / 1 min 2 s"
 
   easter = Rehearsal(:easter, outward_plan())
@@ -90,7 +91,7 @@ test "the 10:30 steps can be changed until the clock has moved, and the lot foll
   rehearsal.retime(0, 1)
   rehearsal.retime(2, 0)
   expect rehearsal.morning.posts == [:gate(:south)]
-  expect rehearsal.morning.lot.layout.plan.reversed.keys() == [:aisle_b]
+  expect rehearsal.morning.lot.layout.pattern.reversed.keys() == [:aisle_b]
   rehearsal.tick()
   expect rehearsal.delete(0) fails InThePast {}
   expect rehearsal.retime(0, 5) fails InThePast {}

@@ -73,12 +73,12 @@ spec fn has_same_traffic(before: Morning, after: Morning) -> Bool {
 // The same places have cones and volunteers, each lane runs the same way, and the sermon ends
 // alike.
 spec fn has_same_setup(a: Morning, b: Morning) -> Bool {
-  (plan, other) = (a.lot.layout.plan, b.lot.layout.plan)
-  (every gap: Gap { plan.cones.has(gap) == other.cones.has(gap) })
+  (pattern, other) = (a.lot.layout.pattern, b.lot.layout.pattern)
+  (every gap: Gap { pattern.cones.has(gap) == other.cones.has(gap) })
     and (every post: Post { a.posts.has(post) == b.posts.has(post) })
     and (every lane: Lane {
-      plan.reversed.has(lane) == other.reversed.has(lane)
-        and plan.clearing.has(lane) == other.clearing.has(lane)
+      pattern.reversed.has(lane) == other.reversed.has(lane)
+        and pattern.clearing.has(lane) == other.clearing.has(lane)
     })
     and a.dismissal == b.dismissal
 }

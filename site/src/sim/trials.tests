@@ -139,7 +139,7 @@ test "a skipped step stays if the cones are still in its way" {
 
 // Something that the page would let the hand try. Most are lanes, since they rely on each other.
 fn draw_try(morning: Morning, edit rng: Rng) -> Order {
-  cones = morning.lot.layout.plan.cones
+  cones = morning.lot.layout.pattern.cones
   match rng.below(12) {
     0 => :move_cone(none, rng.choice(every_gap))
     1 => :move_cone(rng.choice(cones), rng.choice(every_gap))
@@ -183,9 +183,9 @@ test "however much is tried by hand, the plan has one step for each thing that's
       else => {}
     }
 
-    plan = morning.lot.layout.plan
-    wanted = plan.reversed.keys().map(lane => turn(lane))
-      + plan.cones.map(gap => Order.move_cone(none, gap))
+    pattern = morning.lot.layout.pattern
+    wanted = pattern.reversed.keys().map(lane => turn(lane))
+      + pattern.cones.map(gap => Order.move_cone(none, gap))
       + row.map(post => Order.move_volunteer(none, post))
       + [Order.run_sermon_over(Overrun(morning.overrun()))].filter(it => it != :run_sermon_over(0))
     on_the_sheet = duties(rehearsal).map(duty => duty.step.order)
@@ -245,9 +245,9 @@ test "however the steps were made, an order by hand changes just what it would o
 }
 
 fn setup_of(morning: Morning) -> (List<Bool>, Int) {
-  plan = morning.lot.layout.plan
-  marks = Lane.all.map(lane => plan.reversed.has(lane))
-    + every_gap.map(gap => plan.cones.has(gap))
+  pattern = morning.lot.layout.pattern
+  marks = Lane.all.map(lane => pattern.reversed.has(lane))
+    + every_gap.map(gap => pattern.cones.has(gap))
     + every_post.map(post => morning.is_staffed(post))
   (marks, morning.dismissal)
 }
