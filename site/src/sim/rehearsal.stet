@@ -99,10 +99,19 @@ pub fn Rehearsal.give_replacing_tries(edit self, order: Order) -> ignorable List
   @give_keeping_tries(order)
   if @morning.now > 0 { return [] }
   settlement = settled(self) else return []
-  shorter = Rehearsal(@morning.sunday, at_half_past(settlement.orders) + @steps[@fates.size..])
+  @set_up_by(settlement.orders)
+  at_half_past(settlement.set_off)
+}
+
+// Swaps the 10:30 steps for others that give the same setup.
+fn Rehearsal.set_up_by(edit self, orders: [Order]) {
+  proved require @morning.now == 0
+  claim has_same_setup(old @morning, @morning) and keeps_the_past(old self, self)
+  claim @steps[@fates.size..] == old @steps[old @fates.size..]
+
+  shorter = Rehearsal(@morning.sunday, at_half_past(orders) + @steps[@fates.size..])
   if not is_set_up_alike(@morning, shorter.morning) { panic("replacing steps changed the setup") }
   self = shorter
-  at_half_past(settlement.set_off)
 }
 
 fn at_half_past(orders: [Order]) -> List<Step> { orders.map(order => Step { at: 0, order }) }
