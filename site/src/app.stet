@@ -4,8 +4,8 @@ import widgets/dialog
 import widgets/toasts
 import widgets/tooltips
 import ./census { Census }
-import ./console
 import ./dialogs/help { Help }
+import ./dialogs/modal
 import ./dialogs/report { Report }
 import ./dialogs/sunday_picker { SundayPicker }
 import ./keys
@@ -30,7 +30,7 @@ view Page() {
       <Census/>
     </main>
     <Panel/>
-    match console.dialog {
+    match modal.shown {
       some(:sundays) => <SundayPicker/>
       some(:report) => <Report/>
       some(:help) => <Help/>

@@ -1,5 +1,5 @@
 import test_tabs { BrowserTab, css, wait }
-import ./playing { figures, listed_steps, longer, open_plan, play_until }
+import ./playing { add_step, figures, listed_steps, longer, open_plan, play_until }
 import ./sim/plans { outward_plan, step_at, turn }
 
 with test_tabs
@@ -46,7 +46,7 @@ fn take_skips(tab: BrowserTab) -> List<Text> {
 test "a skipped 10:30 step gets another notice at Start over, or an edit to a step above it" {
   tab = open_plan([step_at(30, :call_off(:aisle_c)), step_at(30, turn(:aisle_b))])
   expect take_skips(tab) == []
-  playing.add_step(tab, "10:30", "Release a volunteer", [("Place", "North gate")])
+  add_step(tab, "10:30", "Release a volunteer", [("Place", "North gate")])
   expect take_skips(tab) == [nobody_there]
   tab.click("Start over")
   expect take_skips(tab) == [not_emptying, nobody_there]

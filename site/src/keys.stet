@@ -1,6 +1,7 @@
 // The keyboard's shortcuts.
 import widgets/shortcuts { Command, Listener }
-import ./console { Speed }
+import ./dialogs/modal
+import ./playback { Speed }
 
 pub type Action = toggle_clock | set_speed(Speed) | help
 
@@ -17,8 +18,8 @@ var listener = Listener()
 pub fn press(event: KeyEvent) {
   chosen = @listener.press(event, commands) else return
   match chosen {
-    :toggle_clock => console.toggle_clock()
-    :set_speed(speed) => console.set_speed(speed)
-    :help => console.open_dialog(:help)
+    :toggle_clock => playback.toggle_clock()
+    :set_speed(speed) => playback.set_speed(speed)
+    :help => modal.open(:help)
   }
 }

@@ -1,13 +1,16 @@
 // The title, the sermon and the clock.
 import icons { Icon }
-import ./console { Speed }
+import ./console
+import ./dialogs/modal
+import ./plan/whole_plan
+import ./playback { Speed }
 import ./sim/morning { Overrun }
 import ./sim/ticks { clock, minute }
 
 pub view TopBar() {
   <header class="top-bar">
     <h1><Icon name={icons.traffic_cone}/>"Parking Between Services"</h1>
-    <button class="ghost" on.click={console.open_dialog(:sundays)}>
+    <button class="ghost" on.click={modal.open(:sundays)}>
       {console.morning.sunday.title}
       <Icon name={icons.chevron_down}/>
     </button>
@@ -17,7 +20,7 @@ pub view TopBar() {
       class="ghost icon help-button"
       aria-label="How it works"
       data-tip="How it works"
-      on.click={console.open_dialog(:help)}
+      on.click={modal.open(:help)}
     >
       <Icon name={icons.circle_help}/>
     </button>
@@ -59,10 +62,10 @@ view SermonButton(label: Str, by: Int, is_possible: Bool, children: view()) {
 view ClockControls() {
   <div class="row clock-controls">
     <p class="clock" role="timer">{clock(console.morning.now)}</p>
-    <button class="primary" on.click={console.toggle_clock()}>
+    <button class="primary" on.click={playback.toggle_clock()}>
       if console.morning.is_over() {
         "Results"
-      } else if console.is_running {
+      } else if playback.is_running {
         <Icon name={icons.pause}/>"Pause"
       } else {
         <Icon name={icons.play}/>
@@ -73,13 +76,13 @@ view ClockControls() {
       class="icon"
       aria-label="Start over"
       data-tip="Start over"
-      on.click={console.start_over()}
+      on.click={whole_plan.start_over()}
     >
       <Icon name={icons.rotate_ccw}/>
     </button>
     <div class="segmented" role="group" aria-label="Speed">
       for speed in Speed.all {
-        <button aria-pressed={console.speed == speed} on.click={console.set_speed(speed)}>
+        <button aria-pressed={playback.speed == speed} on.click={playback.set_speed(speed)}>
           "{speed.times}×"
         </button>
       }

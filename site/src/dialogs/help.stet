@@ -1,11 +1,11 @@
 // How to run the lot.
 import widgets/dialog
 import widgets/shortcuts
-import ../console
 import ../keys
+import ./modal
 
 pub view Help() {
-  <dialog.Dialog class="help" aria-label="How it works" on.close={console.close_dialog()}>
+  <dialog.Dialog class="help" aria-label="How it works" on.close={modal.close()}>
     <h2 tabindex="-1" autofocus>"How it works"</h2>
     <p>
       "The first service lets out at 10:35, and the second begins at 11:00. Get one out and the other in, without a line on County Road. The forecast follows every change that you make."
@@ -33,6 +33,6 @@ pub view Help() {
       </dd>
     </dl>
     <shortcuts.Sheet commands={keys.commands}/>
-    <footer><button class="primary" on.click={console.close_dialog()}>"Got it"</button></footer>
+    <footer><button class="primary" on.click={modal.close()}>"Got it"</button></footer>
   </dialog.Dialog>
 }

@@ -2,8 +2,10 @@
 import widgets/dialog
 import ../console
 import ../panel/forecast_card { Goals, goal_figure }
+import ../plan/whole_plan
 import ../sim/forecast { forecast }
 import ../sim/morning { Morning }
+import ./modal
 import ./stars { Stars }
 
 table verdict(stars: Int) -> Str {
@@ -18,7 +20,7 @@ pub view Report() {
   live stars = console.outcome.stars(@sunday)
   live untouched = forecast(Morning(@sunday))
 
-  <dialog.Dialog class="report" aria-label="How it went" on.close={console.close_dialog()}>
+  <dialog.Dialog class="report" aria-label="How it went" on.close={modal.close()}>
     <Stars count={@stars}/>
     <h2>{verdict(@stars)}</h2>
     <Goals outcome={console.outcome} sunday={@sunday}/>
@@ -32,8 +34,8 @@ pub view Report() {
       </p>
     }
     <footer>
-      <button on.click={console.open_dialog(:sundays)}>"Another Sunday"</button>
-      <button class="primary" autofocus on.click={console.start_over()}>"Try again"</button>
+      <button on.click={modal.open(:sundays)}>"Another Sunday"</button>
+      <button class="primary" autofocus on.click={whole_plan.start_over()}>"Try again"</button>
     </footer>
     <p class="muted">
       <small>"Trying again keeps the whole plan, with the orders that you gave on the way."</small>

@@ -1,12 +1,13 @@
 // Choosing which Sunday to play.
 import widgets/dialog
 import ../best
-import ../console
+import ../plan/whole_plan
 import ../sim/sundays { Sunday, crowd }
+import ./modal
 import ./stars { Stars }
 
 pub view SundayPicker() {
-  <dialog.Dialog aria-label="Choose a Sunday" on.close={console.close_dialog()}>
+  <dialog.Dialog aria-label="Choose a Sunday" on.close={modal.close()}>
     <h2>"Choose a Sunday"</h2>
     <p class="muted">"It starts at 10:30, with the plan that you last had for it."</p>
     <div class="sundays">
@@ -14,7 +15,7 @@ pub view SundayPicker() {
         <button
           class="plain"
           aria-label="Play {sunday.title}"
-          on.click={console.choose_sunday(sunday)}
+          on.click={whole_plan.choose_sunday(sunday)}
         >
           <span>
             <strong>{sunday.title}</strong>
@@ -25,6 +26,6 @@ pub view SundayPicker() {
         </button>
       }
     </div>
-    <footer><button on.click={console.close_dialog()}>"Cancel"</button></footer>
+    <footer><button on.click={modal.close()}>"Cancel"</button></footer>
   </dialog.Dialog>
 }

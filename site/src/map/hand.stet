@@ -2,6 +2,7 @@
 import browser
 import widgets/toasts
 import ../console
+import ../dialogs/modal
 import ../sim/morning { Order, Problem }
 import ./geometry { Point, map_top, map_width }
 import ./targets { Piece, changes_nothing, order_for }
@@ -67,7 +68,7 @@ pub fn cancel() { @grip = none }
 
 // A dialog can open in the middle of a drag, and the map would never hear the pointer being let go.
 task cancel_for_dialog {
-  restart on console.dialog
+  restart on modal.shown
 
   cancel()
 }

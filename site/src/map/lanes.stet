@@ -2,6 +2,7 @@
 // does the same.
 import ../console
 import ../rules/grounds { Lane }
+import ../toggles
 import ./geometry { Pose, gap_pose }
 
 pub view Lanes() {
@@ -26,7 +27,7 @@ view LaneArrows(lane: Lane, is_reversed: Bool, is_clearing: Bool) {
     class.clearing={is_clearing}
     data-lane={lane.name}
     data-tip={if is_clearing { "Call off reversing {lane.title}" } else { "Reverse {lane.title}" }}
-    on.click={console.toggle_reversal(lane)}
+    on.click={toggles.toggle_reversal(lane)}
   >
     <rect
       x={min(@first.x, @last.x) - if @first.x == @last.x { 18.0 } else { 0.0 }}

@@ -1,6 +1,7 @@
 // The cones and the volunteers, and the store that they're dragged from.
 import ../console
 import ../sim/morning { cone_supply, every_post, volunteer_count }
+import ../toggles
 import ../words
 import ./geometry { Point, Pose, cone_pose, map_width, post_point }
 import ./hand
@@ -66,7 +67,7 @@ pub view Posts() {
         transform="translate({at.x} {at.y})"
         data-post={name}
         data-tip="Post a volunteer at {name}"
-        on.click={console.toggle_volunteer(post)}
+        on.click={toggles.toggle_volunteer(post)}
       >
         <circle r="12"/>
         <path d="M -5 0 h 10 M 0 -5 v 10"/>

@@ -1,14 +1,16 @@
 // The cars and the people.
 import ../console
+import ../notices
+import ../playback
 import ./figures { CarFigure, FamilyFigure }
 import ./hand
 
-live cut_off = if hand.problem is some(:unsafe(:cuts_off(cars))) { cars } else { console.cut_off }
+live cut_off = if hand.problem is some(:unsafe(:cuts_off(cars))) { cars } else { notices.cut_off }
 
 pub view Traffic() {
   live parked = figures.parked_cars(console.morning)
-  live moving = figures.moving_cars(console.morning, console.fraction)
-  live on_foot = figures.families_on_foot(console.morning, console.fraction)
+  live moving = figures.moving_cars(console.morning, playback.fraction)
+  live on_foot = figures.families_on_foot(console.morning, playback.fraction)
 
   <g class="parked">
     for car in @parked { <Car car={car}/> }

@@ -2,6 +2,7 @@
 import icons { Icon }
 import ../console
 import ../rules/grounds { Lane }
+import ../toggles
 import ../words
 
 pub view LaneList() {
@@ -29,7 +30,7 @@ view LaneRow(lane: Lane) {
       aria-label="Cones on {lane.title}"
       aria-pressed={lane.gaps().any(gap => console.pattern.cones.has(gap))}
       disabled={console.morning.is_over()}
-      on.click={console.toggle_cones(lane)}
+      on.click={toggles.toggle_cones(lane)}
     >
       <Icon name={icons.traffic_cone}/>
       "Cones"
@@ -40,7 +41,7 @@ view LaneRow(lane: Lane) {
         if @is_clearing { "Call off reversing {lane.title}" } else { "Reverse {lane.title}" }
       }
       disabled={console.morning.is_over()}
-      on.click={console.toggle_reversal(lane)}
+      on.click={toggles.toggle_reversal(lane)}
     >
       <Icon name={icons.arrow_left_right}/>
       if @is_clearing { "Call off" } else { "Reverse" }

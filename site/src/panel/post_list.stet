@@ -1,6 +1,7 @@
 // Every place that a volunteer can stand, with a switch for each.
 import ../console
 import ../sim/morning { every_post }
+import ../toggles
 import ../words
 
 pub view PostList() {
@@ -16,7 +17,7 @@ pub view PostList() {
           aria-label="Volunteer at {words.post_name(post)}"
           aria-pressed={console.morning.is_staffed(post)}
           disabled={console.morning.is_over()}
-          on.click={console.toggle_volunteer(post)}
+          on.click={toggles.toggle_volunteer(post)}
         >
           if console.morning.is_staffed(post) { "Posted" } else { "Post" }
         </button>

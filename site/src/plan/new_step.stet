@@ -1,6 +1,7 @@
 // The form for a new step. It reaches every place that the hand can, with no dragging.
 import widgets/dialog
 import ../console
+import ../dialogs/modal
 import ../map/targets { changes_nothing }
 import ../rules/grounds { Gap, Lane, gaps }
 import ../rules/layout { Way }
@@ -59,10 +60,10 @@ pub view NewStep() {
 
   fn add() {
     @last_time = @time
-    console.add_step(@time, @draft.order())
+    if console.edit_plan(:add(@time, @draft.order())) { modal.close() }
   }
 
-  <dialog.Dialog aria-label="New step" on.close={console.close_dialog()}>
+  <dialog.Dialog aria-label="New step" on.close={modal.close()}>
     <h2>"New step"</h2>
     <form on.submit={add()}>
       <div class="field-pair">
@@ -77,7 +78,7 @@ pub view NewStep() {
       <Details/>
       if @goes_nowhere { <p class="hint">"Choose a different place to move to."</p> }
       <footer>
-        <button type="button" on.click={console.close_dialog()}>"Cancel"</button>
+        <button type="button" on.click={modal.close()}>"Cancel"</button>
         <button class="primary" disabled={@goes_nowhere}>"Add"</button>
       </footer>
     </form>

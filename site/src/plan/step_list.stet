@@ -2,10 +2,12 @@
 import icons { Icon }
 import widgets/menus
 import ../console
+import ../dialogs/modal
 import ../sim/rehearsal { Fate, Step }
 import ../sim/sundays { Sunday }
 import ../sim/ticks { exact_clock }
 import ../words
+import ./whole_plan
 
 pub view StepList() {
   <div class="plan" tabindex="-1">
@@ -26,22 +28,22 @@ view Tools() {
     <button
       class="small"
       disabled={console.first_open_minute is none}
-      on.click={console.open_dialog(:new_step)}
+      on.click={modal.open(:new_step)}
     >
       <Icon name={icons.plus}/>
       "Add a step"
     </button>
-    <button class="small" on.click={console.open_dialog(:sheet)}>
+    <button class="small" on.click={modal.open(:sheet)}>
       <Icon name={icons.printer}/>
       "Sheet"
     </button>
     <menus.Menu class="ghost small end" disabled={console.ending.steps.is_empty()}>
       view label() { "Copy to…" }
       for sunday in Sunday.all.filter(other => other != console.morning.sunday) {
-        <menus.MenuItem on.click={console.copy_plan(sunday)}>{sunday.title}</menus.MenuItem>
+        <menus.MenuItem on.click={whole_plan.copy_plan(sunday)}>{sunday.title}</menus.MenuItem>
       }
     </menus.Menu>
-    <button class="ghost small" on.click={console.clear_plan()}>"Clear plan"</button>
+    <button class="ghost small" on.click={whole_plan.clear_plan()}>"Clear plan"</button>
   </div>
 }
 
@@ -52,7 +54,7 @@ view StepRow(index: Size, step: Step, fate: Fate) {
 
   // The keyboard goes on to the step that takes this one's place.
   fn delete() {
-    console.delete_step(index)
+    console.edit_plan(:delete(index))
     if index < console.ending.steps.size { Window.focus("delete-step-{index}") }
   }
 
@@ -68,7 +70,7 @@ view StepRow(index: Size, step: Step, fate: Fate) {
         aria-label="Retime {@name}"
         data-tip="Retime"
         disabled={console.first_open_minute is none}
-        on.click={console.open_dialog(:retime(index))}
+        on.click={modal.open(:retime(index))}
       >
         <Icon name={icons.clock}/>
       </button>

@@ -2,6 +2,7 @@
 import icons { Icon }
 import widgets/dialog
 import ../console
+import ../dialogs/modal
 import ../panel/forecast_card { goal_figure, goal_name }
 import ../sim/forecast { Goal }
 import ../sim/rehearsal { Rehearsal }
@@ -20,11 +21,11 @@ pub view Sheet() {
   <dialog.Dialog
     class="handout light"
     aria-label="Sheet for the volunteers"
-    on.close={console.close_dialog()}
+    on.close={modal.close()}
   >
     <header>
       <h2>"Parking plan: {@sunday.title}"</h2>
-      <button on.click={console.close_dialog()}>"Close"</button>
+      <button on.click={modal.close()}>"Close"</button>
       <button class="primary" autofocus on.click={Window.print()}>
         <Icon name={icons.printer}/>
         "Print"
