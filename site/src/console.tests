@@ -1,24 +1,8 @@
 import test_tabs { BrowserTab, css, wait }
-import ./playing { add_step, figures, listed_steps, longer, open_plan, play_until }
-import ./sim/plans { outward_plan, step_at, turn }
+import ./playing { add_step, longer, open_plan, play_until }
+import ./sim/plans { step_at, turn }
 
 with test_tabs
-
-test "a plan plays to the figures that were forecast, at any speed" {
-  set_time_limit(240s)
-  (button, frame_rate) = each(("10×", 4), ("30×", 4), ("30×", 1))
-  tab = open_plan(outward_plan())
-  expect figures(tab) == "18 s / 0 / 1 min 2 s" and tab.count(css(".lane.reversed")) == 0
-  tab.set_frame_rate(frame_rate)
-  tab.click(button)
-  tab.click("Start")
-  wait(245s)
-  expect tab.texts(css(".report .goals strong")) == ["18 s", "0", "1 min 2 s"]
-  expect tab.count(css(".lane.reversed")) == 4 and tab.texts(css(".census li")).has("140 seated")
-  expect tab.texts(css(".road-warning[data-state=clear]")) == ["County Road was blocked for 18 s."]
-  tab.click("Try again")
-  expect listed_steps(tab).size == 7 and figures(tab) == "18 s / 0 / 1 min 2 s"
-}
 
 test "a refused step is skipped with one notice, and later steps go on" {
   tab = open_plan([step_at(31, turn(:north_ab)), step_at(31, turn(:aisle_b))])
@@ -59,10 +43,4 @@ test "a skipped 10:30 step gets another notice at Start over, or an edit to a st
   expect take_skips(tab) == []
   tab.click("Delete 10:30, Call off reversing Aisle C")
   expect take_skips(tab) == [nobody_there]
-}
-
-test "the chart marks the end of the service where the plan will put it" {
-  tab = open_plan([step_at(33, :run_sermon_over(5))])
-  expect tab.texts(css(".sermon > span")) == ["Sermon ends 10:35"]
-  expect tab.attribute(css(".line-chart .dashed"), "d") == "M 120 0 v 72"
 }

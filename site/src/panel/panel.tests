@@ -1,9 +1,10 @@
 // These read the page back, and compare it with a morning that the test has played for itself.
 import test_tabs { BrowserTab, css, role }
-import ../playing { longer, open_console, play_until }
+import ../playing { longer, open_console, open_plan, play_until }
 import ../rules/grounds { Gate, Lane, cells, spaces }
 import ../sim/forecast { Goal, forecast }
 import ../sim/morning { Morning, Order, Stage }
+import ../sim/plans { step_at }
 import ../sim/ticks { clock }
 import ./forecast_card { goal_figure }
 
@@ -85,4 +86,10 @@ test "each bar of the chart is the line at its worst in those twenty seconds" {
     expect tab.attribute(css("rect.on-road[x='{bar * 4}']"), "height") == "{on_road}"
     expect tab.attribute(css("rect.on-road[x='{bar * 4}']"), "y") == "{on_drives}"
   }
+}
+
+test "the chart marks the end of the service where the plan will put it" {
+  tab = open_plan([step_at(33, :run_sermon_over(5))])
+  expect tab.texts(css(".sermon > span")) == ["Sermon ends 10:35"]
+  expect tab.attribute(css(".line-chart .dashed"), "d") == "M 120 0 v 72"
 }
