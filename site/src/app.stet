@@ -24,6 +24,8 @@ view Page() {
   >
     <TopBar/>
     <main class="stage">
+      // A second finger on the map cancels a drag. The press that picks a piece up stops at that
+      // piece, so only another one gets as far as the frame.
       <Zoomable label="Map" most={4.0} class="map-frame" on.pointerdown={hand.cancel()}>
         <LotMap/>
       </Zoomable>

@@ -1,6 +1,6 @@
 // How the page puts things.
 import ./rules/grounds { Gap, Gate, Lane, crosswalks_at, gaps }
-import ./rules/layout { Way }
+import ./rules/layout { Way, bearing, is_exit }
 import ./sim/morning { Event, Order, Post, Problem }
 import ./sim/rehearsal { Fate, Step }
 import ./sim/ticks { clock, clock_with_seconds, exact_clock, minute, planned_dismissal }
@@ -58,16 +58,16 @@ pub fn post_name(post: Post) -> Text {
 fn is_drive(lane: Lane) -> Bool { Gate.all.any(gate => gate.drive == lane) }
 
 pub fn direction(lane: Lane, way: Way) -> Str {
-  (from, to) = if way == :as_painted { (lane.start, lane.end) } else { (lane.end, lane.start) }
   if is_drive(lane) {
-    return if to.0 < from.0 { "Entrance" } else { "Exit" }
+    return if is_exit(lane, way) { "Exit" } else { "Entrance" }
   }
 
-  if from.0 != to.0 {
-    return if to.0 < from.0 { "Westbound" } else { "Eastbound" }
+  match bearing(lane, way) {
+    :north => "Northbound"
+    :east => "Eastbound"
+    :south => "Southbound"
+    :west => "Westbound"
   }
-
-  if to.1 < from.1 { "Northbound" } else { "Southbound" }
 }
 
 expect direction(:main_drive, :as_painted) == "Entrance"
@@ -87,7 +87,7 @@ pub fn heading(lane: Lane, way: Way) -> Text {
 
 // A lane's gaps, from north to south or from west to east.
 pub fn gaps_along(lane: Lane) -> List<Gap> {
-  if lane.start < lane.end { lane.gaps() } else { lane.gaps().reversed() }
+  if bearing(lane, :as_painted) is :south | :east { lane.gaps() } else { lane.gaps().reversed() }
 }
 
 // Where a gap is in its lane, for someone who's standing there.

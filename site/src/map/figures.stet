@@ -1,10 +1,11 @@
 // Where each car and each family is drawn. A move that the simulation made at a tick is shown over
 // the moments that follow it, so every function takes the `fraction` of a tick that has passed.
-import ../rules/grounds { Gate, Section, Spot, cells, gaps, gaps_at, spaces }
+import ../rules/grounds { Gate, Lane, Section, Spot, cells, spaces }
+import ../rules/layout { bearing }
 import ../rules/lot { CarId, Place }
 import ../sim/morning { Family, Morning, time_to_pull_in }
 import ../sim/walks { Footstep, footstep, walk_length }
-import ./geometry { Point, Pose, cell_size, center, gate_y, space_pose }
+import ./geometry { Point, Pose, angle_of, cell_size, center, gate_y, space_pose }
 
 pub type Service = both | first | second
 pub type Lights = off | braking | reversing
@@ -119,9 +120,8 @@ fn resting_pose(morning: Morning, place: Place, came_from: Place, other_end: Pla
 
 fn spot_point(spot: Spot) -> Point { center(cells[spot]) }
 
-fn aisle_angle(morning: Morning, aisle: grounds.Lane) -> F64 {
-  runs_south = (aisle.end.1 > aisle.start.1) != morning.lot.layout.pattern.reversed.has(aisle)
-  if runs_south { 90.0 } else { -90.0 }
+fn aisle_angle(morning: Morning, aisle: Lane) -> F64 {
+  angle_of(bearing(aisle, morning.lot.layout.pattern.way(aisle)))
 }
 
 // A place on the road, some car lengths short of the gate at `y`. Cars come to the north gate from

@@ -1,6 +1,5 @@
 import math { pi }
 import random
-import ../rules/grounds { Lane }
 import ../sim/meddling { meddle }
 import ../sim/sundays { Sunday }
 import ../sim/ticks { half_hour }

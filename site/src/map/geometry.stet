@@ -1,6 +1,7 @@
 // Where things are on the map. Angles are in degrees, clockwise from east.
 import math { pi }
-import ../rules/grounds { Cell, Gap, Gate, Section, Space, cells, gaps, lanes, spaces }
+import ../rules/grounds { Cell, Gap, Gate, Lane, Section, Space, cells, gaps, lanes, spaces }
+import ../rules/layout { Bearing }
 import ../sim/morning { Post }
 
 pub const cell_size = 40.0
@@ -14,6 +15,13 @@ pub Point is vector
 pub fn Point.distance_to(self, other: Point) -> F64 { (other.x - @x).hypot(other.y - @y) }
 
 pub fn Point.angle_to(self, other: Point) -> F64 { (other.y - @y).atan2(other.x - @x) * 180.0 / pi }
+
+pub table angle_of(bearing: Bearing) -> F64 {
+  :north => -90.0
+  :east  => 0.0
+  :south => 90.0
+  :west  => 180.0
+}
 
 pub data Pose { at: Point, angle: F64 = 0.0 }
 
@@ -36,6 +44,21 @@ pub fn center(cell: Cell) -> Point {
 pub fn gap_pose(gap: Gap) -> Pose {
   (from, to) = (center(gaps[gap].from_cell), center(gaps[gap].to_cell))
   Pose { at: (from + to) * 0.5, angle: from.angle_to(to) }
+}
+
+// A lane's center line, from the junction or the road at its start to the one at its end.
+pub fn lane_line(lane: Lane) -> (Point, Point) {
+  (start, end) = lane.ends()
+  (center(start), center(end))
+}
+
+// A lane has an arrow at each gap. They're listed as painted, whichever way they face.
+pub data Arrows { poses: List<Pose>, first: Point, last: Point }
+
+pub fn arrows_on(lane: Lane, is_reversed: Bool) -> Arrows {
+  turn = if is_reversed { 180.0 } else { 0.0 }
+  poses = lane.gaps().map(gap_pose).map(pose => Pose { ..pose, angle: pose.angle + turn })
+  Arrows { first: poses[0].at, last: poses[poses.size - 1].at, poses }
 }
 
 const cone_setback = 14.0

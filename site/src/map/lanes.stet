@@ -3,7 +3,7 @@
 import ../console
 import ../rules/grounds { Lane }
 import ../toggles
-import ./geometry { Pose, gap_pose }
+import ./geometry { arrows_on }
 
 pub view Lanes() {
   for lane in Lane.all {
@@ -16,9 +16,9 @@ pub view Lanes() {
 }
 
 view LaneArrows(lane: Lane, is_reversed: Bool, is_clearing: Bool) {
-  live poses = lane.gaps().map(gap => gap_pose(gap))
-  live first = @poses[0].at
-  live last = @poses[@poses.size - 1].at
+  live arrows = arrows_on(lane, is_reversed)
+  live first = @arrows.first
+  live last = @arrows.last
 
   <g
     class="lane"
@@ -36,9 +36,8 @@ view LaneArrows(lane: Lane, is_reversed: Bool, is_clearing: Bool) {
       height={max((@last.y - @first.y).abs(), 36.0)}
       rx="6"
     />
-    for i, pose in @poses key i {
-      facing = Pose { at: pose.at, angle: pose.angle + if is_reversed { 180.0 } else { 0.0 } }
-      <path class="arrow" transform={facing.transform()} d="M -3 -7 l 6 7 l -6 7"/>
+    for i, pose in @arrows.poses key i {
+      <path class="arrow" transform={pose.transform()} d="M -3 -7 l 6 7 l -6 7"/>
     }
   </g>
 }

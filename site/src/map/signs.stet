@@ -1,6 +1,7 @@
 // The signs that name the sections and direct arrivals to them.
 import ../console
 import ../rules/grounds { Gate, center_row }
+import ../rules/layout { is_exit }
 import ../sim/directions { Outlook }
 import ../sim/morning { Morning }
 import ./geometry { center, gate_y }
@@ -53,9 +54,8 @@ fn gate_message(morning: Morning, gate: Gate) -> Message {
   }
 
   pattern = morning.lot.layout.pattern
-  is_outbound = (gate.drive.end.0 == grounds.road_column) != pattern.reversed.has(gate.drive)
   is_open = gate.drive.gaps().all(gap => pattern.move_across(gap) is not none)
-  if is_outbound and is_open { :exit } else { :closed }
+  if is_open and is_exit(gate.drive, pattern.way(gate.drive)) { :exit } else { :closed }
 }
 
 view GateSign(gate: Gate, message: Message) {

@@ -98,6 +98,11 @@ pub const spaces: List<SpaceFacts> = Section.all.flat_map(section => list_spaces
 pub const lanes: List<Lane?> =
   cells.map(cell => Lane.all.first_where(lane => lane.inside().has(cell)))
 
+// The junction or the road at each end of the lane, in the painted direction.
+pub fn Lane.ends(self) -> (Cell, Cell) {
+  (Cell { column: @start.0, row: @start.1 }, Cell { column: @end.0, row: @end.1 })
+}
+
 // The lane's cells in the painted direction, including the junction or the road at each end.
 pub fn Lane.path(self) -> List<Cell> {
   (across, down) = (@end.0 - @start.0, @end.1 - @start.1)

@@ -24,6 +24,22 @@ pub fn Way.opposite(self) -> Way {
   if self == :as_painted { :against_paint } else { :as_painted }
 }
 
+pub type Bearing = north | east | south | west
+
+// Which way a lane's traffic goes. Rows count from the north, and columns from the west.
+pub fn bearing(lane: Lane, way: Way) -> Bearing {
+  (start, end) = lane.ends()
+  (from, to) = if way == :as_painted { (start, end) } else { (end, start) }
+  if from.row == to.row {
+    return if to.column < from.column { :west } else { :east }
+  }
+
+  if to.row < from.row { :north } else { :south }
+}
+
+// The road is to the east of every drive.
+pub fn is_exit(drive: Lane, way: Way) -> Bool { bearing(drive, way) == :east }
+
 // The one way that a car may cross a gap, if there is one.
 pub fn Pattern.move_across(self, gap: Gap) -> Move? {
   // Every move follows its lane's arrows.

@@ -33,3 +33,23 @@ test "a lane that's clearing lets cars out, but not in" {
     expect moves.all(move => lanes[move.from] == Lane.aisle_b)
   }
 }
+
+test "a lane's bearing is the way that a car crosses each of its gaps" (lane: Lane) {
+  for pattern in [Pattern {}, Pattern {}.turned(lane)] {
+    for gap in lane.gaps() {
+      move = pattern.move_across(gap) else panic("the lane is open")
+      (a, b) = (gaps[gap].from_cell, gaps[gap].to_cell)
+      (from, to) = if move.from == gaps[gap].from { (a, b) } else { (b, a) }
+      expect (to.column - from.column, to.row - from.row)
+        == match bearing(lane, pattern.way(lane)) {
+          :north => (0, -1)
+          :east => (1, 0)
+          :south => (0, 1)
+          :west => (-1, 0)
+        }
+
+      if move.to == road { expect is_exit(lane, pattern.way(lane)) }
+      if move.from == road { expect not is_exit(lane, pattern.way(lane)) }
+    }
+  }
+}

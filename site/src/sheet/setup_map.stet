@@ -1,5 +1,5 @@
 // The lot as it's set up at 10:30, in black lines that any printer can manage.
-import ../map/geometry { Point, Pose, cell_size, center, cone_pose, gap_pose, gate_y, post_point }
+import ../map/geometry { Point, arrows_on, center, cone_pose, gate_y, lane_line, post_point }
 import ../rules/grounds { Gate, Lane, Section }
 import ../rules/layout { Pattern }
 import ../sim/roster { every_volunteer }
@@ -13,7 +13,7 @@ pub view SetupMap(pattern: Pattern, duties: List<Duty>) {
       for lane in Lane.all { <path class="edges" d={line_of(lane)}/> }
       for lane in Lane.all { <path class="surface" d={line_of(lane)}/> }
       for lane in Lane.all {
-        <Arrows lane={lane} is_reversed={pattern.reversed.has(lane)}/>
+        <Chevrons lane={lane} is_reversed={pattern.reversed.has(lane)}/>
       }
       <EmergencyLane/>
       <Names/>
@@ -44,35 +44,30 @@ pub view SetupMap(pattern: Pattern, duties: List<Duty>) {
   </figure>
 }
 
-fn point_of(end: (Int, Int)) -> Point {
-  Point { x: F64(end.0) * cell_size, y: F64(end.1) * cell_size }
-}
+fn line_between(from: Point, to: Point) -> Text { "M {from.x} {from.y} L {to.x} {to.y}" }
 
 fn line_of(lane: Lane) -> Text {
-  (from, to) = (point_of(lane.start), point_of(lane.end))
-  "M {from.x} {from.y} L {to.x} {to.y}"
+  (start, end) = lane_line(lane)
+  line_between(start, end)
 }
 
-view Arrows(lane: Lane, is_reversed: Bool) {
-  live poses = lane.gaps().map(gap => gap_pose(gap))
-  live first = @poses[0].at
-  live last = @poses[@poses.size - 1].at
+view Chevrons(lane: Lane, is_reversed: Bool) {
+  live arrows = arrows_on(lane, is_reversed)
 
   <g class="way" class.turned={is_reversed} data-way={lane.name}>
     if is_reversed {
-      <path class="band" d="M {@first.x} {@first.y} L {@last.x} {@last.y}"/>
+      <path class="band" d={line_between(@arrows.first, @arrows.last)}/>
     }
-    for i, pose in @poses key i {
-      facing = Pose { at: pose.at, angle: pose.angle + if is_reversed { 180.0 } else { 0.0 } }
-      <path class="chevron" transform={facing.transform()} d="M -4 -8 l 8 8 l -8 8"/>
+    for i, pose in @arrows.poses key i {
+      <path class="chevron" transform={pose.transform()} d="M -4 -8 l 8 8 l -8 8"/>
     }
   </g>
 }
 
 // It's drawn over the arrows, so that it shows round a black lane too.
 view EmergencyLane() {
-  live west = point_of(Lane.center_ab.end)
-  live east = point_of(Lane.main_drive.start)
+  live west = lane_line(:center_ab).1
+  live east = lane_line(:main_drive).0
   live border = "M {@east.x + 15.0} {@east.y - 16.0} H {@west.x - 16.0} v 32 H {@east.x + 15.0}"
 
   <g class="emergency-lane">
@@ -111,7 +106,8 @@ view Names() {
   // A lane between two aisles is marked with the letters that end its name.
   for lane in Lane.all {
     (_, some(letters)) = lane.title.cut_text(" lane ") else continue
-    at = (point_of(lane.start) + point_of(lane.end)) * 0.5
+    (start, end) = lane_line(lane)
+    at = (start + end) * 0.5
     <text x={at.x} y={at.y + if lane.start.1 > grounds.center_row { 42.0 } else { -26.0 }}>
       {letters}
     </text>
