@@ -19,11 +19,7 @@ pub fn Bookmark.replay(self) -> Rehearsal {
 
 pub data Binder { plans: Map<Text, List<Step>> = Map(), bookmark: Bookmark = Bookmark {} }
 
-// The steps are in order of time, as a bookmark's are, however they were saved.
-pub fn Binder.plan_for(self, sunday: Sunday) -> List<Step> {
-  steps = @plans.get(sunday.name) else return []
-  steps.sorted_by(step => step.at)
-}
+pub fn Binder.plan_for(self, sunday: Sunday) -> [Step] { @plans.get(sunday.name) else [] }
 
 // The bookmark stays as it is, so this can leave it outdated.
 pub fn Binder.set_plan(edit self, sunday: Sunday, steps: [Step]) { @plans[sunday.name] = steps }

@@ -10,7 +10,7 @@ var own = first_binder()
 
 // A tab that's reloaded has its own binder back, and a new one starts with the shared one.
 fn first_binder() -> Binder {
-  found = slots.read_own() else slots.shared
+  found = slots.read_own() else slots.read_shared()
   Binder { plans: found.plans, bookmark: found.opens_at() }
 }
 
@@ -20,7 +20,7 @@ pub fn plan_for(sunday: Sunday) -> List<Step> { @own.plan_for(sunday) }
 
 // A new plan for a Sunday replaces both this tab's and the shared one, which may be longer.
 pub fn steps_at_stake(sunday: Sunday) -> Size {
-  max(@own.plan_for(sunday).size, slots.shared.plan_for(sunday).size)
+  max(@own.plan_for(sunday).size, slots.read_shared().plan_for(sunday).size)
 }
 
 // Nothing else changes a shared plan.
@@ -38,14 +38,13 @@ pub fn move_bookmark(rehearsal: Rehearsal) {
   @own.bookmark = bookmark
   slots.write_own(@own)
   slots.retry_plans()
-  if has_moved and is_worth_sharing(bookmark) { slots.share_bookmark(bookmark) }
+  if has_moved and is_worth_sharing(@own.bookmark) { slots.share_bookmark(@own.bookmark) }
 }
 
 // A bookmark with an older plan can only tell a new tab which Sunday to open. So it mustn't
 // displace one on that Sunday, whose time a new tab may be able to use.
 fn is_worth_sharing(bookmark: Bookmark) -> Bool {
-  bookmark.sunday != slots.shared.bookmark.sunday
-    or bookmark.steps == slots.shared.plan_for(bookmark.sunday)
+  bookmark.sunday != slots.shared_sunday or slots.has_shared_plan(bookmark)
 }
 
 // There's a save at every tick, so this speaks up only when they begin to fail.

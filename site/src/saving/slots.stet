@@ -16,8 +16,10 @@ fn pack(binder: Binder) -> SavedBinder {
   SavedBinder { sunday: bookmark.sunday, now: bookmark.now, plans: binder.plans }
 }
 
+// A plan that was written by hand is put in order of time, or no bookmark would ever match it.
 fn unpack(saved: SavedBinder) -> Binder {
-  var binder = Binder { plans: saved.plans }
+  var binder = Binder {}
+  for name, plan in saved.plans { binder.plans[name] = plan.sorted_by(step => step.at) }
   steps = binder.plan_for(saved.sunday)
   binder.bookmark = Bookmark { sunday: saved.sunday, now: saved.now, steps }
   binder
@@ -48,20 +50,27 @@ fn with_journal(take binder: Binder, found: Journal?) -> Binder {
 live plans_binder =
   @plans_slot.found.map(unpack) else with_journal(Binder {}, @shared_journal.found)
 
-pub live shared = Binder {
-  plans: @plans_binder.plans,
-  bookmark: @bookmark_slot.found else @plans_binder.bookmark,
+pub fn read_shared() -> Binder {
+  Binder { plans: @plans_binder.plans, bookmark: @bookmark_slot.found else @plans_binder.bookmark }
+}
+
+// These two are asked at every tick, so they copy no steps.
+pub live shared_sunday = @bookmark_slot.found?.sunday else @plans_binder.bookmark.sunday
+
+pub fn has_shared_plan(bookmark: Bookmark) -> Bool {
+  bookmark.steps == @plans_binder.plan_for(bookmark.sunday)
 }
 
 // It's none in a new tab.
 pub fn read_own() -> Binder? {
   if @own_slot.found is some(saved) { return unpack(saved) }
-  with_journal(@shared, try @own_journal.found)
+  with_journal(read_shared(), try @own_journal.found)
 }
 
 pub fn write_own(binder: Binder) { @own_slot.set(pack(binder)) }
 
-// The other Sundays' plans stay as they were last saved, by whichever tab.
+// The other Sundays' plans stay as they were last saved, by whichever tab. While the slot is empty,
+// they're those that were read in its place.
 pub fn share_plan(sunday: Sunday, steps: List<Step>) {
   last_read = copy @plans_binder
   @plans_slot.change(saved => {

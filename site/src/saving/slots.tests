@@ -2,7 +2,7 @@
 import json
 import test_tabs { BrowserTab, css, role }
 import ../playing {
-  choose, click_aisles, figures, listed_orders, listed_steps, open_console, play_until,
+  choose, click_aisles, figures, listed_orders, listed_steps, open_console, open_plan, play_until,
 }
 import ../sim/plans { step_at, turn }
 import ./reopening { in_a_new_tab, saved_orders, summary }
@@ -20,6 +20,14 @@ test "a plan and a bookmark that were saved in their own slots open at the bookm
   expect tab.is_visible("Easter") and tab.is_visible("Resume")
   expect summary(tab) == "10:42, 1, 14 min 54 s / 5 / 2 min 42 s"
   expect listed_orders(tab) == ["Make Aisle H southbound"]
+}
+
+test "a plan that was saved out of order comes back at the time that was reached with it" {
+  tab = open_plan([step_at(45, turn(:aisle_d)), step_at(40, turn(:aisle_b))])
+  play_until(tab, "10:31")
+  left = summary(tab)
+  tab.reload()
+  expect left.starts_with("10:31, 2,") and summary(tab) == left and in_a_new_tab() == left
 }
 
 test "what earlier pages saved opens at its time, and outlasts a change to another Sunday" {
