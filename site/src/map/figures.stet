@@ -4,7 +4,7 @@ import ../rules/grounds { Gate, Lane, Section, Spot, cells, spaces }
 import ../rules/layout { bearing }
 import ../rules/lot { CarId, Place }
 import ../sim/morning { Family, Morning, time_to_pull_in }
-import ../sim/walks { Footstep, footstep, walk_length }
+import ../sim/walks { Footstep, footstep }
 import ./geometry { Point, Pose, angle_of, cell_size, center, gate_y, space_pose }
 
 pub type Service = both | first | second

@@ -3,7 +3,7 @@ import test_tabs { BrowserTab, css, role }
 import ../playing { longer, open_console, open_plan, play_until }
 import ../rules/grounds { Gate, Lane, cells, spaces }
 import ../sim/forecast { Goal, forecast }
-import ../sim/morning { Morning, Order, Stage }
+import ../sim/morning { Morning, Order }
 import ../sim/plans { step_at }
 import ../sim/ticks { clock }
 import ./forecast_card { goal_figure }

@@ -2,7 +2,6 @@
 import widgets/dialog
 import ../console
 import ../dialogs/modal
-import ../sim/rehearsal { Minute }
 import ../sim/ticks { minute }
 import ../words
 import ./time_field { TimeField, nearest_open }

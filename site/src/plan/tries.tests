@@ -177,10 +177,7 @@ test "a step that's skipped because of other cones stays" {
 test "Add a step replaces nothing, even at 10:30" {
   tab = open_console()
   tab.click(longer)
-  tab.click("Plan")
-  tab.click("Add a step")
-  tab.type("Order", "Set the sermon's end")
-  tab.click("Add")
+  add_step(tab, "10:30", "Set the sermon's end", [])
   expect listed_steps(tab)
     == ["10:36", "10:35"].map(time => "10:30 Set the sermon to end at {time} | Done.")
 }
